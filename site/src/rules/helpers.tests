@@ -1,0 +1,18 @@
+import ./bands { Band, Count, Counts, Study, Weight }
+import ./fraction { Fraction }
+
+// The first region's people and admissions, and then the second's.
+pub type Figures = (Count, Count, Count, Count)
+
+pub fn band_of(figures: Figures, label: Str = "Band") -> Band {
+  first = Counts { people: figures.0, admissions: figures.1 }
+  Band { label, first, second: Counts { people: figures.2, admissions: figures.3 } }
+}
+
+pub fn study_of(rows: [Figures], weights: List<Weight>) -> Study {
+  Study { bands: rows.map(figures => band_of(figures)), weights }
+}
+
+pub fn is_per_thousand(rate: Fraction?, expected: Int) -> Bool {
+  rate is some(known) and known.equals(Fraction(expected, 1000))
+}
