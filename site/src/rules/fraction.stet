@@ -71,3 +71,8 @@ pub fn Fraction.equals(self, other: Fraction) -> Bool {
 
   @sub(other).sign() == 0
 }
+
+// The nearest float, which is good enough to draw with.
+pub fn Fraction.to_float(self) -> F64 {
+  @top.divide_to_float(@bottom) else panic("no rate is too large for a float")
+}

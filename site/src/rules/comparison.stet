@@ -1,0 +1,123 @@
+// Splits the gap between two regions' raw rates, and finds whether adjusting reverses their order.
+import ./bands { Side, Study }
+import ./fraction { Fraction, Ratio, are_equal, is_less, minus, plus }
+import ./rates { exact_raw_rate, has_every_rate, weighted_sum }
+
+pub data Rates { raw: Fraction, adjusted: Fraction? }
+
+pub data Split { age_part: Fraction, rate_part: Fraction }
+
+// `higher` is the region with the higher raw rate, or the first in a tie. The gap and its parts are
+// measured from the other region up to that one. There's no split if an adjusted rate is unknown.
+pub type Comparison {
+  pub readonly first: Rates,
+  pub readonly second: Rates,
+  pub readonly higher: Side,
+  pub readonly gap: Fraction,
+  pub readonly split: Split?,
+  pub readonly is_reversed: Bool,
+}
+  // The age part and the rate part add up exactly to the raw gap.
+  claim if @split is some(split) {
+    are_equal(plus(split.age_part.value(), split.rate_part.value()), @gap.value())
+  }
+
+pub fn Comparison.rates(self, side: Side) -> Rates {
+  match side {
+    :first => @first
+    :second => @second
+  }
+}
+
+pub fn compare(study: Study) -> Comparison {
+  claim every side: Side { are_rates_of(result.rates(side), study, side) }
+  claim result.gap.value() == exact_gap(study, result.higher) and result.gap.value().top >= 0
+  claim (result.split is not none)
+    == (has_every_rate(study, :first) and has_every_rate(study, :second))
+  claim if result.split is some(split) {
+    split.rate_part.value()
+      == minus(exact_adjusted(study, result.higher), exact_adjusted(study, result.higher.other()))
+  }
+
+  // Every reversal is found, whichever region is ahead, and nothing else is called one.
+  claim result.is_reversed == (falls_behind(study, :first) or falls_behind(study, :second))
+
+  (first, second) = (rates_of(study, :first), rates_of(study, :second))
+  higher = if first.raw.is_below(second.raw) { Side.second } else { Side.first }
+  (high, low) = if higher == :first { (first, second) } else { (second, first) }
+
+  // An unknown rate can't be negative, so a reversal can be certain even without it.
+  least_low = low.adjusted else rates.least_adjusted_rate(study, higher.other())
+  is_reversed =
+    low.raw.is_below(high.raw) and high.adjusted is some(adjusted) and adjusted.is_below(least_low)
+  Comparison {
+    first,
+    second,
+    higher,
+    gap: high.raw.sub(low.raw),
+    split: split_gap(high, low),
+    is_reversed,
+  }
+}
+
+fn rates_of(study: Study, side: Side) -> Rates {
+  claim are_rates_of(result, study, side)
+
+  Rates { raw: rates.raw_rate(study, side), adjusted: rates.adjusted_rate(study, side) }
+}
+
+// The age part is how much further its own age mix lifts one region above its adjusted rate than it
+// does the other. The rate part is the gap between the adjusted rates.
+fn split_gap(high: Rates, low: Rates) -> Split? {
+  claim if result is some(split) {
+    are_equal(
+      plus(split.age_part.value(), split.rate_part.value()),
+      minus(high.raw.value(), low.raw.value()),
+    )
+  }
+
+  (high_adjusted, low_adjusted) = (try high.adjusted, try low.adjusted)
+  proof differences_add_up(
+    high.raw.value(),
+    high_adjusted.value(),
+    low.raw.value(),
+    low_adjusted.value(),
+  )
+  Split {
+    age_part: high.raw.sub(high_adjusted).sub(low.raw.sub(low_adjusted)),
+    rate_part: high_adjusted.sub(low_adjusted),
+  }
+}
+
+proof fn differences_add_up(a: Ratio, b: Ratio, c: Ratio, d: Ratio) {
+  claim are_equal(plus(minus(minus(a, b), minus(c, d)), minus(b, d)), minus(a, c))
+
+  prove minus(minus(a, b), minus(c, d)) == minus(minus(a, c), minus(b, d))
+  adding_undoes_subtracting(minus(a, c), minus(b, d))
+}
+
+proof fn adding_undoes_subtracting(a: Ratio, b: Ratio) {
+  claim are_equal(plus(minus(a, b), b), a)
+}
+
+spec fn exact_gap(study: Study, higher: Side) -> Ratio {
+  minus(exact_raw_rate(study, higher), exact_raw_rate(study, higher.other()))
+}
+
+// This is a lower bound if one of the region's rates is unknown.
+spec fn exact_adjusted(study: Study, side: Side) -> Ratio {
+  weighted_sum(study, side, study.bands.size)
+}
+
+spec fn are_rates_of(found: Rates, study: Study, side: Side) -> Bool {
+  found.raw.value() == exact_raw_rate(study, side)
+    and (found.adjusted is not none) == has_every_rate(study, side)
+    and (if found.adjusted is some(rate) { rate.value() == exact_adjusted(study, side) })
+}
+
+// Whether a region is above the other before adjustment, and certainly below it afterward.
+spec fn falls_behind(study: Study, side: Side) -> Bool {
+  is_less(exact_raw_rate(study, side.other()), exact_raw_rate(study, side))
+    and has_every_rate(study, side)
+    and is_less(exact_adjusted(study, side), exact_adjusted(study, side.other()))
+}
