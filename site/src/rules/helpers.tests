@@ -1,5 +1,6 @@
 import ./bands { Band, Count, Counts, Study, Weight }
 import ./fraction { Fraction }
+import ./sheet { Column, Reference, Row, Sheet }
 
 // The first region's people and admissions, and then the second's.
 pub type Figures = (Count, Count, Count, Count)
@@ -15,4 +16,15 @@ pub fn study_of(rows: [Figures], weights: List<Weight>) -> Study {
 
 pub fn is_per_thousand(rate: Fraction?, expected: Int) -> Bool {
   rate is some(known) and known.equals(Fraction(expected, 1000))
+}
+
+// Each line has a row's cells, with bars between them.
+pub fn sheet_of(lines: [Str], reference: Reference = :average) -> Sheet {
+  Sheet { first_name: "North", second_name: "South", rows: lines.map(row_of), reference }
+}
+
+pub fn row_of(line: Str) -> Row {
+  var row = Row {}
+  for index, text in line.split('|').list() { row.cell(Column.all[index]) = text }
+  row
 }

@@ -1,0 +1,42 @@
+// Reads numbers as people type them, and refuses any that could be read in two ways.
+import unicode
+import ./bands { Count, max_count }
+
+// An analyst's own reference may be in people, percentages or proportions.
+pub type Amount = Decimal(6)
+
+const separators: List<Text> = [" ", "\u{a0}", "\u{202f}", "'"]
+
+// Reads "12500", "12,500" or "12 500". It refuses "12.500" and "12,5", which may be decimals.
+pub fn read_count(text: Str) -> Count? {
+  var plain: Text = unicode.trim(text)
+  for separator in separators { plain = plain.replace(separator, ",") }
+  groups = plain.split(',').list()
+  if groups.size > 1 and not are_thousands(groups) { return none }
+  Count.of(try groups.join("").parse_digits(10))
+}
+
+fn are_thousands(groups: [Str]) -> Bool {
+  1 <= groups[0].size <= 3
+    and not groups[0].starts_with("0")
+    and groups[1..].all(group => group.size == 3)
+}
+
+// Reads a count that may have decimals and a percent sign, such as "8.86%" or ".25".
+pub fn read_amount(text: Str) -> Amount? {
+  (whole, decimals) = unicode.trim(text).trim_suffix("%").trim().cut('.')
+  digits = decimals else "0"
+  if digits.parse_digits(10) is none { return none }
+  count = if whole.is_empty() and decimals is not none { 0 } else { try read_count(whole) }
+  Amount.read("{count}.{digits}")
+}
+
+pub fn add_counts(a: Str, b: Str) -> Text? {
+  sum = (try read_count(a)) + (try read_count(b))
+  if sum <= max_count { sum.with_commas() } else { none }
+}
+
+pub fn add_amounts(a: Str, b: Str) -> Text? {
+  sum = (try read_amount(a)) + (try read_amount(b))
+  sum.text().without_trailing_zeros()
+}

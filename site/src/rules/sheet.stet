@@ -1,0 +1,130 @@
+// All that an analyst has entered. Cells are kept as they were typed, so a mistake is never lost.
+import json { Json }
+import unicode
+import ./ages { merged_label }
+import ./bands { Side }
+import ./numbers { add_amounts, add_counts }
+
+// This leaves room for five-year bands from birth to 100 and over.
+pub const max_rows = 24
+
+pub type Reference = average | pooled | first | second | european | world | united_states | custom
+Reference is Json
+
+// The columns, from left to right. `weight` is only used with a custom reference.
+pub type Column =
+  | label
+  | first_people
+  | first_admissions
+  | second_people
+  | second_admissions
+  | weight
+
+pub table people_column(side: Side) -> Column {
+  :first  => :first_people
+  :second => :second_people
+}
+
+pub table admissions_column(side: Side) -> Column {
+  :first  => :first_admissions
+  :second => :second_admissions
+}
+
+pub data Row {
+  label: Text = "",
+  first_people: Text = "",
+  first_admissions: Text = "",
+  second_people: Text = "",
+  second_admissions: Text = "",
+  weight: Text = "",
+}
+
+Row is Json
+
+pub fn Row.cell(self, column: Column) -> edit Text {
+  match column {
+    :label => @label
+    :first_people => @first_people
+    :first_admissions => @first_admissions
+    :second_people => @second_people
+    :second_admissions => @second_admissions
+    :weight => @weight
+  }
+}
+
+pub data Sheet {
+  first_name: Text = "",
+  second_name: Text = "",
+  rows: List<Row>,
+  reference: Reference = :average,
+} where 1 <= rows.size <= max_rows
+
+pub Sheet is Json
+
+// The name to show for a region, which is never blank and never the same as the other's.
+pub fn Sheet.name(self, side: Side) -> Text {
+  (first, second) = (or_else(@first_name, "Region A"), or_else(@second_name, "Region B"))
+  match side {
+    :first => if first == second { "{first} (A)" } else { first }
+    :second => if first == second { "{second} (B)" } else { second }
+  }
+}
+
+pub fn Sheet.label(self, row: Size) -> Text { or_else(@rows[row].label, "Band {row + 1}") }
+
+fn or_else(typed: Str, fallback: Str) -> Text {
+  trimmed = unicode.trim(typed)
+  if trimmed.is_empty() { fallback } else { trimmed }
+}
+
+pub fn Sheet.columns(self) -> List<Column> {
+  Column.all.filter(column => column != :weight or @reference == :custom)
+}
+
+// The rows with at least one figure. The others are waiting to be filled in, and are left out.
+pub fn Sheet.used_rows(self) -> List<Size> {
+  figures = @columns().filter(column => column != :label)
+  var used = List<Size>()
+  for index, row in @rows {
+    if figures.any(column => not row.cell(column).is_blank()) { used.push(index) }
+  }
+
+  used
+}
+
+pub fn Sheet.rename(edit self, side: Side, name: Str) {
+  match side {
+    :first => @first_name = name
+    :second => @second_name = name
+  }
+}
+
+pub fn Sheet.add_row(edit self) {
+  if @rows.size < max_rows { @rows.push(Row {}) }
+}
+
+pub fn Sheet.remove_row(edit self, row: Size) {
+  if @rows.size > 1 { _ = @rows.remove(row) }
+}
+
+// Rows can only be merged once all of their counts are there, since a blank isn't a zero.
+pub fn Sheet.can_merge(self, upper: Int) -> Bool { @merged_row(upper) is not none }
+
+// Makes one band of a row and the row below it.
+pub fn Sheet.merge(edit self, upper: Int) {
+  merged = @merged_row(upper) else return
+  @rows[upper] = merged
+  @remove_row(upper + 1)
+}
+
+fn Sheet.merged_row(self, index: Int) -> Row? {
+  (upper, lower) = (try @rows.get(index), try @rows.get(index + 1))
+  Row {
+    label: merged_label(upper.label, lower.label),
+    first_people: try add_counts(upper.first_people, lower.first_people),
+    first_admissions: try add_counts(upper.first_admissions, lower.first_admissions),
+    second_people: try add_counts(upper.second_people, lower.second_people),
+    second_admissions: try add_counts(upper.second_admissions, lower.second_admissions),
+    weight: add_amounts(upper.weight, lower.weight) else "",
+  }
+}
