@@ -1,0 +1,40 @@
+import ./helpers { band_of, sheet_of }
+import ./sheet { Reference }
+
+fn weights_for(reference: Reference) -> List<Weight> {
+  read_study(
+    sheet_of(["0–64|40|2|800|48|1.5", "", "65+|60|12|200|50|3"], reference: reference)
+  ).weights
+}
+
+// The average of 40% and 80% is 60%, though one region is ten times the size of the other.
+expect weights_for(:average) == [120_000, 80_000]
+expect weights_for(:pooled) == [840, 260]
+expect weights_for(:first) == [40, 60]
+expect weights_for(:second) == [800, 200]
+expect weights_for(:european) == [80_500, 19_500]
+expect weights_for(:world) == [917_678, 82_322]
+expect weights_for(:united_states) == [873_614, 126_386]
+expect weights_for(:custom) == [1_500_000, 3_000_000]
+
+expect read_study(sheet_of(["", "|1,000|2|30|4"])).bands
+  == [band_of((1000, 2, 30, 4), label: "Band 2")]
+
+expect read_study(sheet_of(["0–64", "65+"])) fails Obstacle.no_figures
+expect read_study(sheet_of(["0+|10|1|0|0"])) fails Obstacle.nobody_in(:second)
+expect read_study(sheet_of(["0+|10|1|10|1|0"], reference: :custom)) fails Obstacle.empty_reference
+
+expect read_study(sheet_of(["All|10|1|10|1"], reference: :world)) fails Obstacle.misfit(
+  :unreadable("All")
+)
+
+test "each bad cell is found, and a blank isn't taken for a zero" {
+  sheet = sheet_of(["0–64|0|0|5|9|1", "65+|0|3||1.5|x"], reference: :custom)
+  expect bad_cells(sheet) == [
+    BadCell { row: 1, column: :first_admissions, fault: :nobody_to_admit },
+    BadCell { row: 1, column: :second_people, fault: :blank },
+    BadCell { row: 1, column: :second_admissions, fault: :not_a_count },
+    BadCell { row: 1, column: :weight, fault: :not_an_amount },
+  ]
+  expect read_study(sheet) fails Obstacle.bad_cells(_)
+}
