@@ -76,3 +76,11 @@ pub fn Fraction.equals(self, other: Fraction) -> Bool {
 pub fn Fraction.to_float(self) -> F64 {
   @top.divide_to_float(@bottom) else panic("no rate is too large for a float")
 }
+
+pub fn Fraction.abs(self) -> Fraction { Fraction { top: @top.abs(), bottom: @bottom } }
+
+// The fraction in units of its last decimal place, with a half rounded away from zero.
+pub fn Fraction.rounded(self, places: Size) -> Integer {
+  scaled = @top.mul_int(10.pow(places))
+  scaled.div_rounded(@bottom, :half_up) else panic("the bottom of a fraction is positive")
+}

@@ -1,3 +1,4 @@
+import ./analysis { Analysis, analyze }
 import ./bands { Band, Count, Counts, Study, Weight }
 import ./fraction { Fraction }
 import ./sheet { Column, Reference, Row, Sheet }
@@ -27,4 +28,10 @@ pub fn row_of(line: Str) -> Row {
   var row = Row {}
   for index, text in line.split('|').list() { row.cell(Column.all[index]) = text }
   row
+}
+
+pub fn analysis_of(lines: [Str], reference: Reference = :average) -> Analysis {
+  :ready(analysis) =
+    analyze(sheet_of(lines, reference: reference)) else panic("the sheet is complete")
+  analysis
 }

@@ -1,0 +1,26 @@
+// All that the page works out from a sheet.
+import ./bands { Side, Study }
+import ./comparison { Comparison, compare }
+import ./figures { Places }
+import ./fraction { Fraction }
+import ./reading { Obstacle, read_study }
+import ./sheet { Sheet }
+
+pub data Analysis { sheet: Sheet, study: Study, comparison: Comparison, places: Places }
+
+pub type Outcome = ready(Analysis) | blocked(Obstacle)
+
+pub fn analyze(sheet: Sheet) -> Outcome {
+  study = read_study(sheet) catch obstacle { return :blocked(obstacle) }
+  comparison = compare(study)
+  :ready(Analysis { sheet, study, comparison, places: figures.places_for(comparison) })
+}
+
+// The region with the higher raw rate, and then the other.
+pub fn Analysis.ranked(self) -> (Side, Side) { (@comparison.higher, @comparison.higher.other()) }
+
+pub fn Analysis.name(self, side: Side) -> Text { @sheet.name(side) }
+
+pub fn Analysis.rate(self, rate: Fraction?) -> Text { figures.per_thousand(rate, @places) }
+
+pub fn Analysis.change(self, change: Fraction?) -> Text { figures.signed(change, @places) }

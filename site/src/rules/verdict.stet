@@ -1,0 +1,70 @@
+// The answer to the analyst's question, in words.
+import ./analysis { Analysis }
+import ./comparison { Comparison }
+
+pub table Verdict | headline: Str {
+  reversed        | "The order reverses"
+  only_age        | "It’s all age mix"
+  mostly_age      | "It’s mostly age mix"
+  evenly_split    | "Half age mix, half higher rates"
+  mostly_rates    | "It’s mostly higher rates"
+  only_rates      | "Age mix explains none of it"
+  wider_gap       | "Age mix hides a wider gap"
+  hidden_gap      | "Equal raw rates hide a gap"
+  no_gap          | "No gap, raw or adjusted"
+  unknown         | "This gap can’t be split yet"
+}
+
+pub fn verdict_on(comparison: Comparison) -> Verdict {
+  // A reversal is always the headline, whatever else is true of the figures.
+  claim (result == :reversed) == comparison.is_reversed
+
+  // Nobody is told that age explains everything while some of the gap remains, or may.
+  claim if result is :only_age | :no_gap {
+    comparison.split is some(split) and split.rate_part.value().top == 0
+  }
+
+  if comparison.is_reversed { return :reversed }
+  split = comparison.split else return :unknown
+  (age, rate) = (split.age_part, split.rate_part)
+  by_signs(comparison.gap.sign(), rate.sign(), age.sign(), age.sub(rate).sign())
+}
+
+table by_signs(gap: Int, rate_part: Int, age_part: Int, age_minus_rate: Int) -> Verdict {
+  0 | 0 | _  | _ => :no_gap
+  0 | _ | _  | _ => :hidden_gap
+  _ | 0 | _  | _ => :only_age
+  _ | _ | 0  | _ => :only_rates
+  _ | _ | -1 | _ => :wider_gap
+  _ | _ | _  | 1 => :mostly_age
+  _ | _ | _  | 0 => :evenly_split
+  _ | _ | _  | _ => :mostly_rates
+}
+
+pub fn explanation(analysis: Analysis) -> Text {
+  "{raw_sentence(analysis)} {adjusted_sentence(analysis)}"
+}
+
+fn raw_sentence(analysis: Analysis) -> Text {
+  (high, low) = analysis.ranked()
+  gap = analysis.comparison.gap
+  if gap.sign() == 0 {
+    return "{analysis.name(high)} has the same raw rate as {analysis.name(low)}."
+  }
+
+  "{analysis.name(high)} has {analysis.rate(gap)} more admissions per 1,000 people "
+    + "than {analysis.name(low)}."
+}
+
+fn adjusted_sentence(analysis: Analysis) -> Text {
+  name = analysis.name(analysis.comparison.higher)
+  outcome = match analysis.comparison.split?.rate_part {
+    some(gap) if gap.sign() > 0 => "{name} has {analysis.rate(gap)} more"
+    some(gap) if gap.sign() < 0 => "{name} has {analysis.rate(gap.abs())} fewer"
+    some(_) => "their rates are equal"
+    none if analysis.comparison.is_reversed => "{name} has fewer, by an unknown amount"
+    none => "the gap depends on a rate that’s unknown"
+  }
+
+  "Give both the same age mix, and {outcome}."
+}
