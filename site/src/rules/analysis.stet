@@ -21,6 +21,6 @@ pub fn Analysis.ranked(self) -> (Side, Side) { (@comparison.higher, @comparison.
 
 pub fn Analysis.name(self, side: Side) -> Text { @sheet.name(side) }
 
-pub fn Analysis.rate(self, rate: Fraction?) -> Text { figures.per_thousand(rate, @places) }
+pub fn Analysis.rate(self, rate: read Fraction?) -> Text { figures.per_thousand(rate, @places) }
 
-pub fn Analysis.change(self, change: Fraction?) -> Text { figures.signed(change, @places) }
+pub fn Analysis.change(self, change: read Fraction?) -> Text { figures.signed(change, @places) }

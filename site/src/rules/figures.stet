@@ -7,13 +7,13 @@ pub type Places = Int where 1 <= it <= max_places
 
 const max_places = 6
 
-pub fn per_thousand(rate: Fraction?, places: Places) -> Text {
+pub fn per_thousand(rate: read Fraction?, places: Places) -> Text {
   known = rate else return "unknown"
   sign = if known.sign() < 0 { "−" } else { "" }
   "{sign}{magnitude(known.mul(Fraction(1000, 1)), places)}"
 }
 
-pub fn signed(change: Fraction?, places: Places) -> Text {
+pub fn signed(change: read Fraction?, places: Places) -> Text {
   sign = if change?.sign() == 1 { "+" } else { "" }
   "{sign}{per_thousand(change, places)}"
 }
@@ -42,7 +42,7 @@ pub fn places_for(comparison: Comparison) -> Places {
   max_places
 }
 
-fn shows_order(first: Fraction?, second: Fraction?, places: Places) -> Bool {
+fn shows_order(first: read Fraction?, second: read Fraction?, places: Places) -> Bool {
   (some(a), some(b)) = (first, second) else return true
   a.equals(b)
     or (a.rounded(places + 3) != b.rounded(places + 3)

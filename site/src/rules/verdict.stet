@@ -42,7 +42,7 @@ table by_signs(gap: Int, rate_part: Int, age_part: Int, age_minus_rate: Int) -> 
 }
 
 pub fn explanation(analysis: Analysis) -> Text {
-  "{raw_sentence(analysis)} {adjusted_sentence(analysis)}"
+  "{raw_sentence(analysis)} Give both the same age mix, and {adjusted_clause(analysis)}."
 }
 
 fn raw_sentence(analysis: Analysis) -> Text {
@@ -56,15 +56,17 @@ fn raw_sentence(analysis: Analysis) -> Text {
     + "than {analysis.name(low)}."
 }
 
-fn adjusted_sentence(analysis: Analysis) -> Text {
+fn adjusted_clause(analysis: Analysis) -> Text {
   name = analysis.name(analysis.comparison.higher)
-  outcome = match analysis.comparison.split?.rate_part {
-    some(gap) if gap.sign() > 0 => "{name} has {analysis.rate(gap)} more"
-    some(gap) if gap.sign() < 0 => "{name} has {analysis.rate(gap.abs())} fewer"
-    some(_) => "their rates are equal"
-    none if analysis.comparison.is_reversed => "{name} has fewer, by an unknown amount"
-    none => "the gap depends on a rate that’s unknown"
+  split = analysis.comparison.split else {
+    if analysis.comparison.is_reversed { return "{name} has fewer, by an unknown amount" }
+    return "the gap depends on a rate that’s unknown"
   }
 
-  "Give both the same age mix, and {outcome}."
+  amount = analysis.rate(split.rate_part.abs())
+  match split.rate_part.sign() {
+    0 => "their rates are equal"
+    1 => "{name} has {amount} more"
+    else => "{name} has {amount} fewer"
+  }
 }

@@ -1,0 +1,12 @@
+.summary.reversed { border-color: var(--reversal); box-shadow: inset 0 4px var(--reversal) }
+.reversed h2 { color: var(--reversal) }
+
+.finding h2 { display: flex; align-items: center; gap: 0.5rem; font-size: clamp(1.5rem, 4vw, 2rem) }
+.finding p { margin-top: 0.4rem; font-size: 1.125rem; line-height: 1.5 }
+
+.regions { display: grid; grid-template-columns: repeat(auto-fit, minmax(15rem, 1fr)); gap: 0.75rem }
+.region { padding: 0.7rem 1rem; border-radius: var(--radius); background: var(--tone-wash) }
+h3 { color: var(--tone) }
+dl { display: grid; grid-template-columns: 1fr 1fr; gap: 0.75rem; margin: 0.2rem 0 0 }
+dt { color: var(--muted-foreground); font-size: 0.8rem; font-weight: 400 }
+dd { margin: 0; font-size: 1.6rem; font-weight: 600; line-height: 1.2 }

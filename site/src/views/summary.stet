@@ -1,0 +1,34 @@
+// The verdict, and the figures that it rests on.
+import icons { Icon }
+import ../rules/analysis { Analysis }
+import ../rules/bands { Side }
+import ../rules/verdict { explanation, verdict_on }
+
+pub view Summary(analysis: Analysis) {
+  live finding = verdict_on(analysis.comparison)
+
+  <section class="panel summary" class.reversed={@finding == :reversed} aria-label="Finding">
+    <div class="finding" role="status">
+      <h2>
+        if @finding == :reversed { <Icon name={icons.arrow_up_down}/> }
+        {@finding.headline}
+      </h2>
+      <p>{explanation(analysis)}</p>
+    </div>
+    <div class="regions">
+      for side in Side.all { <RegionRates analysis={analysis} side={side}/> }
+    </div>
+  </section>
+}
+
+view RegionRates(analysis: Analysis, side: Side) {
+  live rates = analysis.comparison.rates(side)
+
+  <div class="region side-{side.name}">
+    <h3>{analysis.name(side)}</h3>
+    <dl>
+      <div><dt>"Raw, per 1,000"</dt><dd>{analysis.rate(@rates.raw)}</dd></div>
+      <div><dt>"Age-adjusted"</dt><dd>{analysis.rate(@rates.adjusted)}</dd></div>
+    </dl>
+  </div>
+}
