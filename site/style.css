@@ -13,9 +13,9 @@
 .side-second { --tone: light-dark(#a84a10, #f3a261) }
 .side-first, .side-second { --tone-wash: color-mix(in srgb, var(--tone) 9%, var(--card)) }
 
-body { background: var(--paper); font-variant-numeric: tabular-nums }
+html, body { background: var(--paper); font-variant-numeric: tabular-nums }
 h1 { font-size: clamp(1.9rem, 4vw, 2.6rem); line-height: 1.1 }
-h2 { font-size: 1.4rem }
+h2 { font: 700 1.5rem/1.2 var(--font-heading) }
 h3 { font: 600 1rem var(--font-sans) }
 
 .page { max-width: 92rem; margin-inline: auto; padding: 1.5rem clamp(0.5rem, 2vw, 2rem) 3rem }
@@ -29,3 +29,9 @@ h3 { font: 600 1rem var(--font-sans) }
 
 .workspace, .results, .panel { display: grid; grid-template-columns: minmax(0, 1fr); gap: 1rem; align-items: start }
 .panel { padding: clamp(0.75rem, 2vw, 1.4rem); border: 1px solid var(--border); border-radius: 0.75rem; background: var(--card) }
+
+/* On a wide screen, the figures stay in view beside whichever chart is being read. */
+@media screen and (min-width: 68rem) {
+  .workspace { grid-template-columns: clamp(30rem, 39%, 36rem) minmax(0, 1fr) }
+  .editor { position: sticky; top: 1rem; max-height: calc(100dvh - 2rem); overflow-y: auto; grid-auto-rows: max-content }
+}

@@ -1,4 +1,6 @@
 import ./rules/examples { Example }
+import ./views/blocked { Blocked }
+import ./views/editor { Editor }
 import ./views/summary { Summary }
 import ./workbook
 
@@ -12,8 +14,12 @@ view Page() {
       <Examples/>
     </header>
     <main class="workspace">
+      <Editor/>
       <div class="results">
-        if workbook.outcome is :ready(analysis) { <Summary analysis={analysis}/> }
+        match workbook.outcome {
+          :blocked(obstacle) => <Blocked obstacle={obstacle}/>
+          :ready(analysis) => <Summary analysis={analysis}/>
+        }
       </div>
     </main>
   </div>

@@ -81,6 +81,17 @@ pub fn Sheet.columns(self) -> List<Column> {
   Column.all.filter(column => column != :weight or @reference == :custom)
 }
 
+pub fn Sheet.title(self, column: Column) -> Text {
+  match column {
+    :label => "Age band"
+    :first_people => "{@name(:first)} people"
+    :first_admissions => "{@name(:first)} admissions"
+    :second_people => "{@name(:second)} people"
+    :second_admissions => "{@name(:second)} admissions"
+    :weight => "Reference"
+  }
+}
+
 // The rows with at least one figure. The others are waiting to be filled in, and are left out.
 pub fn Sheet.used_rows(self) -> List<Size> {
   figures = @columns().filter(column => column != :label)
@@ -99,8 +110,8 @@ pub fn Sheet.rename(edit self, side: Side, name: Str) {
   }
 }
 
-pub fn Sheet.add_row(edit self) {
-  if @rows.size < max_rows { @rows.push(Row {}) }
+pub fn Sheet.insert_row(edit self, row: Size) {
+  if @rows.size < max_rows { @rows.insert(row, Row {}) }
 }
 
 pub fn Sheet.remove_row(edit self, row: Size) {

@@ -33,6 +33,6 @@ test "a sheet keeps from 1 to 24 rows" {
   var sheet = sheet_of(["0+"])
   sheet.remove_row(0)
   expect sheet.rows.size == 1
-  for _ in 0..30 { sheet.add_row() }
+  for _ in 0..30 { sheet.insert_row(0) }
   expect sheet.rows.size == 24
 }

@@ -1,0 +1,84 @@
+import test_tabs { css, open_tab }
+
+with test_tabs
+
+test "an analyst enters her own figures from a blank sheet" {
+  tab = open_tab("/")
+  tab.click("Start blank")
+  expect tab.is_visible("Ready for your figures")
+  tab.type("Region A", "North")
+  tab.type("North people, 15–44", "800")
+  expect tab.texts(css(".blocked li")) == [
+    "North admissions, 15–44: enter a number, or 0 for none.",
+    "Region B people, 15–44: enter a number, or 0 for none.",
+    "Region B admissions, 15–44: enter a number, or 0 for none.",
+  ]
+  tab.type("North admissions, 15–44", "40")
+  tab.type("Region B people, 15–44", "4,000")
+  tab.type("Region B admissions, 15–44", "240")
+  tab.type("North people, 80+", "200")
+  tab.type("North admissions, 80+", "40")
+  tab.type("Region B people, 80+", "6000")
+  tab.type("Region B admissions, 80+", "1260")
+  expect tab.texts(css(".region dd")) == ["80.0", "110.0", "150.0", "120.0"]
+  expect tab.texts(css(".finding h2")) == ["It’s mostly age mix"]
+}
+
+test "a mistake is marked, and no old answer shows until it's mended" {
+  tab = open_tab("/")
+  tab.type("Seacliff people, 0–14", "24.000")
+  expect tab.attribute("Seacliff people, 0–14", "aria-invalid") == "true"
+  expect tab.count(css(".finding")) == 0
+  tab.type("Seacliff people, 0–14", "0")
+  expect tab.texts(css(".blocked li"))
+    == ["Seacliff admissions, 0–14: a band with no people can’t have admissions."]
+  tab.type("Seacliff people, 0–14", "24000")
+  expect tab.count(css(".finding")) == 1
+}
+
+test "the reference changes the adjusted rates, and not the raw ones" {
+  tab = open_tab("/")
+  tab.type("Reference population", "Millbrook’s population")
+  expect tab.texts(css(".region dd")) == ["155.3", "102.5", "125.3", "125.3"]
+  tab.type("Reference population", "Your own reference")
+  for label in ["0–14", "15–44", "45–64", "65–79", "80+"] { tab.type("Reference, {label}", "0.2") }
+  expect tab.texts(css(".region dd")) == ["155.3", "178.0", "125.3", "213.4"]
+}
+
+test "a standard that doesn't fit the bands says why, and offers a way on" {
+  tab = open_tab("/")
+  tab.type("Reference population", "European Standard (2013)")
+  expect tab.texts(css(".region dd")) == ["155.3", "119.7", "125.3", "146.0"]
+  tab.type("Age band, 0–14", "5–14")
+  expect tab.is_visible("A standard covers all ages, but no band with figures includes age 0.")
+  tab.click("Use the average age mix")
+  expect tab.is_visible("The order reverses")
+}
+
+test "bands are added, removed and merged" {
+  tab = open_tab("/")
+  tab.click("Add a band")
+  expect tab.is_focused("Age band, Band 6") and tab.is_visible("The order reverses")
+  tab.click("Change band 0–14")
+  tab.click("Remove")
+  tab.click("Change band 80+")
+  expect tab.is_disabled("Merge with the band below")
+  tab.click("Merge with the band above")
+  tab.click("Change band 15–44")
+  tab.click("Merge with the band below")
+  tab.click("Change band 65+")
+  tab.click("Insert a band above")
+  expect tab.is_focused("Age band, Band 2")
+  expect tab.value("Seacliff people, 15–64") == "108,000"
+  expect tab.value("Millbrook admissions, 65+") == "19,950"
+  expect tab.count(css(".entries tbody tr")) == 4
+}
+
+test "Enter and the arrows move along a column" {
+  tab = open_tab("/")
+  tab.press_in("Seacliff people, 65–79", "enter")
+  tab.press("down")
+  expect tab.is_focused("Seacliff people, 80+")
+  tab.press("up")
+  expect tab.is_focused("Seacliff people, 65–79")
+}

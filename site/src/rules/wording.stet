@@ -1,0 +1,55 @@
+// Words for the references, and for what has to be mended before there's an answer.
+import ./reading { BadCell, Fault, Obstacle }
+import ./sheet { Reference, Sheet }
+import ./standards { Misfit }
+
+pub fn reference_name(sheet: Sheet, reference: Reference) -> Text {
+  match reference {
+    :average => "Average of the two age mixes"
+    :pooled => "Both regions added together"
+    :first => "{sheet.name(:first)}’s population"
+    :second => "{sheet.name(:second)}’s population"
+    :european => "European Standard (2013)"
+    :world => "WHO World Standard"
+    :united_states => "US Standard (2000)"
+    :custom => "Your own reference"
+  }
+}
+
+pub table reference_hint(reference: Reference) -> Str {
+  :average                              => "Treats both regions alike, whatever their size. This is Kitagawa’s method."
+  :pooled                               => "The larger region has more say in the age mix."
+  :first or :second                     => "That region keeps its raw rate, and the other is given its age mix."
+  :european or :world or :united_states => "Fitted to your bands by the ages in their labels."
+  :custom                               => "Fill in the Reference column with people, percentages or proportions."
+}
+
+pub fn advice(sheet: Sheet, obstacle: Obstacle) -> List<Text> {
+  match obstacle {
+    :no_figures => ["Enter each region’s people and admissions for at least one age band."]
+    :bad_cells(cells) => cells.map(cell => cell_advice(sheet, cell))
+    :nobody_in(side) => ["{sheet.name(side)} has no people, so all of its rates are unknown."]
+    :misfit(misfit) => [misfit_advice(misfit)]
+    :empty_reference => ["The reference needs people in at least one band."]
+  }
+}
+
+fn cell_advice(sheet: Sheet, cell: BadCell) -> Text {
+  "{sheet.title(cell.column)}, {sheet.label(cell.row)}: {fault_advice(cell.fault)}"
+}
+
+table fault_advice(fault: Fault) -> Str {
+  :blank           => "enter a number, or 0 for none."
+  :not_a_count     => "enter a whole number of up to 12 digits, such as 12,500."
+  :not_an_amount   => "enter a number with up to 6 decimals, such as 5,500 or 8.86."
+  :nobody_to_admit => "a band with no people can’t have admissions."
+}
+
+fn misfit_advice(misfit: Misfit) -> Text {
+  match misfit {
+    :unreadable(label) => "A standard needs labels such as 15–44 or 80+, and can’t place “{label}”."
+    :splits_group(label) => "“{label}” cuts through one of this standard’s age groups."
+    :missing(age) => "A standard covers all ages, but no band with figures includes age {age}."
+    :repeated(age) => "More than one band includes age {age}."
+  }
+}

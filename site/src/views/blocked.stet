@@ -1,0 +1,29 @@
+// What's shown in place of the results while the sheet has none.
+import ../rules/reading { Obstacle }
+import ../rules/wording { advice }
+import ../workbook
+
+const max_listed = 6
+
+pub view Blocked(obstacle: Obstacle) {
+  live items = advice(workbook.current, obstacle)
+
+  <section class="panel blocked" role="status">
+    <h2>
+      match obstacle {
+        :no_figures => "Ready for your figures"
+        :bad_cells(_) | :nobody_in(_) => "A little more is needed"
+        :misfit(_) | :empty_reference => "This reference can’t be used yet"
+      }
+    </h2>
+    <ul>
+      for index, item in @items[..min(@items.size, max_listed)] key index { <li>{item}</li> }
+      if @items.size > max_listed {
+        <li>"{@items.size - max_listed} more, marked in the table."</li>
+      }
+    </ul>
+    if obstacle is :misfit(_) | :empty_reference {
+      <div><button on.click={workbook.choose(:average)}>"Use the average age mix"</button></div>
+    }
+  </section>
+}

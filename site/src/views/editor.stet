@@ -1,0 +1,59 @@
+// Where the analyst names the regions, enters their figures and chooses a reference.
+import icons { Icon }
+import ../rules/bands { Side }
+import ../rules/examples { blank_sheet }
+import ../rules/sheet { Reference, max_rows }
+import ../rules/wording { reference_hint, reference_name }
+import ../workbook
+import ./entry_table { EntryTable, insert_band }
+
+pub view Editor() {
+  live row_count = workbook.current.rows.size
+
+  <section class="panel editor" aria-labelledby="editor-title">
+    <header class="row">
+      <h2 id="editor-title">"Your figures"</h2>
+      <button class="ghost small end" on.click={workbook.open(blank_sheet())}>"Start blank"</button>
+    </header>
+    <div class="names">
+      <NameField side={:first} label="Region A" name={workbook.current.first_name}/>
+      <NameField side={:second} label="Region B" name={workbook.current.second_name}/>
+    </div>
+    <EntryTable/>
+    <div class="row">
+      <button class="small" disabled={@row_count == max_rows} on.click={insert_band(@row_count)}>
+        <Icon name={icons.plus}/>
+        if @row_count == max_rows { "{max_rows} bands at most" } else { "Add a band" }
+      </button>
+    </div>
+    <ReferenceField/>
+  </section>
+}
+
+view NameField(side: Side, label: Str, name: Text) {
+  <label class="side-{side.name}">
+    {label}
+    <input
+      placeholder="Name"
+      autocomplete="off"
+      value={name}
+      on.input={workbook.rename(side, value)}
+    />
+  </label>
+}
+
+view ReferenceField() {
+  <label>
+    "Reference population"
+    <select
+      aria-label="Reference population"
+      value={workbook.current.reference}
+      on.change={workbook.choose(value)}
+    >
+      for reference in Reference.all {
+        <option value={reference.name}>{reference_name(workbook.current, reference)}</option>
+      }
+    </select>
+    <small>{reference_hint(workbook.current.reference)}</small>
+  </label>
+}
