@@ -29,6 +29,9 @@ h3 { font: 600 1rem var(--font-sans) }
 
 .workspace, .results, .panel { display: grid; grid-template-columns: minmax(0, 1fr); gap: 1rem; align-items: start }
 .panel { padding: clamp(0.75rem, 2vw, 1.4rem); border: 1px solid var(--border); border-radius: 0.75rem; background: var(--card) }
+.panel-head { display: flex; flex-wrap: wrap; align-items: start; justify-content: space-between; gap: 0.5rem 1rem }
+.panel-head p, .caption { color: var(--muted-foreground); font-size: 0.875rem }
+.chart { display: grid; grid-template-columns: minmax(0, 1fr); gap: 0.5rem; margin: 0; padding: 0; print-color-adjust: exact }
 
 /* On a wide screen, the figures stay in view beside whichever chart is being read. */
 @media screen and (min-width: 68rem) {

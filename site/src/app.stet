@@ -1,4 +1,6 @@
+import widgets/tooltips
 import ./rules/examples { Example }
+import ./views/block_chart { BlockChart }
 import ./views/blocked { Blocked }
 import ./views/editor { Editor }
 import ./views/summary { Summary }
@@ -18,10 +20,14 @@ view Page() {
       <div class="results">
         match workbook.outcome {
           :blocked(obstacle) => <Blocked obstacle={obstacle}/>
-          :ready(analysis) => <Summary analysis={analysis}/>
+          :ready(analysis) => {
+            <Summary analysis={analysis}/>
+            <BlockChart analysis={analysis}/>
+          }
         }
       </div>
     </main>
+    <tooltips.Tooltips/>
   </div>
 }
 

@@ -56,3 +56,13 @@ test "both parts match the textbook's sums over the bands" (
   expect (split.age_part.to_float() - direction * age_part).abs() < 0.000000001
   expect (split.rate_part.to_float() - direction * rate_part).abs() < 0.000000001
 }
+
+test "the bands' contributions add up to the rate part" {
+  study = study_of([(400, 40, 800, 48), (600, 120, 200, 48), (0, 0, 5, 1)], [3, 1, 0])
+  for index, expected in [30, -10, 0] {
+    expect is_per_thousand(band_contribution(study, :first, index), expected)
+  }
+
+  expect is_per_thousand(compare(study).split?.rate_part, 20)
+  expect band_contribution(Study { ..study, weights: [3, 1, 1] }, :first, 2) is none
+}

@@ -1,0 +1,78 @@
+// These tests measure the charts in a real browser, and read them against their own axes.
+import test_tabs { BrowserTab, css, open_tab }
+
+with test_tabs
+
+fn open_still_tab() -> BrowserTab {
+  tab = open_tab("/")
+  tab.set_reduced_motion(true)
+  tab
+}
+
+fn nearest(value: F64) -> Int { value.round().to_int() else panic("it's on the screen") }
+
+// The left edge and width of each shape as percentages, and the rates at its bottom and top.
+fn shapes(tab: BrowserTab, side: Str, kind: Str) -> List<(Int, Int, Int, Int)> {
+  zero = tab.bounding_box(css(".side-{side} .gridline", text: "0"))
+  pixels_per_unit =
+    (zero.y - tab.bounding_box(css(".side-{side} .gridline", text: "500")).y) / 500.0
+  floor = zero.y + zero.height
+  tab.bounding_boxes(css(".side-{side} {kind}"))
+    .filter(box => box.height > 0.0)
+    .map(
+      box => (
+        nearest((box.x - zero.x) * 100.0 / zero.width),
+        nearest(box.width * 100.0 / zero.width),
+        nearest((floor - box.y - box.height) / pixels_per_unit),
+        nearest((floor - box.y) / pixels_per_unit),
+      )
+    )
+}
+
+fn dashed_line(tab: BrowserTab, side: Str) -> Int {
+  (_, _, bottom, top) = shapes(tab, side, ".level")[0]
+  (bottom + top) / 2
+}
+
+test "a block's width is its share of people, and its height is its rate" {
+  tab = open_still_tab()
+  expect shapes(tab, "first", ".block")
+    == [(0, 12, 0, 60), (12, 26, 0, 70), (38, 28, 0, 110), (66, 23, 0, 230), (89, 11, 0, 420)]
+  expect shapes(tab, "second", ".block")
+    == [(0, 20, 0, 72), (20, 44, 0, 85), (64, 24, 0, 140), (88, 9, 0, 280), (97, 3, 0, 490)]
+  expect (dashed_line(tab, "first"), dashed_line(tab, "second")) == (155, 125)
+  expect tab.texts(css(".side-first .value")) == ["60.0", "70.0", "110.0", "230.0", "420.0"]
+  expect tab.texts(css(".side-first .ages")) == ["0–14", "15–44", "45–64", "65–79", "80+"]
+  expect tab.attribute(css(".side-second .band", showing: "80+"), "data-tip")
+    == "80+: 3.0% of people, rate 490.0"
+}
+
+test "with the same age mix, the widths change and the heights don't" {
+  tab = open_still_tab()
+  tab.click("Same age mix")
+  expect shapes(tab, "second", ".block")
+    == [(0, 16, 0, 72), (16, 35, 0, 85), (51, 26, 0, 140), (77, 16, 0, 280), (93, 7, 0, 490)]
+  expect (dashed_line(tab, "first"), dashed_line(tab, "second")) == (129, 157)
+
+  tab.click("What remains")
+  tab.type("Seacliff admissions, 0–14", "2328")
+  expect shapes(tab, "first", ".excess") == [(0, 16, 72, 97)]
+  expect shapes(tab, "second", ".excess")
+    == [(16, 35, 70, 85), (51, 26, 110, 140), (77, 16, 230, 280), (93, 7, 420, 490)]
+  expect tab.texts(css("figcaption"))
+    == ["Seacliff · solid area 4.0", "Millbrook · solid area 26.0"]
+}
+
+test "a band with no people is drawn as unknown, and one with no admissions as zero" {
+  tab = open_still_tab()
+  tab.click("An empty band")
+  tab.click("Same age mix")
+  expect tab.is_visible("No people, so the rate is unknown: 80+")
+  expect tab.texts(css(".side-second .value")).last() == "unknown"
+  expect shapes(tab, "second", ".unknown .block").map(shape => shape.3) == [500]
+  expect tab.count(css(".side-second .level")) == 0
+
+  tab.type("Newtown people, 80+", "10")
+  expect tab.texts(css(".side-second .value")).last() == "0.0"
+  expect tab.count(css(".band.unknown, .unknown-note")) == 0
+}

@@ -1,0 +1,40 @@
+.plots { display: grid; grid-template-columns: repeat(auto-fit, minmax(17rem, 1fr)); gap: 0.5rem 1.5rem }
+figure { min-width: 0; margin: 0 }
+figcaption { margin: 0; font-size: 0.95rem; overflow-wrap: anywhere }
+b { color: var(--tone) }
+.unknown-note { color: var(--warning); font-size: 0.8rem }
+
+.plot { position: relative; height: 16rem; margin: 2.3rem 0.25rem 2.6rem 2.2rem; font-size: 0.7rem; line-height: 1 }
+.plot * { position: absolute }
+.gridline { inset-inline: 0; border-top: 1px solid var(--border) }
+.gridline span { right: calc(100% + 0.4rem); translate: 0 -50%; color: var(--muted-foreground); white-space: nowrap }
+.level { inset-inline: 0; margin-bottom: -1px; border-top: 2px dashed var(--foreground); pointer-events: none }
+
+.band { inset-block: 0; container-type: inline-size }
+.band:hover { background: color-mix(in srgb, var(--tone) 8%, transparent) }
+.block, .excess { inset-inline: 0; background: var(--tone); box-shadow: inset -1px 0 var(--card) }
+.block { bottom: 0; background: color-mix(in srgb, var(--tone) 76%, var(--card)) }
+.excess { opacity: 0 }
+.stage-remainder .block { background: color-mix(in srgb, var(--tone) 18%, var(--card)) }
+.stage-remainder .excess { opacity: 1 }
+.unknown .block {
+  background: repeating-linear-gradient(135deg, var(--muted-foreground) 0 1px, transparent 1px 6px);
+}
+.unknown .value { margin-bottom: -5rem; color: var(--foreground) }
+
+/* A label turns on its side when its block is narrow, and goes when there's no room at all. */
+.value, .ages { left: 50%; translate: -50% 0; white-space: nowrap }
+.value { z-index: 1; margin-bottom: 0.2rem; background: var(--card); color: var(--tone); font-weight: 600 }
+.ages { top: calc(100% + 0.35rem); max-inline-size: 100%; overflow: hidden; text-overflow: ellipsis }
+@container (width < 2.05rem) {
+  .value, .ages { writing-mode: vertical-rl; rotate: 180deg }
+  .ages { max-inline-size: 2.2rem }
+}
+@container (width < 0.45rem) { .value, .ages { visibility: hidden } }
+
+@media (prefers-reduced-motion: no-preference) {
+  .band, .block, .excess, .value, .level {
+    transition: 0.6s ease-in-out;
+    transition-property: left, width, height, bottom, opacity, background-color;
+  }
+}

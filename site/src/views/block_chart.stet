@@ -1,0 +1,113 @@
+// The block chart, which goes in three stages from the raw rates to the gap that remains.
+import widgets/tabs
+import ../charts/axis { Axis, on_scale }
+import ../charts/blocks { Block, excess_area, lay_out, rate_axis }
+import ../rules/analysis { Analysis }
+import ../rules/bands { Side }
+import ../rules/figures { percent }
+
+table Stage | title: Str     | measure: Str {
+  raw       | "As they are"  | "raw rate"
+  adjusted  | "Same age mix" | "adjusted rate"
+  remainder | "What remains" | "solid area"
+}
+
+table caption(stage: Stage) -> Str {
+  :raw       => "Level a region’s blocks out, and they reach the dashed line: its raw rate."
+  :adjusted  => "Both now have the reference’s widths. No height has changed."
+  :remainder => "Solid is where a region is the higher. One solid area less the other is the rate part."
+}
+
+pub view BlockChart(analysis: Analysis) {
+  var stage = Stage.raw
+  live scale = rate_axis(analysis.study)
+
+  <section class="panel" aria-labelledby="blocks-title">
+    <header class="panel-head">
+      <hgroup>
+        <h2 id="blocks-title">"Each band as a block"</h2>
+        <p>"Width is share of people. Height is admissions per 1,000."</p>
+      </hgroup>
+      <tabs.Tabs
+        id="stage"
+        aria-label="Age mix"
+        items={Stage.all}
+        selected={@stage}
+        on.select={@stage = value}
+      >
+        view label(tab) { {tab.title} }
+      </tabs.Tabs>
+    </header>
+    <tabs.Panel id="stage" class="chart">
+      <div class="plots stage-{@stage.name}">
+        for side in Side.all {
+          <Plot analysis={analysis} side={side} stage={@stage} scale={@scale}/>
+        }
+      </div>
+      <p class="caption">{caption(@stage)}</p>
+    </tabs.Panel>
+  </section>
+}
+
+view Plot(analysis: Analysis, side: Side, stage: Stage, scale: Axis) {
+  live laid_out = lay_out(analysis.study, side, if stage == :raw { :own } else { :reference })
+  live unknown = @laid_out.filter(block => block.rate is none).map(block => block.label)
+  live area = match stage {
+    :raw => some(analysis.comparison.rates(side).raw)
+    :adjusted => analysis.comparison.rates(side).adjusted
+    :remainder => excess_area(analysis.study, side)
+  }
+
+  <figure class="side-{side.name}">
+    <figcaption>
+      <b>{analysis.name(side)}</b> " · {stage.measure} {analysis.rate(@area)}"
+    </figcaption>
+    <div class="plot">
+      for tick in scale.ticks() {
+        <div class="gridline" aria-hidden="true" style.bottom="{tick.position}%">
+          <span>{tick.label}</span>
+        </div>
+      }
+      for block in @laid_out {
+        <BandBlock analysis={analysis} block={block} stage={stage} scale={scale}/>
+      }
+      if stage != :remainder and @area is some(rate) {
+        <div class="level" style.bottom="{scale.position(on_scale(rate))}%"></div>
+      }
+    </div>
+    if not @unknown.is_empty() {
+      <p class="unknown-note">"No people, so the rate is unknown: {@unknown.join(", ")}"</p>
+    }
+  </figure>
+}
+
+view BandBlock(analysis: Analysis, block: Block, stage: Stage, scale: Axis) {
+  live whose = if stage == :raw { "people" } else { "the reference" }
+  live description =
+    "{block.label}: {percent(block.share)} of {@whose}, rate {analysis.rate(block.rate)}"
+  live height = block.height(scale)
+  live excess = block.excess_height(scale)
+
+  <div
+    class="band"
+    class.unknown={block.rate is none}
+    role="img"
+    aria-label={@description}
+    data-tip={@description}
+    style.left="{block.left}%"
+    style.width="{block.width}%"
+  >
+    <div class="block" style.height="{@height}%"></div>
+    <div class="excess" style.bottom="{@height - @excess}%" style.height="{@excess}%"></div>
+    <span class="value" style.bottom="{@height}%">
+      if stage != :remainder and block.rate is not none {
+        {analysis.rate(block.rate)}
+      } else if block.lead is none {
+        "unknown"
+      } else if block.lead?.sign() == 1 {
+        {analysis.change(block.lead)}
+      }
+    </span>
+    <span class="ages">{block.label}</span>
+  </div>
+}
