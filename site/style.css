@@ -11,6 +11,8 @@
 /* Each region, and each part of the gap, has one color wherever it's drawn. */
 .side-first { --tone: light-dark(#0b6e75, #56c4c9) }
 .side-second { --tone: light-dark(#a84a10, #f3a261) }
+.part-age { --tone: light-dark(#6546b8, #b7a2f5) }
+.part-rate { --tone: light-dark(#2d3440, #d5dae3) }
 .side-first, .side-second { --tone-wash: color-mix(in srgb, var(--tone) 9%, var(--card)) }
 
 html, body { background: var(--paper); font-variant-numeric: tabular-nums }

@@ -2,6 +2,7 @@ import widgets/tooltips
 import ./rules/examples { Example }
 import ./views/block_chart { BlockChart }
 import ./views/blocked { Blocked }
+import ./views/bridge_chart { BridgeChart }
 import ./views/editor { Editor }
 import ./views/summary { Summary }
 import ./workbook
@@ -23,6 +24,7 @@ view Page() {
           :ready(analysis) => {
             <Summary analysis={analysis}/>
             <BlockChart analysis={analysis}/>
+            <BridgeChart analysis={analysis}/>
           }
         }
       </div>

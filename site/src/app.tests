@@ -24,3 +24,18 @@ test "each example shows what its name says" {
   expect tab.texts(css(".region dd")) == ["155.3", "119.3", "96.1", "unknown"]
   expect tab.texts(css(".examples [aria-pressed=true]")) == ["An empty band"]
 }
+
+test "the parts add up to the gap, and the page says when rounding hides that" {
+  tab = open_tab("/")
+  expect tab.texts(css(".parts h3, .parts dd")) == ["The gap of 30.0", "+57.9", "−27.9"]
+  expect tab.texts(css(".arithmetic"))
+    == ["The age part (+57.9) and the rate part (−27.9) add up exactly to the raw gap (+30.0)."]
+
+  // The parts are now 57.853… and −27.803…, and the gap is 30.05. With one admission fewer, they're
+  // 57.855, −27.81 and 30.045.
+  tab.type("Seacliff admissions, 0–14", "1450")
+  expect not tab.has_text(css(".arithmetic"), "before rounding")
+  tab.type("Seacliff admissions, 0–14", "1449")
+  expect tab.texts(css(".parts h3, .parts dd")) == ["The gap of 30.0", "+57.9", "−27.8"]
+  expect tab.has_text(css(".arithmetic"), "before rounding")
+}

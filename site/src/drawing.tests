@@ -76,3 +76,47 @@ test "a band with no people is drawn as unknown, and one with no admissions as z
   expect tab.texts(css(".side-second .value")).last() == "0.0"
   expect tab.count(css(".band.unknown, .unknown-note")) == 0
 }
+
+// Where each bar of the bridge begins and ends, read against two of its ticks.
+fn bars(tab: BrowserTab, low: Int, high: Int) -> List<(Int, Int)> {
+  origin = tab.bounding_box(css(".tick", text: "{low}")).x
+  scale = F64(high - low) / (tab.bounding_box(css(".tick", text: "{high}")).x - origin)
+  tab.bounding_boxes(css(".bar")).map(box => {
+    left = F64(low) + (box.x - origin) * scale
+    (nearest(left), nearest(left + box.width * scale))
+  })
+}
+
+fn steps(tab: BrowserTab) -> List<Text> {
+  (labels, amounts) = (tab.texts(css(".step-label")), tab.texts(css(".amount")))
+  List.filled_by(labels.size, index => "{labels[index]} {amounts[index]}")
+}
+
+test "the bridge leads from one raw rate to the other" {
+  tab = open_still_tab()
+  expect steps(tab)
+    == ["Millbrook, raw 125.3", "Age part +57.9", "Rate part −27.9", "Seacliff, raw 155.3"]
+  expect bars(tab, 100, 200) == [(100, 125), (125, 183), (155, 183), (100, 155)]
+  expect tab.texts(css(".falling .step-label")) == ["Rate part"]
+  expect tab.is_visible("Admissions per 1,000 people. The axis doesn’t start at zero.")
+
+  tab.click("Show every step")
+  expect steps(tab) == [
+    "Millbrook, raw 125.3", "To the reference’s ages +31.5", "Millbrook, adjusted 156.8",
+    "Rate in 0–14 −1.9", "Rate in 15–44 −5.3", "Rate in 45–64 −7.8", "Rate in 65–79 −8.0",
+    "Rate in 80+ −4.9", "Seacliff, adjusted 128.9", "To Seacliff’s ages +26.4",
+    "Seacliff, raw 155.3",
+  ]
+  expect bars(tab, 120, 160) == [
+    (110, 125), (125, 157), (110, 157), (155, 157), (150, 155), (142, 150), (134, 142),
+    (129, 134), (110, 129), (129, 155), (110, 155),
+  ]
+}
+
+test "the bridge starts from whichever region is lower, and doesn't guess at an unknown split" {
+  tab = open_tab("/")
+  tab.click("An empty band")
+  tab.type("Newtown admissions, 0–14", "1168")
+  expect steps(tab) == ["Seacliff, raw 155.3", "Gap, split unknown +40.8", "Newtown, raw 196.1"]
+  expect tab.texts(css(".parts dd")) == ["unknown", "unknown"]
+}

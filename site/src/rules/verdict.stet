@@ -1,6 +1,7 @@
 // The answer to the analyst's question, in words.
 import ./analysis { Analysis }
 import ./comparison { Comparison }
+import ./figures { adds_up_as_shown }
 
 pub table Verdict | headline: Str {
   reversed        | "The order reverses"
@@ -69,4 +70,14 @@ fn adjusted_clause(analysis: Analysis) -> Text {
     1 => "{name} has {amount} more"
     else => "{name} has {amount} fewer"
   }
+}
+
+pub fn arithmetic(analysis: Analysis) -> Text {
+  gap = analysis.comparison.gap
+  split = analysis.comparison.split
+    else return "The raw gap is {analysis.change(gap)}. Its age part and rate part are unknown."
+  sum = "The age part ({analysis.change(split.age_part)}) and the rate part "
+    + "({analysis.change(split.rate_part)}) add up exactly to the raw gap ({analysis.change(gap)})"
+  if adds_up_as_shown([split.age_part, split.rate_part], gap, analysis.places) { return "{sum}." }
+  "{sum} before rounding. The rounded figures differ in the last digit."
 }

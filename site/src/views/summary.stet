@@ -17,6 +17,7 @@ pub view Summary(analysis: Analysis) {
     </div>
     <div class="regions">
       for side in Side.all { <RegionRates analysis={analysis} side={side}/> }
+      <GapParts analysis={analysis}/>
     </div>
   </section>
 }
@@ -29,6 +30,18 @@ view RegionRates(analysis: Analysis, side: Side) {
     <dl>
       <div><dt>"Raw, per 1,000"</dt><dd>{analysis.rate(@rates.raw)}</dd></div>
       <div><dt>"Age-adjusted"</dt><dd>{analysis.rate(@rates.adjusted)}</dd></div>
+    </dl>
+  </div>
+}
+
+view GapParts(analysis: Analysis) {
+  live split = analysis.comparison.split
+
+  <div class="parts">
+    <h3>"The gap of {analysis.rate(analysis.comparison.gap)}"</h3>
+    <dl>
+      <div class="part-age"><dt>"Age part"</dt><dd>{analysis.change(@split?.age_part)}</dd></div>
+      <div class="part-rate"><dt>"Rate part"</dt><dd>{analysis.change(@split?.rate_part)}</dd></div>
     </dl>
   </div>
 }
