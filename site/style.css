@@ -14,6 +14,7 @@
 .part-age { --tone: light-dark(#6546b8, #b7a2f5) }
 .part-rate { --tone: light-dark(#2d3440, #d5dae3) }
 .side-first, .side-second { --tone-wash: color-mix(in srgb, var(--tone) 9%, var(--card)) }
+.reversal { color: var(--reversal) }
 
 html, body { background: var(--paper); font-variant-numeric: tabular-nums }
 h1 { font-size: clamp(1.9rem, 4vw, 2.6rem); line-height: 1.1 }

@@ -4,6 +4,7 @@ import ./views/block_chart { BlockChart }
 import ./views/blocked { Blocked }
 import ./views/bridge_chart { BridgeChart }
 import ./views/editor { Editor }
+import ./views/reference_table { ReferenceTable }
 import ./views/summary { Summary }
 import ./workbook
 
@@ -25,6 +26,7 @@ view Page() {
             <Summary analysis={analysis}/>
             <BlockChart analysis={analysis}/>
             <BridgeChart analysis={analysis}/>
+            <ReferenceTable/>
           }
         }
       </div>

@@ -39,3 +39,24 @@ test "the parts add up to the gap, and the page says when rounding hides that" {
   expect tab.texts(css(".parts h3, .parts dd")) == ["The gap of 30.0", "+57.9", "−27.8"]
   expect tab.has_text(css(".arithmetic"), "before rounding")
 }
+
+test "each reference's split is listed, and can be chosen from the list" {
+  tab = open_tab("/")
+  expect tab.texts(css(".references td:nth-child(2)"))
+    == ["+57.9", "+55.7", "+62.9", "+52.8", "+56.3", "+50.4", "+52.8"]
+  expect tab.texts(css(".references td:nth-child(3)"))
+    == ["−27.9", "−25.7", "−32.9", "−22.8", "−26.3", "−20.4", "−22.8"]
+  expect tab.count(css(".references .reversal")) == 7
+  tab.click(css(".references label", text: "Millbrook’s population"))
+  expect tab.value("Reference population") == "second"
+  expect tab.texts(css(".parts dd")) == ["+52.8", "−22.8"]
+}
+
+test "a reversal that only another reference would show is pointed out too" {
+  tab = open_tab("/")
+  expect tab.count(css(".warning-line")) == 0
+  tab.type("Seacliff admissions, 15–44", "8320")
+  expect tab.texts(css(".finding h2")) == ["It’s mostly age mix"]
+  expect tab.texts(css(".warning-line"))
+    == ["The choice of reference matters here. The order reverses with: Seacliff’s population."]
+}

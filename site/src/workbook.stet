@@ -1,4 +1,5 @@
 // The page's state: the sheet that's open, and the ways to change it.
+import ./rules/alternatives { try_references }
 import ./rules/analysis { analyze }
 import ./rules/bands { Side }
 import ./rules/examples { Example }
@@ -7,6 +8,7 @@ import ./rules/sheet { Column, Reference, Sheet }
 
 pub var current = Example.reversal.sheet()
 pub live outcome = analyze(@current)
+pub live by_reference = try_references(@current)
 pub live bad_cells = reading.bad_cells(@current)
 
 pub fn open(next: Sheet) { @current = next }

@@ -3,6 +3,7 @@
 
 .finding h2 { display: flex; align-items: center; gap: 0.5rem; font-size: clamp(1.5rem, 4vw, 2rem) }
 .finding p { margin-top: 0.4rem; font-size: 1.125rem; line-height: 1.5 }
+.warning-line { display: grid; grid-template-columns: auto 1fr; align-items: center; gap: 0.5rem; font-weight: 600 }
 
 .regions { display: grid; grid-template-columns: repeat(auto-fit, minmax(14rem, 1fr)); gap: 0.75rem }
 .parts { --tone: var(--foreground); --tone-wash: var(--muted) }

@@ -1,8 +1,10 @@
 // The verdict, and the figures that it rests on.
 import icons { Icon }
+import ../rules/alternatives { reversal_warning }
 import ../rules/analysis { Analysis }
 import ../rules/bands { Side }
 import ../rules/verdict { explanation, verdict_on }
+import ../workbook
 
 pub view Summary(analysis: Analysis) {
   live finding = verdict_on(analysis.comparison)
@@ -15,6 +17,9 @@ pub view Summary(analysis: Analysis) {
       </h2>
       <p>{explanation(analysis)}</p>
     </div>
+    if reversal_warning(analysis.comparison, workbook.by_reference) is some(warning) {
+      <p class="reversal warning-line"><Icon name={icons.arrow_up_down}/>{warning}</p>
+    }
     <div class="regions">
       for side in Side.all { <RegionRates analysis={analysis} side={side}/> }
       <GapParts analysis={analysis}/>

@@ -1,0 +1,73 @@
+// The split under each reference, side by side.
+import fields
+import extra/data_table
+import ../rules/alternatives { Alternative }
+import ../rules/figures { places_for, signed }
+import ../rules/sheet { Reference }
+import ../rules/verdict { verdict_on }
+import ../workbook
+
+data Line {
+  reference: Reference,
+  name: Text,
+  age_part: Text,
+  rate_part: Text,
+  finding: Text,
+  is_reversed: Bool,
+}
+
+pub Line is fields.Fields
+
+fn line_for(alternative: Alternative) -> Line {
+  comparison = alternative.comparison
+  places = places_for(comparison)
+  Line {
+    reference: alternative.reference,
+    name: alternative.name,
+    age_part: signed(comparison.split?.age_part, places),
+    rate_part: signed(comparison.split?.rate_part, places),
+    finding: verdict_on(comparison).headline,
+    is_reversed: comparison.is_reversed,
+  }
+}
+
+pub view ReferenceTable() {
+  live columns = [
+    data_table.column("name", "Reference", sortable: false),
+    data_table.column("age_part", "Age part", sortable: false, numeric: true),
+    data_table.column("rate_part", "Rate part", sortable: false, numeric: true),
+    data_table.column("finding", "Finding", sortable: false),
+  ]
+  live table =
+    data_table.table(workbook.by_reference.map(line_for), line => line.reference.name, @columns)
+
+  <section class="panel references" aria-labelledby="references-title">
+    <header class="panel-head">
+      <hgroup>
+        <h2 id="references-title">"Does the reference matter?"</h2>
+        <p>"The same gap, split with each reference that fits your bands. Pick one to use it."</p>
+      </hgroup>
+    </header>
+    <data_table.Table table={@table} label="The split with each reference">
+      view cell(line, field) {
+        match field {
+          "name" => <Choice line={line}/>
+          "finding" if line.is_reversed => <strong class="reversal">{line.finding}</strong>
+          else => "{@table.cell_text(line, field)}"
+        }
+      }
+    </data_table.Table>
+  </section>
+}
+
+view Choice(line: Line) {
+  <label>
+    <input
+      type="radio"
+      name="reference"
+      checked={workbook.current.reference == line.reference}
+      on.change={workbook.choose(line.reference)}
+    />
+    {line.name}
+  </label>
+}
