@@ -60,3 +60,20 @@ test "a reversal that only another reference would show is pointed out too" {
   expect tab.texts(css(".warning-line"))
     == ["The choice of reference matters here. The order reverses with: Seacliff’s population."]
 }
+
+test "an empty band is named, and either remedy gives a split" {
+  tab = open_tab("/")
+  tab.click("An empty band")
+
+  // An unused row above the empty band mustn't shift the merge.
+  tab.click("Change band 0–14")
+  tab.click("Insert a band above")
+  expect tab.has_text(css(".empty-bands p"), "Newtown has nobody in 80+")
+  expect tab.count(css(".empty-bands button")) == 2
+
+  (remedy, parts) =
+    each(("Merge 65–79 and 80+", "+63.5 −4.3"), ("Switch to: Newtown’s population", "+72.1 −12.9"))
+  tab.click(remedy)
+  expect tab.texts(css(".parts dd")).join(" ") == parts
+  expect tab.count(css(".empty-bands")) == 0
+}

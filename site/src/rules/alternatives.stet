@@ -8,9 +8,10 @@ pub data Alternative { key reference: Reference, name: Text, comparison: Compari
 
 // A reference that doesn't fit the sheet is left out.
 pub fn try_references(sheet: Sheet) -> List<Alternative> {
-  var found = List<Alternative>()
+  var found = List<Alternative>(), trial = copy sheet
   for reference in Reference.all {
-    study = read_study(Sheet { ..sheet, reference }) catch _ { continue }
+    trial.reference = reference
+    study = read_study(trial) catch _ { continue }
     name = reference_name(sheet, reference)
     found.push(Alternative { reference, name, comparison: compare(study) })
   }

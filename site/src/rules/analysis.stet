@@ -3,6 +3,7 @@ import ./bands { Side, Study }
 import ./comparison { Comparison, compare }
 import ./figures { Places }
 import ./fraction { Fraction }
+import ./rates { lacks_rate }
 import ./reading { Obstacle, read_study }
 import ./sheet { Sheet }
 
@@ -24,3 +25,15 @@ pub fn Analysis.name(self, side: Side) -> Text { @sheet.name(side) }
 pub fn Analysis.rate(self, rate: read Fraction?) -> Text { figures.per_thousand(rate, @places) }
 
 pub fn Analysis.change(self, change: read Fraction?) -> Text { figures.signed(change, @places) }
+
+// The region and the sheet's row for each unknown rate that the reference needs.
+pub fn Analysis.missing_rates(self) -> List<(Side, Size)> {
+  var missing = List<(Side, Size)>()
+  for index, row in @sheet.used_rows() {
+    for side in Side.all {
+      if lacks_rate(@study, side, index) { missing.push((side, row)) }
+    }
+  }
+
+  missing
+}

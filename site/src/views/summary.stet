@@ -5,6 +5,7 @@ import ../rules/analysis { Analysis }
 import ../rules/bands { Side }
 import ../rules/verdict { explanation, verdict_on }
 import ../workbook
+import ./empty_bands { EmptyBands }
 
 pub view Summary(analysis: Analysis) {
   live finding = verdict_on(analysis.comparison)
@@ -20,6 +21,7 @@ pub view Summary(analysis: Analysis) {
     if reversal_warning(analysis.comparison, workbook.by_reference) is some(warning) {
       <p class="reversal warning-line"><Icon name={icons.arrow_up_down}/>{warning}</p>
     }
+    <EmptyBands analysis={analysis}/>
     <div class="regions">
       for side in Side.all { <RegionRates analysis={analysis} side={side}/> }
       <GapParts analysis={analysis}/>
