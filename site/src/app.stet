@@ -6,6 +6,7 @@ import ./views/bridge_chart { BridgeChart }
 import ./views/editor { Editor }
 import ./views/reference_table { ReferenceTable }
 import ./views/summary { Summary }
+import ./views/working { Working }
 import ./workbook
 
 view Page() {
@@ -27,6 +28,7 @@ view Page() {
             <BlockChart analysis={analysis}/>
             <BridgeChart analysis={analysis}/>
             <ReferenceTable/>
+            <Working analysis={analysis}/>
           }
         }
       </div>

@@ -77,3 +77,15 @@ test "an empty band is named, and either remedy gives a split" {
   expect tab.texts(css(".parts dd")).join(" ") == parts
   expect tab.count(css(".empty-bands")) == 0
 }
+
+test "the working has each band's shares and rates" {
+  tab = open_tab("/")
+  expect tab.has_text(css(".summary"), "±2.01 (95%), so it’s unlikely to be only noise.")
+  tab.click("An empty band")
+  expect tab.texts(css(".working th")) == [
+    "Ages", "Seacliff share", "Newtown share", "Reference share", "Seacliff rate", "Newtown rate",
+  ]
+  cells = tab.texts(css(".working td"))
+  expect cells[..6] == ["0–14", "12.0%", "24.0%", "18.0%", "60.0", "70.0"]
+  expect cells[24..] == ["80+", "11.0%", "0.0%", "5.5%", "420.0", "unknown"]
+}

@@ -3,6 +3,7 @@ import icons { Icon }
 import ../rules/alternatives { reversal_warning }
 import ../rules/analysis { Analysis }
 import ../rules/bands { Side }
+import ../rules/chance { chance_note }
 import ../rules/verdict { explanation, verdict_on }
 import ../workbook
 import ./empty_bands { EmptyBands }
@@ -26,6 +27,7 @@ pub view Summary(analysis: Analysis) {
       for side in Side.all { <RegionRates analysis={analysis} side={side}/> }
       <GapParts analysis={analysis}/>
     </div>
+    if chance_note(analysis) is some(note) { <p class="caption">{note}</p> }
   </section>
 }
 

@@ -1,0 +1,32 @@
+// How much of the rate part could be noise.
+import ./analysis { Analysis }
+import ./bands { Study }
+import ./rates { reference_share }
+
+// Half the width of a 95% interval, per person, taking admissions as independent Poisson counts.
+fn margin_of_error(study: Study) -> F64 {
+  var variance = 0.0
+  for index, band in study.bands {
+    share = reference_share(study, index).to_float()
+    for counts in [band.first, band.second] {
+      // Where there's a split, the reference gives an empty band no weight.
+      if counts.people == 0 { continue }
+      per_admission = share / F64(counts.people)
+
+      // Seeing no admissions doesn't make a rate certain, so it's as uncertain as seeing one.
+      variance += per_admission * per_admission * F64(max(counts.admissions, 1))
+    }
+  }
+
+  1.96 * variance.sqrt()
+}
+
+pub fn chance_note(analysis: Analysis) -> Text? {
+  rate_part = (try analysis.comparison.split).rate_part
+  margin = margin_of_error(analysis.study)
+  shown = (margin * 1000.0).to_fixed(analysis.places + 1).with_commas()
+  note = "Chance could move the rate part by about ±{shown} (95%)"
+  if rate_part.sign() == 0 { return "{note}." }
+  if rate_part.abs().to_float() <= margin { return "{note}, so it may be only noise." }
+  "{note}, so it’s unlikely to be only noise."
+}
