@@ -1,3 +1,4 @@
+import widgets/dialog
 import widgets/tooltips
 import ./rules/examples { Example }
 import ./views/block_chart { BlockChart }
@@ -6,11 +7,12 @@ import ./views/bridge_chart { BridgeChart }
 import ./views/editor { Editor }
 import ./views/reference_table { ReferenceTable }
 import ./views/summary { Summary }
+import ./views/toolbar { press_shortcut, replace_sheet }
 import ./views/working { Working }
 import ./workbook
 
 view Page() {
-  <div class="page">
+  <div class="page" on.keydown={press_shortcut(event)}>
     <header class="masthead">
       <hgroup>
         <h1>"Older, or actually sicker?"</h1>
@@ -33,6 +35,7 @@ view Page() {
         }
       </div>
     </main>
+    <dialog.ConfirmDialog/>
     <tooltips.Tooltips/>
   </div>
 }
@@ -44,7 +47,7 @@ view Examples() {
       <button
         class="small"
         aria-pressed={workbook.current.rows == example.sheet().rows}
-        on.click={workbook.open(example.sheet())}
+        on.click={await replace_sheet(example.sheet())}
       >
         {example.title}
       </button>

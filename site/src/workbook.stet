@@ -1,4 +1,6 @@
 // The page's state: the sheet that's open, and the ways to change it.
+import storage
+import extra/undo { History }
 import ./rules/alternatives { try_references }
 import ./rules/analysis { analyze }
 import ./rules/bands { Side }
@@ -6,21 +8,63 @@ import ./rules/examples { Example }
 import ./rules/reading
 import ./rules/sheet { Column, Reference, Sheet }
 
-pub var current = Example.reversal.sheet()
+type Field = name(Side) | cell(row: Size, column: Column)
+
+live saved = storage.slot("sheet", Example.reversal.sheet(), on.outside_change: follow_other_tab())
+
+// This is kept apart from what's saved, so that the page still works when it can't save.
+pub var current: Sheet = @saved.value
+var history = History<Sheet>.new(max_steps: 200)
+var typing_in: Field? = none
+
 pub live outcome = analyze(@current)
 pub live by_reference = try_references(@current)
 pub live bad_cells = reading.bad_cells(@current)
+pub live can_undo = @history.can_undo()
+pub live can_redo = @history.can_redo()
 
-pub fn open(next: Sheet) { @current = next }
+pub fn open(next: Sheet) { change(sheet => sheet = copy next) }
 
-pub fn set_cell(row: Size, column: Column, text: Str) { @current.rows[row].cell(column) = text }
+pub fn set_cell(row: Size, column: Column, text: Str) {
+  change(sheet => sheet.rows[row].cell(column) = text, field: :cell(row, column))
+}
 
-pub fn rename(side: Side, name: Str) { @current.rename(side, name) }
+pub fn rename(side: Side, name: Str) {
+  change(sheet => sheet.rename(side, name), field: :name(side))
+}
 
-pub fn choose(reference: Reference) { @current.reference = reference }
+pub fn choose(reference: Reference) { change(sheet => sheet.reference = reference) }
 
-pub fn insert_row(row: Size) { @current.insert_row(row) }
+pub fn insert_row(row: Size) { change(sheet => sheet.insert_row(row)) }
 
-pub fn remove_row(row: Size) { @current.remove_row(row) }
+pub fn remove_row(row: Size) { change(sheet => sheet.remove_row(row)) }
 
-pub fn merge(upper: Int) { @current.merge(upper) }
+pub fn merge(upper: Int) { change(sheet => sheet.merge(upper)) }
+
+pub fn step_back() {
+  @typing_in = none
+  if @history.undo(edit @current) { @saved.set(@current) }
+}
+
+pub fn step_forward() {
+  @typing_in = none
+  if @history.redo(edit @current) { @saved.set(@current) }
+}
+
+// A run of typing in one field is a single step to undo.
+fn change(make_change: fn(edit Sheet), field: Field? = none) {
+  var next = @current
+  make_change(edit next)
+  if next == @current { return }
+  if field is none or field != @typing_in { @history.record(@current) }
+  @typing_in = field
+  @current = next
+  @saved.set(@current)
+}
+
+// Undoing past this point would erase the other tab's work.
+fn follow_other_tab() {
+  @current = @saved.value
+  @typing_in = none
+  @history.clear()
+}

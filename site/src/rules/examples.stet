@@ -53,6 +53,12 @@ pub fn Example.sheet(self) -> Sheet {
 
 pub fn blank_sheet() -> Sheet { Sheet { rows: labels.map(label => Row { label }) } }
 
+// Whether nothing has been typed in a sheet. Its reference may have been changed.
+pub fn is_ready_made(sheet: Sheet) -> Bool {
+  typed = Sheet { ..sheet, reference: :average }
+  typed == blank_sheet() or Example.all.any(example => example.sheet() == typed)
+}
+
 fn side_by_side(first: Region, second: Region) -> Sheet {
   rows = List.filled_by(labels.size, index => Row {
     label: labels[index],

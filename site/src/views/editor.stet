@@ -1,11 +1,11 @@
 // Where the analyst names the regions, enters their figures and chooses a reference.
 import icons { Icon }
 import ../rules/bands { Side }
-import ../rules/examples { blank_sheet }
 import ../rules/sheet { Reference, max_rows }
 import ../rules/wording { reference_hint, reference_name }
 import ../workbook
 import ./entry_table { EntryTable, insert_band }
+import ./toolbar { Toolbar }
 
 pub view Editor() {
   live row_count = workbook.current.rows.size
@@ -13,7 +13,7 @@ pub view Editor() {
   <section class="panel editor" aria-labelledby="editor-title">
     <header class="row">
       <h2 id="editor-title">"Your figures"</h2>
-      <button class="ghost small end" on.click={workbook.open(blank_sheet())}>"Start blank"</button>
+      <Toolbar/>
     </header>
     <div class="names">
       <NameField side={:first} label="Region A" name={workbook.current.first_name}/>

@@ -1,0 +1,59 @@
+import test_tabs { css, open_tab, wait }
+
+with test_tabs
+
+test "a run of typing in one field is undone at once, and can be redone" {
+  tab = open_tab("/")
+  tab.type("Seacliff people, 0–14", "3")
+  tab.type("Seacliff people, 0–14", "30000")
+  tab.type("Region A", "Bay")
+  tab.click("Undo")
+  expect tab.value("Seacliff people, 0–14") == "30000"
+  tab.press_in("Seacliff people, 0–14", "ctrl+z")
+  expect tab.value("Seacliff people, 0–14") == "24,000" and tab.is_disabled("Undo")
+  tab.press("ctrl+shift+z")
+  tab.type("Seacliff people, 0–14", "5")
+  expect tab.is_disabled("Redo")
+  tab.press("ctrl+z")
+  expect tab.value("Seacliff people, 0–14") == "30000"
+}
+
+test "her own figures are only replaced once she agrees, and Undo brings them back" {
+  tab = open_tab("/")
+  tab.type("Region A", "Bay")
+  tab.click("Just older")
+  tab.click("Cancel")
+  expect tab.value("Region A") == "Bay"
+  tab.click("Start blank")
+  tab.click("Replace")
+  expect tab.value("Region A") == ""
+  tab.click("Undo")
+  tab.reload()
+  expect tab.value("Region A") == "Bay"
+}
+
+test "a half-filled sheet outlasts a reload" {
+  tab = open_tab("/")
+  tab.type("Reference population", "Your own reference")
+  tab.type("Reference, 80+", "1o")
+  tab.reload()
+  expect tab.value("Reference, 80+") == "1o"
+}
+
+test "two tabs keep each other's work" {
+  (first, second) = (open_tab("/"), open_tab("/"))
+  first.type("Region A", "Bay")
+  wait(1s)
+  second.type("Region B", "Hill")
+  wait(1s)
+  expect first.texts(css(".region h3")) == ["Bay", "Hill"] and first.is_disabled("Undo")
+}
+
+test "the page works when what's saved is damaged, and when it can't save" {
+  tab = open_tab("/")
+  tab.store(:local, "sheet", `{"rows":[]}`)
+  tab.reload()
+  tab.set_storage_full(true)
+  tab.type("Region A", "Bay")
+  expect tab.texts(css(".region h3")) == ["Bay", "Millbrook"]
+}
