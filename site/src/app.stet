@@ -1,4 +1,5 @@
 import widgets/dialog
+import widgets/toasts
 import widgets/tooltips
 import ./rules/examples { Example }
 import ./views/block_chart { BlockChart }
@@ -36,6 +37,7 @@ view Page() {
       </div>
     </main>
     <dialog.ConfirmDialog/>
+    <toasts.ToastList/>
     <tooltips.Tooltips/>
   </div>
 }

@@ -4,7 +4,7 @@ import ./numbers { read_amount, read_count }
 import ./sheet { Column, Row, Sheet, admissions_column, people_column }
 import ./standards { Misfit }
 
-pub type Fault = blank | not_a_count | not_an_amount | nobody_to_admit
+pub type Fault = blank | not_a_count | not_an_amount | nobody_to_admit | total
 
 pub data BadCell { row: Size, column: Column, fault: Fault }
 
@@ -47,7 +47,11 @@ pub fn bad_cells(sheet: Sheet) -> List<BadCell> {
 fn fault_in(row: Row, column: Column) -> Fault? {
   text = row.cell(column)
   match column {
-    :label => none
+    :label => if text.trim().lower_ascii() is "total" | "totals" | "all ages" {
+      :total
+    } else {
+      none
+    }
     _ if text.is_blank() => :blank
     :weight => if read_amount(text) is none { :not_an_amount } else { none }
     _ if read_count(text) is none => :not_a_count

@@ -43,6 +43,7 @@ table fault_advice(fault: Fault) -> Str {
   :not_a_count     => "enter a whole number of up to 12 digits, such as 12,500."
   :not_an_amount   => "enter a number with up to 6 decimals, such as 5,500 or 8.86."
   :nobody_to_admit => "a band with no people can’t have admissions."
+  :total           => "remove this row, or everyone would be counted twice."
 }
 
 fn misfit_advice(misfit: Misfit) -> Text {

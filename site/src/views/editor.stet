@@ -25,6 +25,7 @@ pub view Editor() {
         <Icon name={icons.plus}/>
         if @row_count == max_rows { "{max_rows} bands at most" } else { "Add a band" }
       </button>
+      <small class="muted end">"You can paste cells from a spreadsheet."</small>
     </div>
     <ReferenceField/>
   </section>

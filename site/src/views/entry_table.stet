@@ -5,6 +5,7 @@ import extra/data_table
 import widgets/menus
 import ../rules/sheet { Column, max_rows }
 import ../workbook
+import ./transfer { paste_cells }
 
 data Line { index: Size }
 pub Line is fields.Fields
@@ -62,6 +63,7 @@ view Cell(row: Size, column: Column) {
     autocomplete="off"
     value={entries.cell(column)}
     on.input={workbook.set_cell(row, column, value)}
+    on.paste={paste_cells(event, row, column)}
     on.keydown.enter={focus_cell(row + 1, column)}
     on.keydown.down.prevent={focus_cell(row + 1, column)}
     on.keydown.up.prevent={focus_cell(row - 1, column)}

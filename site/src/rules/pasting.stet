@@ -1,0 +1,42 @@
+// Puts a block of cells from a spreadsheet or a file into the sheet.
+import ./ages { read_ages }
+import ./sheet { Column, Sheet, max_rows }
+
+pub table Refusal | message: Str {
+  too_long        | "That would make more bands than the table holds. Group the ages more widely."
+  too_wide        | "That has more columns than there’s room for, from this cell to the right."
+}
+
+// Overwrites the cells that the block lies over, and adds rows as needed. It's all or nothing.
+pub fn paste(sheet: Sheet, top: Size, left: Column, block: [List<Text>]) -> Sheet {
+  columns = sheet.columns()
+  if top + block.size > max_rows { fail Refusal.too_long }
+  if block.any(cells => Int(left) + cells.size > columns.size) { fail Refusal.too_wide }
+
+  var pasted = sheet
+  for down, cells in block {
+    if top + down == pasted.rows.size { pasted.insert_row(top + down) }
+    for across, text in cells {
+      pasted.rows[top + down].cell(columns[Int(left) + across]) = one_line(text)
+    }
+  }
+
+  pasted
+}
+
+// A field can't show a line break, so it would hide one in a number that won't read.
+fn one_line(text: Str) -> Text { text.lines().join(" ").trim() }
+
+// This is strict, since a band that's mistaken for headings would be dropped.
+pub fn is_heading(cells: [Text]) -> Bool {
+  cells.size >= 5
+    and read_ages(cells[0]) is none
+    and cells[1] != cells[2]
+    and cells[1..].all(text => not starts_with_digit(text))
+}
+
+fn starts_with_digit(text: Str) -> Bool { text.trim().get(0)?.is_digit() else false }
+
+pub fn without_heading(block: [List<Text>]) -> [List<Text>] {
+  if block.size > 1 and is_heading(block[0]) { block[1..] } else { block }
+}
