@@ -26,3 +26,31 @@ test "a paste says what it left, is one step to undo, and is refused if it doesn
   tab.paste("Millbrook admissions, 15–44", "10\t1")
   expect tab.has_text(css(".toast[data-kind=error]"), "more columns") and tab.is_disabled("Undo")
 }
+
+test "a download can be opened again, and a file that isn't a sheet changes nothing" {
+  tab = open_tab("/")
+  tab.click("Download CSV")
+  text = tab.downloads()[0].text()
+  expect text.lines()[1] == `0–14,"24,000","1,440","100,000","7,200"`
+  tab.add_file("saved.csv", "text/csv", text.bytes)
+  tab.add_file("letter.txt", "text/plain", "Dear Ann".bytes)
+  tab.click("Just older")
+  tab.type(css("input[type=file]"), "letter.txt")
+  expect tab.has_text(css(".toast"), "wasn’t opened") and tab.value("Region B") == "Larkfield"
+  tab.type(css("input[type=file]"), "saved.csv")
+  expect tab.texts(css(".region h3")) == ["Seacliff", "Millbrook"]
+  expect tab.texts(css(".parts dd")) == ["+57.9", "−27.9"]
+}
+
+test "the copied finding points out the reversal, and names the reference" {
+  tab = open_tab("/")
+  tab.click("Copy finding")
+  expect tab.copied() == """
+    The order reverses. Seacliff has 30.0 more admissions per 1,000 people than Millbrook. Give both the same age mix, and Seacliff has 27.9 fewer.
+    Seacliff, per 1,000 people: raw 155.3, age-adjusted 128.9.
+    Millbrook, per 1,000 people: raw 125.3, age-adjusted 156.8.
+    Reference: Average of the two age mixes.
+    The age part (+57.9) and the rate part (−27.9) add up exactly to the raw gap (+30.0).
+    Chance could move the rate part by about ±2.01 (95%), so it’s unlikely to be only noise.
+    """
+}

@@ -1,4 +1,5 @@
 // Puts a block of cells from a spreadsheet or a file into the sheet.
+import unicode
 import ./ages { read_ages }
 import ./sheet { Column, Sheet, max_rows }
 
@@ -32,10 +33,11 @@ pub fn is_heading(cells: [Text]) -> Bool {
   cells.size >= 5
     and read_ages(cells[0]) is none
     and cells[1] != cells[2]
-    and cells[1..].all(text => not starts_with_digit(text))
+    and cells[1..].all(text => has_words(text))
 }
 
-fn starts_with_digit(text: Str) -> Bool { text.trim().get(0)?.is_digit() else false }
+// A mistyped figure, such as "1.2k" or "n/a", may have a letter or two.
+fn has_words(text: Str) -> Bool { text.char_list().count(unicode.is_letter) > 2 }
 
 pub fn without_heading(block: [List<Text>]) -> [List<Text>] {
   if block.size > 1 and is_heading(block[0]) { block[1..] } else { block }

@@ -5,7 +5,7 @@ import ../rules/sheet { Reference, max_rows }
 import ../rules/wording { reference_hint, reference_name }
 import ../workbook
 import ./entry_table { EntryTable, insert_band }
-import ./toolbar { Toolbar }
+import ./toolbar { FileButtons, Toolbar }
 
 pub view Editor() {
   live row_count = workbook.current.rows.size
@@ -28,6 +28,7 @@ pub view Editor() {
       <small class="muted end">"You can paste cells from a spreadsheet."</small>
     </div>
     <ReferenceField/>
+    <FileButtons/>
   </section>
 }
 

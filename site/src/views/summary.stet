@@ -7,6 +7,7 @@ import ../rules/chance { chance_note }
 import ../rules/verdict { explanation, verdict_on }
 import ../workbook
 import ./empty_bands { EmptyBands }
+import ./transfer { copy_finding }
 
 pub view Summary(analysis: Analysis) {
   live finding = verdict_on(analysis.comparison)
@@ -27,7 +28,12 @@ pub view Summary(analysis: Analysis) {
       for side in Side.all { <RegionRates analysis={analysis} side={side}/> }
       <GapParts analysis={analysis}/>
     </div>
-    if chance_note(analysis) is some(note) { <p class="caption">{note}</p> }
+    <div class="row">
+      if chance_note(analysis) is some(note) { <p class="caption">{note}</p> }
+      <button class="small end" on.click={await copy_finding(analysis)}>
+        <Icon name={icons.clipboard}/>"Copy finding"
+      </button>
+    </div>
   </section>
 }
 

@@ -1,10 +1,12 @@
 // The commands that act on the whole sheet.
 import icons { Icon }
+import uploads
 import widgets/dialog
 import widgets/shortcuts
 import ../rules/examples { blank_sheet, is_ready_made }
 import ../rules/sheet { Sheet }
 import ../workbook
+import ./transfer { download, read_file }
 
 pub view Toolbar() {
   <div class="row end toolbar">
@@ -50,4 +52,25 @@ pub fn press_shortcut(event: KeyEvent) {
   }
 
   event.prevent_default()
+}
+
+pub view FileButtons() {
+  <div class="row toolbar">
+    <uploads.FileButton
+      class="small"
+      accept=".csv,.tsv,.txt"
+      multiple={false}
+      on.files={for file in value { open_file(file) }}
+    >
+      <Icon name={icons.folder_open}/>"Open CSV"
+    </uploads.FileButton>
+    <button class="small" on.click={download()}><Icon name={icons.download}/>"Download CSV"</button>
+    <small class="muted end">"Nothing leaves this browser."</small>
+  </div>
+}
+
+action open_file(file: File) {
+  queue if running
+
+  if await read_file(file) is some(opened) { await replace_sheet(opened) }
 }

@@ -1,9 +1,15 @@
 // Moves figures between the page and other programs.
 import extra/data_table/clipboard_text
 import widgets/toasts
+import ../rules/analysis { Analysis }
 import ../rules/pasting { paste, without_heading }
-import ../rules/sheet { Column }
+import ../rules/report { write_report }
+import ../rules/sheet { Column, Sheet, max_rows }
+import ../rules/sheet_file { from_csv, to_csv }
 import ../workbook
+
+// No sheet comes near this size, and a large file chosen by mistake would freeze the page.
+const max_file_bytes = 100_000
 
 pub fn paste_cells(event: TextEvent, row: Size, column: Column) {
   copied = clipboard_text.read(event.text)
@@ -20,4 +26,26 @@ pub fn paste_cells(event: TextEvent, row: Size, column: Column) {
   below = pasted.used_rows().count(used => used >= row + block.size)
   reminder = if below > 0 { ", and kept {below.with_noun("row", "rows")} below" } else { "" }
   toasts.show("Pasted {block.size.with_noun("row", "rows")}{reminder}.")
+}
+
+// Returns none, and says why, if the file doesn't hold a sheet.
+pub fn read_file(file: File) -> Sheet? {
+  text = if Files.size(file) <= max_file_bytes { await Files.read_text(file) } else { none }
+  if text is some(contents) and from_csv(contents) is some(opened) { return opened }
+  advice = "That file wasn’t opened. It has to be a UTF-8 CSV with up to {max_rows} bands, and "
+    + "the table’s columns: ages, then each region’s people and admissions."
+  toasts.show(advice, kind: :error, duration: 15s)
+  none
+}
+
+pub fn download() {
+  Files.download(Files.from_bytes("admissions.csv", "text/csv", to_csv(workbook.current)))
+}
+
+pub fn copy_finding(analysis: Analysis) {
+  if await Clipboard.write(write_report(analysis, workbook.by_reference)) {
+    toasts.show("Copied the finding.", kind: :success)
+  } else {
+    toasts.show("This browser wouldn’t copy it.", kind: :error)
+  }
 }

@@ -1,0 +1,40 @@
+// A sheet as a CSV file, whose columns are those of the table on the page.
+import csv
+import ./pasting { is_heading, paste }
+import ./sheet { Column, Reference, Row, Sheet }
+
+pub fn to_csv(sheet: Sheet) -> Text {
+  columns = sheet.columns()
+
+  // Without `:words`, a spreadsheet would turn the label 5-9 into a date.
+  var writer = csv.Writer.for_people(',', columns: [:words])
+  writer.write_row(columns.map(column => sheet.title(column)))
+  for row in sheet.rows { writer.write_row(columns.map(column => row.cell(column))) }
+
+  // Excel needs the byte-order mark to read the file as UTF-8.
+  "\u{feff}{writer.take_text()}"
+}
+
+// The headings are optional, and a sixth column is a custom reference.
+pub fn from_csv(text: Str) -> Sheet? {
+  separator = csv.guess_separator(text)
+  escaped = csv.rows(csv.repair(text, separator), separator) catch _ { return none }
+  lines = escaped.map(cells => cells.map(cell => csv.unescape_formula(cell)))
+  top = try lines.first()
+  if top.size < 5 { return none }
+
+  reference = if top.size == Column.all.size { Reference.custom } else { Reference.average }
+  var sheet = Sheet { rows: [Row {}], reference }
+  if is_heading(top) {
+    sheet.rename(:first, region_name(top[1]))
+    sheet.rename(:second, region_name(top[3]))
+  }
+
+  paste(sheet, 0, :label, lines[if is_heading(top) { 1 } else { 0 }..]) catch _ { return none }
+}
+
+// "North people" and "North Population" give "North", and a bare "People" gives no name.
+fn region_name(heading: Str) -> Text {
+  (name, some(word)) = heading.trim().cut_last(' ') else return ""
+  if word.lower_ascii() is "people" | "population" { name } else { "" }
+}

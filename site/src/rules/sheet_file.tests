@@ -1,0 +1,15 @@
+import ./helpers { row_of, sheet_of }
+
+test "a sheet reads back from its file" {
+  var sheet = sheet_of(["5-9|1,200|3|4|5|0.5", "=1+1|6||8|x|2"], reference: :custom)
+  sheet.rename(:first, each("North, \"Upper\"", "=Öland", "3rd District"))
+  expect from_csv(to_csv(sheet)) == sheet
+}
+
+expect from_csv("0-64;10;1;20;2\n65+;30;3;40;4")?.rows
+  == some([row_of("0-64|10|1|20|2"), row_of("65+|30|3|40|4")])
+
+expect from_csv("") is none
+expect from_csv("Dear Ann,\nHello") is none
+expect from_csv("a,1,2,3,4,5,6") is none
+expect from_csv("a,1,2,3,4\n".repeat(25)) is none
