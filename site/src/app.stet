@@ -2,14 +2,9 @@ import widgets/dialog
 import widgets/toasts
 import widgets/tooltips
 import ./rules/examples { Example }
-import ./views/block_chart { BlockChart }
-import ./views/blocked { Blocked }
-import ./views/bridge_chart { BridgeChart }
 import ./views/editor { Editor }
-import ./views/reference_table { ReferenceTable }
-import ./views/summary { Summary }
+import ./views/results { Results }
 import ./views/toolbar { press_shortcut, replace_sheet }
-import ./views/working { Working }
 import ./workbook
 
 view Page() {
@@ -23,18 +18,7 @@ view Page() {
     </header>
     <main class="workspace">
       <Editor/>
-      <div class="results">
-        match workbook.outcome {
-          :blocked(obstacle) => <Blocked obstacle={obstacle}/>
-          :ready(analysis) => {
-            <Summary analysis={analysis}/>
-            <BlockChart analysis={analysis}/>
-            <BridgeChart analysis={analysis}/>
-            <ReferenceTable/>
-            <Working analysis={analysis}/>
-          }
-        }
-      </div>
+      <Results/>
     </main>
     <dialog.ConfirmDialog/>
     <toasts.ToastList/>

@@ -24,16 +24,18 @@ test "an analyst enters her own figures from a blank sheet" {
   expect tab.texts(css(".finding h2")) == ["It’s mostly age mix"]
 }
 
-test "a mistake is marked, and no old answer shows until it's mended" {
+test "a mistake is marked, and the old answer is veiled until it's mended" {
   tab = open_tab("/")
+  tab.click("Same age mix")
   tab.type("Seacliff people, 0–14", "24.000")
   expect tab.attribute("Seacliff people, 0–14", "aria-invalid") == "true"
-  expect tab.count(css(".finding")) == 0
+  expect tab.count(css(".results:not([inert]) .finding")) == 0
   tab.type("Seacliff people, 0–14", "0")
   expect tab.texts(css(".blocked li"))
     == ["Seacliff admissions, 0–14: a band with no people can’t have admissions."]
   tab.type("Seacliff people, 0–14", "24000")
-  expect tab.count(css(".finding")) == 1
+  expect tab.count(css(".results:not([inert]) .finding")) == 1
+  expect tab.texts(css("[role=tab][aria-selected=true]")) == ["Same age mix"]
 }
 
 test "the reference changes the adjusted rates, and not the raw ones" {

@@ -1,7 +1,6 @@
 // The page's state: the sheet that's open, and the ways to change it.
 import storage
 import extra/undo { History }
-import ./rules/alternatives { try_references }
 import ./rules/analysis { analyze }
 import ./rules/bands { Side }
 import ./rules/examples { Example }
@@ -18,7 +17,6 @@ var history = History<Sheet>.new(max_steps: 200)
 var typing_in: Field? = none
 
 pub live outcome = analyze(@current)
-pub live by_reference = try_references(@current)
 pub live bad_cells = reading.bad_cells(@current)
 pub live can_undo = @history.can_undo()
 pub live can_redo = @history.can_redo()

@@ -4,7 +4,7 @@ import ./verdict { verdict_on }
 fn warning_for(reference: Reference) -> Text? {
   // North is 20 higher among the young and 20 lower among the old, and its raw rate is 56 higher.
   analysis = analysis_of(["Young|400|28|800|40", "Old|600|108|200|40"], reference: reference)
-  reversal_warning(analysis.comparison, try_references(analysis.sheet))
+  reversal_warning(analysis.comparison, analysis.alternatives)
 }
 
 expect warning_for(:average)

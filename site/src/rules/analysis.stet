@@ -1,4 +1,5 @@
 // All that the page works out from a sheet.
+import ./alternatives { Alternative, try_references }
 import ./bands { Side, Study }
 import ./comparison { Comparison, compare }
 import ./figures { Places }
@@ -7,14 +8,21 @@ import ./rates { lacks_rate }
 import ./reading { Obstacle, read_study }
 import ./sheet { Sheet }
 
-pub data Analysis { sheet: Sheet, study: Study, comparison: Comparison, places: Places }
+pub data Analysis {
+  sheet: Sheet,
+  study: Study,
+  comparison: Comparison,
+  alternatives: List<Alternative>,
+  places: Places,
+}
 
 pub type Outcome = ready(Analysis) | blocked(Obstacle)
 
 pub fn analyze(sheet: Sheet) -> Outcome {
   study = read_study(sheet) catch obstacle { return :blocked(obstacle) }
   comparison = compare(study)
-  :ready(Analysis { sheet, study, comparison, places: figures.places_for(comparison) })
+  places = figures.places_for(comparison)
+  :ready(Analysis { sheet, study, comparison, alternatives: try_references(sheet), places })
 }
 
 // The region with the higher raw rate, and then the other.

@@ -1,12 +1,12 @@
 // The finding as plain text, to paste into an email or a report.
-import ./alternatives { Alternative, reversal_warning }
+import ./alternatives { reversal_warning }
 import ./analysis { Analysis }
 import ./bands { Side }
 import ./chance { chance_note }
 import ./verdict { arithmetic, explanation, verdict_on }
 import ./wording { reference_name }
 
-pub fn write_report(analysis: Analysis, others: [Alternative]) -> Text {
+pub fn write_report(analysis: Analysis) -> Text {
   var lines: List<Text> = ["{verdict_on(analysis.comparison).headline}. {explanation(analysis)}"]
   for side in Side.all {
     rates = analysis.comparison.rates(side)
@@ -17,6 +17,9 @@ pub fn write_report(analysis: Analysis, others: [Alternative]) -> Text {
   lines.push("Reference: {reference_name(analysis.sheet, analysis.sheet.reference)}.")
   lines.push(arithmetic(analysis))
   if chance_note(analysis) is some(note) { lines.push(note) }
-  if reversal_warning(analysis.comparison, others) is some(warning) { lines.push(warning) }
+  if reversal_warning(analysis.comparison, analysis.alternatives) is some(warning) {
+    lines.push(warning)
+  }
+
   lines.join("\n")
 }

@@ -20,7 +20,7 @@ pub view EmptyBands(analysis: Analysis) {
           "Merge {analysis.sheet.label(upper)} and {analysis.sheet.label(upper + 1)}"
         </button>
       }
-      for other in workbook.by_reference {
+      for other in analysis.alternatives {
         if other.comparison.split is none { continue }
         <button on.click={workbook.choose(other.reference)}>"Switch to: {other.name}"</button>
       }

@@ -31,15 +31,14 @@ fn line_for(alternative: Alternative) -> Line {
   }
 }
 
-pub view ReferenceTable() {
+pub view ReferenceTable(choices: List<Alternative>) {
   live columns = [
     data_table.column("name", "Reference", sortable: false),
     data_table.column("age_part", "Age part", sortable: false, numeric: true),
     data_table.column("rate_part", "Rate part", sortable: false, numeric: true),
     data_table.column("finding", "Finding", sortable: false),
   ]
-  live table =
-    data_table.table(workbook.by_reference.map(line_for), line => line.reference.name, @columns)
+  live table = data_table.table(choices.map(line_for), line => line.reference.name, @columns)
 
   <section class="panel references" aria-labelledby="references-title">
     <header class="panel-head">

@@ -5,7 +5,6 @@ import ../rules/analysis { Analysis }
 import ../rules/bands { Side }
 import ../rules/chance { chance_note }
 import ../rules/verdict { explanation, verdict_on }
-import ../workbook
 import ./empty_bands { EmptyBands }
 import ./transfer { copy_finding }
 
@@ -20,7 +19,7 @@ pub view Summary(analysis: Analysis) {
       </h2>
       <p>{explanation(analysis)}</p>
     </div>
-    if reversal_warning(analysis.comparison, workbook.by_reference) is some(warning) {
+    if reversal_warning(analysis.comparison, analysis.alternatives) is some(warning) {
       <p class="reversal warning-line"><Icon name={icons.arrow_up_down}/>{warning}</p>
     }
     <EmptyBands analysis={analysis}/>

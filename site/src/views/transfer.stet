@@ -43,7 +43,7 @@ pub fn download() {
 }
 
 pub fn copy_finding(analysis: Analysis) {
-  if await Clipboard.write(write_report(analysis, workbook.by_reference)) {
+  if await Clipboard.write(write_report(analysis)) {
     toasts.show("Copied the finding.", kind: :success)
   } else {
     toasts.show("This browser wouldn’t copy it.", kind: :error)
