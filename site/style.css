@@ -29,15 +29,29 @@ h3 { font: 600 1rem var(--font-sans) }
 .examples span { margin-inline-end: 0.3rem }
 .examples button { border-radius: 2rem }
 .examples [aria-pressed="true"] { background: var(--foreground); color: var(--background) }
+.jump { flex-basis: 100% }
 
 .workspace, .results, .panel { display: grid; grid-template-columns: minmax(0, 1fr); gap: 1rem; align-items: start }
 .panel { padding: clamp(0.75rem, 2vw, 1.4rem); border: 1px solid var(--border); border-radius: 0.75rem; background: var(--card) }
+.panel tr { --row-background: var(--card) }
+.results th { background: var(--card); white-space: normal }
+.results th * { white-space: normal }
 .panel-head { display: flex; flex-wrap: wrap; align-items: start; justify-content: space-between; gap: 0.5rem 1rem }
 .panel-head p, .caption { color: var(--muted-foreground); font-size: 0.875rem }
 .chart { display: grid; grid-template-columns: minmax(0, 1fr); gap: 0.5rem; margin: 0; padding: 0; print-color-adjust: exact }
 
 /* On a wide screen, the figures stay in view beside whichever chart is being read. */
 @media screen and (min-width: 68rem) {
+  .jump { display: none }
   .workspace { grid-template-columns: clamp(30rem, 39%, 36rem) minmax(0, 1fr) }
-  .editor { position: sticky; top: 1rem; max-height: calc(100dvh - 2rem); overflow-y: auto; grid-auto-rows: max-content }
+  .editor { position: sticky; top: 1rem; max-height: calc(100dvh - 2rem); overflow-y: auto }
+  .editor { display: flex; flex-direction: column; align-items: stretch }
+  .editor > * { flex: none }
+  .editor > .entries:has(tr:nth-child(7)) { flex-shrink: 1; min-height: 16rem }
+}
+
+@media print {
+  html, body { background: none }
+  .examples, .jump, .page button:not([role="tab"]), .editor small { display: none }
+  .panel { break-inside: avoid }
 }

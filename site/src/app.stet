@@ -1,7 +1,9 @@
+import icons { Icon }
 import widgets/dialog
 import widgets/toasts
 import widgets/tooltips
 import ./rules/examples { Example }
+import ./rules/verdict { verdict_on }
 import ./views/editor { Editor }
 import ./views/results { Results }
 import ./views/toolbar { press_shortcut, replace_sheet }
@@ -15,6 +17,7 @@ view Page() {
         <p>"Split the gap between two regions’ admission rates into age mix and what remains."</p>
       </hgroup>
       <Examples/>
+      <JumpToResults/>
     </header>
     <main class="workspace">
       <Editor/>
@@ -39,4 +42,15 @@ view Examples() {
       </button>
     }
   </div>
+}
+
+// On a narrow screen the results are below the figures, so their headline is repeated at the top.
+view JumpToResults() {
+  <a class="button primary jump" href="#results">
+    match workbook.outcome {
+      :ready(analysis) => "Finding: {verdict_on(analysis.comparison).headline}"
+      :blocked(_) => "See what’s needed"
+    }
+    <Icon name={icons.arrow_down}/>
+  </a>
 }

@@ -120,3 +120,20 @@ test "the bridge starts from whichever region is lower, and doesn't guess at an 
   expect steps(tab) == ["Seacliff, raw 155.3", "Gap, split unknown +40.8", "Newtown, raw 196.1"]
   expect tab.texts(css(".parts dd")) == ["unknown", "unknown"]
 }
+
+test "the page fits a phone, and has the finding on its first screen" {
+  tab = open_still_tab()
+  tab.resize(360, 700)
+  tab.click("An empty band")
+  expect tab.bounding_box("Finding: This gap can’t be split yet").y < 600.0
+  tab.type("Region B", "Greater Northumberland and the Outlying Islands")
+  expect not tab.overflows_horizontally(css("html"))
+}
+
+test "the two plots stay level when one name is long" {
+  tab = open_still_tab()
+  tab.resize(1280, 800)
+  tab.type("Region B", "Greater Northumberland and the Outlying Islands")
+  plots = tab.bounding_boxes(css(".plot"))
+  expect plots[0].y == plots[1].y
+}

@@ -1,5 +1,7 @@
-.plots { display: grid; grid-template-columns: repeat(auto-fit, minmax(17rem, 1fr)); gap: 0.5rem 1.5rem }
-figure { min-width: 0; margin: 0 }
+.plots { display: grid; grid-template-columns: repeat(auto-fit, minmax(17rem, 1fr)); gap: 0 1.5rem }
+
+/* The two plots stay level with each other, even if only one caption wraps. */
+figure { display: grid; grid-template: subgrid / minmax(0, 1fr); grid-row: span 3; gap: 0; margin: 0 }
 figcaption { margin: 0; font-size: 0.95rem; overflow-wrap: anywhere }
 b { color: var(--tone) }
 .unknown-note { color: var(--warning); font-size: 0.8rem }
@@ -30,7 +32,8 @@ b { color: var(--tone) }
   .value, .ages { writing-mode: vertical-rl; rotate: 180deg }
   .ages { max-inline-size: 2.2rem }
 }
-@container (width < 0.45rem) { .value, .ages { visibility: hidden } }
+@container (width < 0.7rem) { .band:has(+ .band) span { visibility: hidden } }
+@container (width < 0.3rem) { .value, .ages { visibility: hidden } }
 
 @media (prefers-reduced-motion: no-preference) {
   .band, .block, .excess, .value, .level {

@@ -1,4 +1,4 @@
-.bridge { --labels: clamp(5.5rem, 22vw, 10.5rem); --amounts: 4.5rem; position: relative; padding-bottom: 1.4rem }
+.bridge { --labels: 11.5rem; --amounts: 4.5rem; position: relative; padding-bottom: 1.4rem }
 
 .ticks { position: absolute; inset: 0 var(--amounts) 1.4rem var(--labels) }
 .tick { position: absolute; inset-block: 0; border-left: 1px solid var(--border) }
@@ -13,6 +13,7 @@ li { display: grid; grid-template-columns: var(--labels) 1fr var(--amounts); ali
 .track { position: relative; align-self: stretch; min-height: 2.6rem }
 .bar { position: absolute; inset-block: 0.4rem; min-width: 2px; background: var(--tone) }
 .joint { position: absolute; top: 0.4rem; height: 100%; border-left: 1px solid var(--foreground) }
+ol:has(> :nth-child(15)) .part-rate .track { min-height: 1.7rem }
 li:last-child .joint { height: calc(100% - 0.8rem) }
 
 /* A step is an arrow, and a total fades out where the axis cuts it off. */
@@ -22,3 +23,9 @@ li:not(.total) .bar { clip-path: polygon(0 0, calc(100% - min(8px, 50%)) 0, 100%
 .cut .total .bar { mask-image: linear-gradient(to right, transparent, black min(3rem, 80%)) }
 .unsplit { --tone: var(--muted-foreground) }
 .unsplit .bar { background: repeating-linear-gradient(135deg, var(--tone) 0 1px, var(--muted) 1px 6px) }
+
+@media (max-width: 36rem) {
+  .bridge { --labels: 6.4rem; --amounts: 3.4rem }
+  .step-label { font-size: 0.78rem }
+  .amount { font-size: 0.95rem }
+}

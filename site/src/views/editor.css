@@ -2,3 +2,4 @@
 .names label { color: var(--tone) }
 .names input { width: 100%; min-width: 0; color: var(--foreground); background: var(--tone-wash) }
 .row { --gap: 0.25rem }
+select { width: 100%; min-width: 0 }

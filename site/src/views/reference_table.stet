@@ -21,19 +21,20 @@ pub Line is fields.Fields
 fn line_for(alternative: Alternative) -> Line {
   comparison = alternative.comparison
   places = places_for(comparison)
+  qualifier = if comparison.is_reversed and comparison.split is none { " even so" } else { "" }
   Line {
     reference: alternative.reference,
     name: alternative.name,
     age_part: signed(comparison.split?.age_part, places),
     rate_part: signed(comparison.split?.rate_part, places),
-    finding: verdict_on(comparison).headline,
+    finding: "{verdict_on(comparison).headline}{qualifier}",
     is_reversed: comparison.is_reversed,
   }
 }
 
 pub view ReferenceTable(choices: List<Alternative>) {
   live columns = [
-    data_table.column("name", "Reference", sortable: false),
+    data_table.column("name", "Reference", sortable: false, cell_class: "wrap"),
     data_table.column("age_part", "Age part", sortable: false, numeric: true),
     data_table.column("rate_part", "Rate part", sortable: false, numeric: true),
     data_table.column("finding", "Finding", sortable: false),
