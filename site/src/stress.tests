@@ -1,0 +1,64 @@
+// These tests give the page figures and steps that nobody chose.
+import json
+import test_tabs { css, open_blank_tab, open_tab }
+import ./rules/sheet { Row, Sheet }
+
+with test_tabs
+
+type Pick = Int where 0 <= it < 6
+type Picks = (Pick, Pick, Pick, Pick)
+
+const counts: List<Int> = [0, 1, 7, 5000, 999_999_999_998, 999_999_999_999]
+
+fn row_from(picks: Picks) -> Row {
+  Row {
+    first_people: "{counts[picks.0]}",
+    first_admissions: if picks.0 == 0 { "0" } else { "{counts[picks.1]}" },
+    second_people: "{counts[picks.2]}",
+    second_admissions: if picks.2 == 0 { "0" } else { "{counts[picks.3]}" },
+  }
+}
+
+test "extreme figures are drawn, and just the empty bands are unknown" (young: Picks, old: Picks) {
+  set_time_limit(120s)
+  tab = open_blank_tab()
+  tab.store(:local, "sheet", json.encode(Sheet { rows: [row_from(young), row_from(old)] }))
+  tab.visit("/")
+  if young.0 + old.0 == 0 or young.2 + old.2 == 0 {
+    expect tab.has_text(css(".blocked"), "has no people, so all of its rates are unknown.")
+    return
+  }
+
+  rates = tab.texts(css(".working td:nth-child(5), .working td:nth-child(6)"))
+  expect rates.map(rate => rate == "unknown")
+    == [young.0, young.2, old.0, old.2].map(pick => pick == 0)
+  expect tab.count(css(".plot")) == 2 and tab.count(css(".bridge .total")) == 2
+  if tab.is_visible("Show every step") {
+    tab.click("Show every step")
+    expect tab.count(css(".bridge .total")) == 4
+  }
+}
+
+test "the largest sheet is split exactly" {
+  set_time_limit(120s)
+  tab = open_tab("/")
+
+  // Every rate is a third in one region and a seventh in the other, so age can't matter.
+  lines = List.filled_by(24, index => {
+    (first, second) =
+      (333_333_333_333 - index * 7_654_321_987, 99_999_999_977 + index * 123_456_789)
+    "Group {index}\t{first * 3}\t{first}\t{second * 7}\t{second}"
+  })
+
+  tab.paste("Age band, 0–14", lines.join("\n"))
+  expect tab.texts(css(".finding h2")) == ["Age mix explains none of it"]
+  expect tab.texts(css(".parts dd")) == ["0.0", "+190.5"]
+  expect tab.is_disabled("24 bands at most")
+}
+
+test "random steps never break the page" {
+  set_time_limit(120s)
+  tab = open_tab("/")
+  tab.click(each("A reversal", "An empty band", "Start blank"))
+  tab.run_random_steps(40)
+}
