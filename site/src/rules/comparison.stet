@@ -101,11 +101,7 @@ proof fn differences_add_up(a: Ratio, b: Ratio, c: Ratio, d: Ratio) {
   claim are_equal(plus(minus(minus(a, b), minus(c, d)), minus(b, d)), minus(a, c))
 
   prove minus(minus(a, b), minus(c, d)) == minus(minus(a, c), minus(b, d))
-
-  adding_undoes_subtracting(minus(a, c), minus(b, d))
 }
-
-proof fn adding_undoes_subtracting(a: Ratio, b: Ratio) { claim are_equal(plus(minus(a, b), b), a) }
 
 spec fn exact_gap(study: Study, higher: Side) -> Ratio {
   minus(exact_raw_rate(study, higher), exact_raw_rate(study, higher.other()))

@@ -48,8 +48,10 @@ proof fn sums_stay_in_order(study: Study, side: Side, count: Int) {
       scaling_keeps_order(share, own_rate, other_rate)
       adding_keeps_order(own, other, times(share, own_rate), times(share, other_rate))
     } else if own_rate.bottom > 0 {
+      // The other region has nobody here, so the reference hasn't either, and the band adds zero.
       adding_zero_keeps_order(own, other, times(share, own_rate))
     } else if other_rate.bottom > 0 {
+      // The same holds the other way round.
       adding_zero_keeps_order(own, other, times(share, other_rate))
     }
   }
