@@ -89,3 +89,14 @@ test "the working has each band's shares and rates" {
   expect cells[..6] == ["0–14", "12.0%", "24.0%", "18.0%", "60.0", "70.0"]
   expect cells[24..] == ["80+", "11.0%", "0.0%", "5.5%", "420.0", "unknown"]
 }
+
+test "a reversal that's certain despite an unknown rate is pointed out" {
+  tab = open_tab("/")
+  tab.click("An empty band")
+
+  // Newtown's four known bands already come to 98.0, and all of Seacliff's to 91.4.
+  tab.type("Reference population", "WHO World Standard")
+  expect tab.texts(css(".finding h2")) == ["The order reverses"]
+  expect tab.has_text(css(".finding p"), "Seacliff has fewer, by an unknown amount.")
+  expect tab.texts(css(".region dd")) == ["155.3", "91.4", "96.1", "unknown"]
+}

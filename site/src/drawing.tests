@@ -57,6 +57,8 @@ test "with the same age mix, the widths change and the heights don't" {
   tab.click("What remains")
   tab.type("Seacliff admissions, 0–14", "2328")
   expect shapes(tab, "first", ".excess") == [(0, 16, 72, 97)]
+  leads = tab.texts(css(".value")).filter(text => not text.is_empty())
+  expect leads == ["+25.0", "+15.0", "+30.0", "+50.0", "+70.0"]
   expect shapes(tab, "second", ".excess")
     == [(16, 35, 70, 85), (51, 26, 110, 140), (77, 16, 230, 280), (93, 7, 420, 490)]
   expect tab.texts(css("figcaption"))
@@ -78,10 +80,10 @@ test "a band with no people is drawn as unknown, and one with no admissions as z
 }
 
 // Where each bar of the bridge begins and ends, read against two of its ticks.
-fn bars(tab: BrowserTab, low: Int, high: Int) -> List<(Int, Int)> {
+fn bars(tab: BrowserTab, low: Int, high: Int, kind: Str = ".bar") -> List<(Int, Int)> {
   origin = tab.bounding_box(css(".tick", text: "{low}")).x
   scale = F64(high - low) / (tab.bounding_box(css(".tick", text: "{high}")).x - origin)
-  tab.bounding_boxes(css(".bar")).map(box => {
+  tab.bounding_boxes(css(kind)).map(box => {
     left = F64(low) + (box.x - origin) * scale
     (nearest(left), nearest(left + box.width * scale))
   })
@@ -97,6 +99,7 @@ test "the bridge leads from one raw rate to the other" {
   expect steps(tab)
     == ["Millbrook, raw 125.3", "Age part +57.9", "Rate part −27.9", "Seacliff, raw 155.3"]
   expect bars(tab, 100, 200) == [(100, 125), (125, 183), (155, 183), (100, 155)]
+  expect bars(tab, 100, 200, kind: ".joint").map(joint => joint.0) == [125, 183, 155, 155]
   expect tab.texts(css(".falling .step-label")) == ["Rate part"]
   expect tab.is_visible("Admissions per 1,000 people. The axis doesn’t start at zero.")
 

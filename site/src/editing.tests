@@ -7,6 +7,7 @@ test "an analyst enters her own figures from a blank sheet" {
   tab.click("Start blank")
   expect tab.is_visible("Ready for your figures")
   tab.type("Region A", "North")
+  expect tab.texts(css(".entries th b")) == ["North", "Region B"]
   tab.type("North people, 15–44", "800")
   expect tab.texts(css(".blocked li")) == [
     "North admissions, 15–44: enter a number, or 0 for none.",

@@ -54,3 +54,10 @@ test "the copied finding points out the reversal, and names the reference" {
     Chance could move the rate part by about ±2.01 (95%), so it’s unlikely to be only noise.
     """
 }
+
+test "the copied finding has the warning about another reference" {
+  tab = open_tab("/")
+  tab.type("Seacliff admissions, 15–44", "8320")
+  tab.click("Copy finding")
+  expect tab.copied()?.ends_with("The order reverses with: Seacliff’s population.") == true
+}
