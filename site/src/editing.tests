@@ -39,6 +39,33 @@ test "a mistake is marked, and the old answer is veiled until it's mended" {
   expect tab.texts(css("[role=tab][aria-selected=true]")) == ["Same age mix"]
 }
 
+test "a band that overlaps another holds up the results, until its figures are cleared" {
+  tab = open_tab("/")
+  tab.click("Add a band")
+  tab.paste("Age band, Band 6", "65+\t68000\t19820\t60000\t19950")
+  expect tab.texts(css(".results:not([inert]) .finding h2")) == []
+  expect tab.texts(css(".blocked li")) == [
+    "Age band, 65+: this shares ages with 65–79, so people would be counted twice. "
+      + "Remove one of the two rows, or correct its label.",
+  ]
+  tab.paste("Seacliff people, 65+", "\t\t\t")
+  expect tab.value("Age band, 65+") == "65+"
+  expect tab.texts(css(".results:not([inert]) .finding h2")) == ["The order reverses"]
+}
+
+test "ranges may just meet, and a band that's the sum of the others is kept by its ages" {
+  tab = open_tab("/")
+  tab.click("Start blank")
+  lines = "0-15,100,5,200,12\n15-45,300,25,400,38\n45+,400,30,600,50"
+  tab.paste("Age band, 0–14", lines.replace(",", "\t"))
+  expect tab.texts(css(".finding h2, .parts dd")) == ["Age mix hides a wider gap", "−1.4", "+9.8"]
+  tab.type("Age band, 45+", "Older")
+  expect tab.texts(css(".blocked li")) == [
+    "Age band, Older: this row is the sum of the others, so everyone would be counted twice. "
+      + "Remove it, or if it’s a real band, keep it by labeling it with its ages, such as 45–64.",
+  ]
+}
+
 test "the reference changes the adjusted rates, and not the raw ones" {
   tab = open_tab("/")
   tab.type("Reference population", "Millbrook’s population")

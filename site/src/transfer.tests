@@ -2,6 +2,14 @@ import test_tabs { css, open_tab }
 
 with test_tabs
 
+const reversal_csv = """
+  0–14,24000,1440,100000,7200
+  15–44,52000,3640,220000,18700
+  45–64,56000,6160,120000,16800
+  65–79,46000,10580,45000,12600
+  80+,22000,9240,15000,7350
+  """
+
 test "a table is pasted without its headings, and its row of totals is caught" {
   tab = open_tab("/")
   tab.click("Start blank")
@@ -15,6 +23,21 @@ test "a table is pasted without its headings, and its row of totals is caught" {
   tab.click("Change band Total")
   tab.click("Remove")
   expect tab.texts(css(".region dd")) == ["80.0", "110.0", "150.0", "120.0"]
+}
+
+test "a pasted row of totals holds up the results, whatever it's called" {
+  (label, name) =
+    each(("Grand Total", "Grand Total"), ("All", "All"), ("Total:", "Total:"), ("", "Band 6"))
+  tab = open_tab("/")
+  tab.click("Start blank")
+  lines = "{reversal_csv}\n{label},200000,31060,500000,62650"
+  tab.paste("Age band, 0–14", lines.replace(",", "\t"))
+  expect tab.texts(css(".finding h2")) == []
+  expect tab.has_text(css(".blocked li"), "Age band, {name}: ")
+  expect tab.attribute("Age band, {name}", "aria-invalid") == "true"
+  tab.click("Change band {name}")
+  tab.click("Remove")
+  expect tab.texts(css(".finding h2, .parts dd")) == ["The order reverses", "+57.9", "−27.9"]
 }
 
 test "a paste says what it left, is one step to undo, and is refused if it doesn't fit" {
