@@ -16,6 +16,8 @@ pub fn read_ages(label: Str) -> AgeRange? {
   between(try read_age(first), try read_age(last else first))
 }
 
+pub fn says_under(label: Str) -> Bool { normalize(label).starts_with("<") }
+
 const spellings: List<(Text, Text)> = [
   ("aged", ""), ("ages", ""), ("age", ""), ("years", ""), ("year", ""),
   ("and over", "+"), ("and older", "+"), ("or older", "+"),

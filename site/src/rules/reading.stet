@@ -1,10 +1,11 @@
 // Turns a sheet into a study, or says what stands in the way.
 import ./bands { Band, Counts, Side, Study, Weight, total_people }
+import ./double_counts { DoubleCount, find_double_counts }
 import ./numbers { read_amount, read_count }
 import ./sheet { Column, Row, Sheet, admissions_column, people_column }
 import ./standards { Misfit }
 
-pub type Fault = blank | not_a_count | not_an_amount | nobody_to_admit | total
+pub type Fault = blank | not_a_count | not_an_amount | nobody_to_admit | counted_twice(DoubleCount)
 
 pub data BadCell { row: Size, column: Column, fault: Fault }
 
@@ -31,8 +32,10 @@ pub fn read_study(sheet: Sheet) -> Study fails Obstacle {
   Study { bands, weights }
 }
 
+// Rows that are counted twice come first, since the page only lists the first few faults.
 pub fn bad_cells(sheet: Sheet) -> List<BadCell> {
-  var bad = List<BadCell>()
+  var bad = find_double_counts(sheet)
+    .map(((row, how)) => BadCell { row, column: :label, fault: :counted_twice(how) })
   for row in sheet.used_rows() {
     for column in sheet.columns() {
       if fault_in(sheet.rows[row], column) is some(fault) {
@@ -47,11 +50,7 @@ pub fn bad_cells(sheet: Sheet) -> List<BadCell> {
 fn fault_in(row: Row, column: Column) -> Fault? {
   text = row.cell(column)
   match column {
-    :label => if text.trim().lower_ascii() is "total" | "totals" | "all ages" {
-      :total
-    } else {
-      none
-    }
+    :label => none
     _ if text.is_blank() => :blank
     :weight => if read_amount(text) is none { :not_an_amount } else { none }
     _ if read_count(text) is none => :not_a_count

@@ -38,3 +38,9 @@ test "each bad cell is found, and a blank isn't taken for a zero" {
   ]
   expect read_study(sheet) fails Obstacle.bad_cells(_)
 }
+
+test "a row that's counted twice is listed ahead of the cells that are still blank" {
+  sheet = sheet_of(["0–64|10|1|20|2", "65+|30|3|40|4", "All|40|4|60|6"], reference: :custom)
+  expect bad_cells(sheet).map(cell => cell.fault)
+    == [:counted_twice(:sum_of_others), :blank, :blank, :blank]
+}

@@ -38,12 +38,20 @@ fn cell_advice(sheet: Sheet, cell: BadCell) -> Text {
   "{sheet.title(cell.column)}, {sheet.label(cell.row)}: {fault_advice(cell.fault)}"
 }
 
-table fault_advice(fault: Fault) -> Str {
-  :blank           => "enter a number, or 0 for none."
-  :not_a_count     => "enter a whole number of up to 12 digits, such as 12,500."
-  :not_an_amount   => "enter a number with up to 6 decimals, such as 5,500 or 8.86."
-  :nobody_to_admit => "a band with no people can’t have admissions."
-  :total           => "remove this row, or everyone would be counted twice."
+fn fault_advice(fault: Fault) -> Text {
+  match fault {
+    :blank => "enter a number, or 0 for none."
+    :not_a_count => "enter a whole number of up to 12 digits, such as 12,500."
+    :not_an_amount => "enter a number with up to 6 decimals, such as 5,500 or 8.86."
+    :nobody_to_admit => "a band with no people can’t have admissions."
+    :counted_twice(:total) => "remove this row, or everyone would be counted twice."
+    :counted_twice(:sum_of_others) =>
+      "this row is the sum of the others, so everyone would be counted twice. "
+        + "Remove it, or if it’s a real band, keep it by labeling it with its ages, such as 45–64."
+    :counted_twice(:shares_ages(other)) =>
+      "this shares ages with {other}, so people would be counted twice. "
+        + "Remove one of the two rows, or correct its label."
+  }
 }
 
 fn misfit_advice(misfit: Misfit) -> Text {
