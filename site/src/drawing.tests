@@ -140,3 +140,22 @@ test "the two plots stay level when one name is long" {
   plots = tab.bounding_boxes(css(".plot"))
   expect plots[0].y == plots[1].y
 }
+
+fn paste_bands(tab: BrowserTab, count: Size) {
+  tab.paste("Age band, 0–14", List.filled_by(count, age => "{age}\t100\t5\t200\t8").join("\n"))
+}
+
+// The rows that aren't scrolled out of sight inside the table or its panel.
+fn count_rows_shown(tab: BrowserTab) -> Int {
+  frames = tab.bounding_boxes(css(".entries, .editor"))
+  tab.bounding_boxes(css(".entries td:first-child input")).count(field => {
+    frames.all(frame => frame.y <= field.y and field.y + field.height <= frame.y + frame.height)
+  })
+}
+
+test "all of 19 bands are shown on a laptop" {
+  tab = open_still_tab()
+  tab.resize(1280, 800)
+  paste_bands(tab, 19)
+  expect count_rows_shown(tab) == 19
+}
