@@ -159,3 +159,16 @@ test "all of 19 bands are shown on a laptop" {
   paste_bands(tab, 19)
   expect count_rows_shown(tab) == 19
 }
+
+test "every row is shown, however many there are and whatever the window's size" {
+  set_time_limit(120s)
+  tab = open_still_tab()
+  tab.click("Start blank")
+  for count in 6..=24 {
+    tab.click("Add a band")
+    for (width, height) in [(360, 700), (1100, 400), (1280, 580), (1920, 1080)] {
+      tab.resize(width, height)
+      expect count_rows_shown(tab) == count
+    }
+  }
+}
