@@ -40,14 +40,15 @@ h3 { font: 600 1rem var(--font-sans) }
 .panel-head p, .caption { color: var(--muted-foreground); font-size: 0.875rem }
 .chart { display: grid; grid-template-columns: minmax(0, 1fr); gap: 0.5rem; margin: 0; padding: 0; print-color-adjust: exact }
 
-/* On a wide screen, the figures stay in view beside whichever chart is being read. */
 @media screen and (min-width: 68rem) {
   .jump { display: none }
   .workspace { grid-template-columns: clamp(30rem, 39%, 36rem) minmax(0, 1fr) }
-  .editor { position: sticky; top: 1rem; max-height: calc(100dvh - 2rem); overflow-y: auto }
-  .editor { display: flex; flex-direction: column; align-items: stretch }
-  .editor > * { flex: none }
-  .editor > .entries:has(tr:nth-child(7)) { flex-shrink: 1; min-height: 16rem }
+}
+
+/* The figures stay in view beside whichever chart is being read, so long as every row fits.
+   Otherwise they scroll with the page, since a table that's cut off seems to end there. */
+@media screen and (min-width: 68rem) and (min-height: 36rem) {
+  .editor:not(:has(tr:nth-child(9))) { position: sticky; top: 1rem; max-height: calc(100dvh - 2rem); overflow-y: auto; grid-auto-rows: max-content }
 }
 
 @media print {
