@@ -1,4 +1,4 @@
-import test_tabs { css, open_tab }
+import test_tabs { BrowserTab, css, open_tab }
 
 with test_tabs
 
@@ -62,6 +62,51 @@ test "a download can be opened again, and a file that isn't a sheet changes noth
   expect tab.has_text(css(".toast"), "wasn’t opened") and tab.value("Region B") == "Larkfield"
   tab.type(css("input[type=file]"), "saved.csv")
   expect tab.texts(css(".region h3")) == ["Seacliff", "Millbrook"]
+  expect tab.texts(css(".parts dd")) == ["+57.9", "−27.9"]
+}
+
+type Route = file | paste
+
+fn bring_in(tab: BrowserTab, route: Route, csv: Str) {
+  match route {
+    :file => {
+      tab.add_file("figures.csv", "text/csv", csv.bytes)
+      tab.type(css("input[type=file]"), "figures.csv")
+    }
+    :paste => tab.paste("Age band, 0–14", csv.replace(",", "\t"))
+  }
+}
+
+fn expect_refused(tab: BrowserTab, heading: Str) {
+  toast = css(".toast[data-kind=error]")
+  expect tab.count(toast) == 1
+  expect tab.has_text(toast, "“{heading}”")
+  expect tab.has_text(
+    toast,
+    "ages, Region A people, Region A admissions, Region B people, Region B admissions",
+  )
+  expect tab.value("Seacliff people, 0–14") == "24,000" and tab.is_disabled("Undo")
+  expect tab.texts(css(".parts dd")) == ["+57.9", "−27.9"]
+}
+
+test "columns that are out of order are refused, and nothing changes" {
+  (headings, named) = each(
+    (
+      "Age, North admissions, North population, South admissions, South population",
+      "North admissions",
+    ),
+    ("Age, North people, South people, North admissions, South admissions", "South people"),
+  )
+  tab = open_tab("/")
+  bring_in(tab, each(Route.file, Route.paste), "{headings}\n{reversal_csv}")
+  expect_refused(tab, named)
+}
+
+test "headings that say both things, or neither, are read by position" {
+  tab = open_tab("/")
+  tab.click("Start blank")
+  headings = "Age, Population at risk of admission, Spells, Residents, Spells"
+  bring_in(tab, each(Route.file, Route.paste), "{headings}\n{reversal_csv}")
   expect tab.texts(css(".parts dd")) == ["+57.9", "−27.9"]
 }
 
