@@ -110,6 +110,46 @@ test "headings that say both things, or neither, are read by position" {
   expect tab.texts(css(".parts dd")) == ["+57.9", "−27.9"]
 }
 
+table Heading | words: Str                        | suits_people: Bool | suits_admissions: Bool {
+  people      | "PEOPLE"                          | true               | false
+  population  | "Mid-year Population"             | true               | false
+  admissions  | "ADMISSIONS"                      | false              | true
+  readmission | "Readmission count"               | false              | true
+  at_risk     | "Population at risk of admission" | true               | true
+  of_people   | "Admissions of people"            | true               | true
+  neither     | "Spells"                          | true               | true
+}
+
+// A cut begins at one of the four counts' columns, and has from one to four of them.
+type Layout = whole(Route) | under_names(Route) | cut(from: CountColumn, to: CountColumn)
+type CountColumn = Int where 0 <= it < 4
+
+test "a table is refused exactly when a heading doesn't suit the column that it falls on" (
+  drawn: (Heading, Heading, Heading, Heading),
+  layout: Layout,
+) {
+  set_time_limit(120s)
+  headings = [drawn.0, drawn.1, drawn.2, drawn.3]
+  (start, end) = if layout is :cut(a, b) { (min(a, b), max(a, b) + 1) } else { (0, 4) }
+  top = headings[start..end].map(heading => heading.words).join(",")
+  figures = ["9", "9", "9", "9"][start..end].join(",")
+  tab = open_tab("/")
+  fields = ["Seacliff people", "Seacliff admissions", "Millbrook people", "Millbrook admissions"]
+  match layout {
+    :whole(route) => bring_in(tab, route, "Age,{top}\n0–14,{figures}")
+    :under_names(route) => bring_in(tab, route, ",North,,South,\nAge,{top}\n0–14,{figures}")
+    :cut(_, _) => tab.paste("{fields[start]}, 0–14", "{top}\n{figures}".replace(",", "\t"))
+  }
+
+  for column in start..end {
+    heading = headings[column]
+    is_suited = if column % 2 == 0 { heading.suits_people } else { heading.suits_admissions }
+    if not is_suited { return expect_refused(tab, heading.words) }
+  }
+
+  expect tab.count(css(".toast[data-kind=error]")) == 0 and tab.is_enabled("Undo")
+}
+
 test "the copied finding points out the reversal, and names the reference" {
   tab = open_tab("/")
   tab.click("Copy finding")
