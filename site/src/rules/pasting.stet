@@ -1,6 +1,7 @@
 // Puts a block of cells from a spreadsheet or a file into the sheet.
 import unicode
 import ./ages { read_ages }
+import ./numbers { read_count }
 import ./sheet { Column, Sheet, max_rows }
 
 pub table Refusal | message: Str {
@@ -41,4 +42,46 @@ fn has_words(text: Str) -> Bool { text.char_list().count(unicode.is_letter) > 2 
 
 pub fn without_heading(block: [List<Text>]) -> [List<Text>] {
   if block.size > 1 and is_heading(block[0]) { block[1..] } else { block }
+}
+
+type Measure = people | admissions
+
+pub type MisplacedHeading { heading: Text, falls_on: Measure }
+
+pub fn MisplacedHeading.message(self) -> Text {
+  "The heading “{@heading}” falls on a column for {@falls_on.name}, so nothing was changed. "
+    + "The order has to be: ages, Region A people, Region A admissions, Region B people, "
+    + "Region B admissions."
+}
+
+// Refuses a block that would be read against its headings. This looks further than `is_heading`,
+// since headings may cover just a few columns, or take more than one line.
+pub fn check_headings(left: Column, block: [List<Text>]) {
+  for down, cells in block {
+    if down > 0 and cells.any(text => read_count(text) is not none) { continue }
+    for across, text in cells {
+      falls_on = measure_in(Column.all.get(Int(left) + across)) else continue
+      if measure_named_by(text) is some(named) and named != falls_on {
+        fail MisplacedHeading { heading: one_line(text), falls_on }
+      }
+    }
+  }
+}
+
+fn measure_in(column: Column?) -> Measure? {
+  match try column {
+    :first_people | :second_people => :people
+    :first_admissions | :second_admissions => :admissions
+    :label | :weight => none
+  }
+}
+
+// A heading that says both, such as "Population at risk of admission", could be either.
+fn measure_named_by(heading: Str) -> Measure? {
+  words = heading.lower_ascii()
+  match (words.contains("people") or words.contains("population"), words.contains("admission")) {
+    (true, false) => :people
+    (false, true) => :admissions
+    else => none
+  }
 }

@@ -13,3 +13,15 @@ expect is_heading(["Age", "People 2026", "Admissions", "People", "Admissions"])
 expect not is_heading(["Children", "1.200", "3.5", "1.100", "2.5"])
 expect not is_heading(["Children", "n/a", "n/a", "n/a", "n/a"])
 expect not is_heading(["n/a"])
+
+test "headings are checked only on the four counts' columns, and a line of figures has none" {
+  expect check_headings(:label, [
+    ["Age at admission", "A", "B", "C", "D", "Population", "Admissions"],
+  ]) succeeds
+  expect check_headings(:first_people, [["10", "1"], ["20", "2 people"]]) succeeds
+}
+
+expect check_headings(:first_people, [["2026", " North\npeople"]]) fails MisplacedHeading {
+  heading: "North people",
+  falls_on: :admissions,
+}

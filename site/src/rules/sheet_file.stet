@@ -1,6 +1,6 @@
 // A sheet as a CSV file, whose columns are those of the table on the page.
 import csv
-import ./pasting { is_heading, paste }
+import ./pasting { check_headings, is_heading, paste }
 import ./sheet { Column, Reference, Row, Sheet }
 
 pub fn to_csv(sheet: Sheet) -> Text {
@@ -15,13 +15,15 @@ pub fn to_csv(sheet: Sheet) -> Text {
   "\u{feff}{writer.take_text()}"
 }
 
-// The headings are optional, and a sixth column is a custom reference.
+// The headings are optional, and a sixth column is a custom reference. Returns none if the text
+// isn't a sheet, and fails if a heading is on the wrong column.
 pub fn from_csv(text: Str) -> Sheet? {
   separator = csv.guess_separator(text)
   escaped = csv.rows(csv.repair(text, separator), separator) catch _ { return none }
   lines = escaped.map(cells => cells.map(cell => csv.unescape_formula(cell)))
   top = try lines.first()
   if top.size < 5 { return none }
+  check_headings(:label, lines)
 
   reference = if top.size == Column.all.size { Reference.custom } else { Reference.average }
   var sheet = Sheet { rows: [Row {}], reference }

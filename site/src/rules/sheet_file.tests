@@ -2,7 +2,10 @@ import ./helpers { row_of, sheet_of }
 
 test "a sheet reads back from its file" {
   var sheet = sheet_of(["5-9|1,200|3|4|5|0.5", "=1+1|6||8|x|2"], reference: :custom)
-  sheet.rename(:first, each("North, \"Upper\"", "=Öland", "3rd District"))
+  sheet.rename(
+    :first,
+    each("North, \"Upper\"", "=Öland", "3rd District", "People’s Bay", "Admission Hill"),
+  )
   expect from_csv(to_csv(sheet)) == sheet
 }
 

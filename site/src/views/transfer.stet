@@ -2,7 +2,7 @@
 import extra/data_table/clipboard_text
 import widgets/toasts
 import ../rules/analysis { Analysis }
-import ../rules/pasting { paste, without_heading }
+import ../rules/pasting { check_headings, paste, without_heading }
 import ../rules/report { write_report }
 import ../rules/sheet { Column, Sheet, max_rows }
 import ../rules/sheet_file { from_csv, to_csv }
@@ -17,6 +17,7 @@ pub fn paste_cells(event: TextEvent, row: Size, column: Column) {
   // A single value is left for the field to take in the usual way.
   if copied.sum(cells => cells.size) <= 1 { return }
   event.prevent_default()
+  check_headings(column, copied) catch misplaced { return refuse(misplaced.message()) }
   block = without_heading(copied)
   pasted = paste(workbook.current, row, column, block) catch refusal {
     return toasts.show(refusal.message, kind: :error)
@@ -31,12 +32,22 @@ pub fn paste_cells(event: TextEvent, row: Size, column: Column) {
 // Returns none, and says why, if the file doesn't hold a sheet.
 pub fn read_file(file: File) -> Sheet? {
   text = if Files.size(file) <= max_file_bytes { await Files.read_text(file) } else { none }
-  if text is some(contents) and from_csv(contents) is some(opened) { return opened }
+  if text is some(contents) {
+    opened = from_csv(contents) catch misplaced {
+      refuse(misplaced.message())
+      return none
+    }
+
+    if opened is not none { return opened }
+  }
+
   advice = "That file wasn’t opened. It has to be a UTF-8 CSV with up to {max_rows} bands, and "
     + "the table’s columns: ages, then each region’s people and admissions."
-  toasts.show(advice, kind: :error, duration: 15s)
+  refuse(advice)
   none
 }
+
+fn refuse(advice: Str) { toasts.show(advice, kind: :error, duration: 15s) }
 
 pub fn download() {
   Files.download(Files.from_bytes("admissions.csv", "text/csv", to_csv(workbook.current)))
