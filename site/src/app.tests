@@ -1,4 +1,4 @@
-import test_tabs { css, open_tab }
+import test_tabs { BrowserTab, css, open_tab }
 
 with test_tabs
 
@@ -99,4 +99,56 @@ test "a reversal that's certain despite an unknown rate is pointed out" {
   expect tab.texts(css(".finding h2")) == ["The order reverses"]
   expect tab.has_text(css(".finding p"), "Seacliff has fewer, by an unknown amount.")
   expect tab.texts(css(".region dd")) == ["155.3", "91.4", "96.1", "unknown"]
+}
+
+fn open_with(lines: Str, reference: Str) -> BrowserTab {
+  tab = open_tab("/")
+  tab.click("Start blank")
+  tab.paste("Age band, 0–14", lines.replace(",", "\t"))
+  tab.type("Reference population", reference)
+  tab
+}
+
+test "a younger region's excess isn't put down to age" {
+  tab = open_with("0-64,76000,6080,150000,12000\n65+,24000,8640,50000,15000", "WHO World Standard")
+  expect tab.texts(css(".parts h3, .parts dd")) == ["The gap of 12.2", "+7.3", "+4.9"]
+  expect tab.texts(css(".finding h2")) == ["It depends on the reference"]
+  finding = "Region A has 12.2 more admissions per 1,000 people than Region B. "
+    + "Give both the same age mix, and Region A has 4.9 more. "
+    + "The regions’ difference in ages accounts for −2.5 of the gap. "
+    + "The rest of the age part, +9.8, comes from the choice of reference."
+  expect tab.texts(css(".finding p")) == [finding]
+  tab.click("Copy finding")
+  expect tab.copied()?.starts_with("It depends on the reference. {finding}\n") == true
+  tab.resize(390, 800)
+  expect tab.is_visible("Finding: It depends on the reference")
+}
+
+test "each line in the table of references has its own headline, whichever is chosen" {
+  chosen = each("WHO World Standard", "Average of the two age mixes")
+  tab = open_with("0-64,76000,6080,150000,12000\n65+,24000,8640,50000,15000", chosen)
+  expect tab.texts(css(".references td:nth-child(4)")) == [
+    "Age mix hides a wider gap", "Age mix hides a wider gap", "Age mix hides a wider gap",
+    "Age mix hides a wider gap", "It’s mostly higher rates", "It depends on the reference",
+    "It’s mostly higher rates",
+  ]
+}
+
+test "regions of the same ages owe nothing to age, and a reversal is still the headline" {
+  tab = open_with("0-64,75000,5400,150000,12000\n65+,25000,9000,50000,15000", "WHO World Standard")
+  expect tab.texts(css(".finding h2, .parts dd")) == ["The order reverses", "+11.4", "−2.4"]
+  expect tab.has_text(
+    css(".finding p"),
+    "ages accounts for 0.0 of the gap. The rest of the age part, +11.4,",
+  )
+  tab.type("Reference population", "US Standard (2000)")
+  expect tab.texts(css(".finding h2, .parts dd")) == ["It depends on the reference", "+8.4", "+0.6"]
+}
+
+test "a region that's just older has nothing put down to the reference" {
+  tab = open_tab("/")
+  tab.click("Just older")
+  tab.type("Reference population", "WHO World Standard")
+  expect tab.texts(css(".finding h2, .parts dd")) == ["It’s all age mix", "+49.1", "0.0"]
+  expect tab.texts(css(".finding p"))[0].ends_with("ages accounts for +49.1 of the gap.")
 }
