@@ -3,7 +3,7 @@ import widgets/dialog
 import widgets/toasts
 import widgets/tooltips
 import ./rules/examples { Example }
-import ./rules/verdict { verdict_on }
+import ./rules/verdict { chosen_verdict }
 import ./views/editor { Editor }
 import ./views/results { Results }
 import ./views/toolbar { press_shortcut, replace_sheet }
@@ -48,7 +48,7 @@ view Examples() {
 view JumpToResults() {
   <a class="button primary jump" href="#results">
     match workbook.outcome {
-      :ready(analysis) => "Finding: {verdict_on(analysis.comparison).headline}"
+      :ready(analysis) => "Finding: {chosen_verdict(analysis).headline}"
       :blocked(_) => "See what’s needed"
     }
     <Icon name={icons.arrow_down}/>

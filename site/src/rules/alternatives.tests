@@ -15,5 +15,6 @@ expect warning_for(:first)?.contains("doesn’t reverse with: Average of the two
 test "a reference that doesn't fit is left out, and one that needs an unknown rate isn't" {
   found = try_references(sheet_of(["Young|400|28|800|40", "Old|600|108|0|0"]))
   expect found.map(it => it.reference) == [:average, :pooled, :first, :second]
-  expect found.map(it => verdict_on(it.comparison)) == [:unknown, :unknown, :unknown, :mostly_age]
+  expect found.map(it => verdict_on(it.comparison, it.reference, none))
+    == [:unknown, :unknown, :unknown, :mostly_age]
 }

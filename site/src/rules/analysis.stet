@@ -34,6 +34,13 @@ pub fn Analysis.rate(self, rate: read Fraction?) -> Text { figures.per_thousand(
 
 pub fn Analysis.change(self, change: read Fraction?) -> Text { figures.signed(change, @places) }
 
+// What the regions' difference in ages accounts for: the age part under the average of their mixes.
+pub fn Analysis.own_ages_part(self) -> Fraction? {
+  average = @alternatives.first_where(other => other.reference == :average)
+    else panic("the average fits any sheet that another reference does")
+  average.comparison.split?.age_part
+}
+
 // The region and the sheet's row for each unknown rate that the reference needs.
 pub fn Analysis.missing_rates(self) -> List<(Side, Size)> {
   var missing = List<(Side, Size)>()

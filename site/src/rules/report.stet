@@ -3,11 +3,11 @@ import ./alternatives { reversal_warning }
 import ./analysis { Analysis }
 import ./bands { Side }
 import ./chance { chance_note }
-import ./verdict { arithmetic, explanation, verdict_on }
+import ./verdict { arithmetic, chosen_verdict, explanation }
 import ./wording { reference_name }
 
 pub fn write_report(analysis: Analysis) -> Text {
-  var lines: List<Text> = ["{verdict_on(analysis.comparison).headline}. {explanation(analysis)}"]
+  var lines: List<Text> = ["{chosen_verdict(analysis).headline}. {explanation(analysis)}"]
   for side in Side.all {
     rates = analysis.comparison.rates(side)
     (raw, adjusted) = (analysis.rate(rates.raw), analysis.rate(rates.adjusted))

@@ -2,6 +2,8 @@
 import ./analysis { Analysis }
 import ./comparison { Comparison }
 import ./figures { adds_up_as_shown }
+import ./fraction { Fraction, is_less, ratio, times }
+import ./sheet { Reference }
 
 pub table Verdict | headline: Str {
   reversed        | "The order reverses"
@@ -16,7 +18,15 @@ pub table Verdict | headline: Str {
   unknown         | "This gap can’t be split yet"
 }
 
-pub fn verdict_on(comparison: Comparison) -> Verdict {
+pub fn chosen_verdict(analysis: Analysis) -> Verdict {
+  verdict_on(analysis.comparison, analysis.sheet.reference, analysis.own_ages_part())
+}
+
+pub fn verdict_on(
+  comparison: Comparison,
+  reference: Reference,
+  own_ages_part: Fraction?,
+) -> Verdict {
   // A reversal is always the headline, whatever else is true of the figures.
   claim (result == :reversed) == comparison.is_reversed
 
@@ -24,6 +34,13 @@ pub fn verdict_on(comparison: Comparison) -> Verdict {
   claim if result is :only_age | :no_gap {
     comparison.split is some(split) and split.rate_part.value().top == 0
   }
+
+  // A standard, or the analyst's own reference, never gets age the blame for half of the gap or
+  // more when the regions' own ages account for less.
+  spec would_mislead = reference is :european | :world | :united_states | :custom
+    and own_ages_part is some(own)
+    and is_less(own.value(), times(ratio(1, 2), comparison.gap.value()))
+  claim if would_mislead { result is not :only_age | :mostly_age | :evenly_split }
 
   if comparison.is_reversed { return :reversed }
   split = comparison.split else return :unknown

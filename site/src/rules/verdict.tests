@@ -5,7 +5,7 @@ fn against_south(young: Str, old: Str) -> Analysis {
   analysis_of(["0–64|{young}|800|40", "65+|{old}|200|40"])
 }
 
-fn verdict_for(young: Str, old: Str) -> Verdict { verdict_on(against_south(young, old).comparison) }
+fn verdict_for(young: Str, old: Str) -> Verdict { chosen_verdict(against_south(young, old)) }
 
 expect verdict_for("400|16", "600|108") == :reversed
 expect verdict_for("400|20", "600|120") == :only_age
@@ -29,4 +29,49 @@ test "the explanation gives the gap before and after adjustment" {
     == "North has the same raw rate as South. "
       + "Give both the same age mix, and their rates are equal."
   expect explanation(against_south("400|40", "0|0")).ends_with("depends on a rate that’s unknown.")
+}
+
+type Few = Int where 1 <= it <= 4
+type SmallBand { people: (Few, Few), admissions: (Few, Few), weight: Few }
+
+// Kitagawa's sums, in whole numbers. Twelve is a multiple of any band's people.
+fn expected_headline(bands: [SmallBand], weights: [Int], is_outside: Bool) -> Str {
+  (total_a, total_b) = (bands.sum(band => band.people.0), bands.sum(band => band.people.1))
+  var gap = 0, own_ages = 0, rates = 0
+  for i, band in bands {
+    (share_a, rate_a) = (band.people.0 * total_b, band.admissions.0 * 12 / band.people.0)
+    (share_b, rate_b) = (band.people.1 * total_a, band.admissions.1 * 12 / band.people.1)
+    gap += (share_a * rate_a - share_b * rate_b) * weights.sum() * 2
+    own_ages += (share_a - share_b) * (rate_a + rate_b) * weights.sum()
+    rates += weights[i] * (rate_a - rate_b) * total_a * total_b * 2
+  }
+
+  if gap == 0 {
+    return if rates == 0 { "No gap, raw or adjusted" } else { "Equal raw rates hide a gap" }
+  }
+
+  if gap < 0 { (gap, own_ages, rates) = (-gap, -own_ages, -rates) }
+  if rates < 0 { return "The order reverses" }
+  if rates > gap { return "Age mix hides a wider gap" }
+  if rates == gap { return "Age mix explains none of it" }
+  if rates * 2 > gap { return "It’s mostly higher rates" }
+  if is_outside and own_ages * 2 < gap { return "It depends on the reference" }
+  if rates * 2 == gap { return "Half age mix, half higher rates" }
+  if rates > 0 { "It’s mostly age mix" } else { "It’s all age mix" }
+}
+
+test "every reference's headline follows from the textbook's sums" (
+  young: SmallBand,
+  old: SmallBand,
+) {
+  lines = [("0–64", young), ("65+", old)].map(((label, band)) => {
+    "{label}|{band.people.0}|{band.admissions.0}|{band.people.1}|{band.admissions.1}|{band.weight}"
+  })
+
+  for reference in Reference.all {
+    analysis = analysis_of([lines[0], lines[1]], reference: reference)
+    weights = analysis.study.weights.map(weight => Int(weight))
+    is_outside = reference is :european | :world | :united_states | :custom
+    expect chosen_verdict(analysis).headline == expected_headline([young, old], weights, is_outside)
+  }
 }

@@ -2,6 +2,7 @@
 import fields
 import extra/data_table
 import ../rules/alternatives { Alternative }
+import ../rules/analysis { Analysis }
 import ../rules/figures { places_for, signed }
 import ../rules/sheet { Reference }
 import ../rules/verdict { verdict_on }
@@ -18,28 +19,30 @@ data Line {
 
 pub Line is fields.Fields
 
-fn line_for(alternative: Alternative) -> Line {
+fn line_for(analysis: Analysis, alternative: Alternative) -> Line {
   comparison = alternative.comparison
   places = places_for(comparison)
+  finding = verdict_on(comparison, alternative.reference, analysis.own_ages_part())
   qualifier = if comparison.is_reversed and comparison.split is none { " even so" } else { "" }
   Line {
     reference: alternative.reference,
     name: alternative.name,
     age_part: signed(comparison.split?.age_part, places),
     rate_part: signed(comparison.split?.rate_part, places),
-    finding: "{verdict_on(comparison).headline}{qualifier}",
+    finding: "{finding.headline}{qualifier}",
     is_reversed: comparison.is_reversed,
   }
 }
 
-pub view ReferenceTable(choices: List<Alternative>) {
+pub view ReferenceTable(analysis: Analysis) {
   live columns = [
     data_table.column("name", "Reference", sortable: false, cell_class: "wrap"),
     data_table.column("age_part", "Age part", sortable: false, numeric: true),
     data_table.column("rate_part", "Rate part", sortable: false, numeric: true),
     data_table.column("finding", "Finding", sortable: false),
   ]
-  live table = data_table.table(choices.map(line_for), line => line.reference.name, @columns)
+  live lines = analysis.alternatives.map(alternative => line_for(analysis, alternative))
+  live table = data_table.table(@lines, line => line.reference.name, @columns)
 
   <section class="panel references" aria-labelledby="references-title">
     <header class="panel-head">

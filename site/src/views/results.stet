@@ -34,7 +34,7 @@ pub view Results() {
         <Summary analysis={analysis}/>
         <BlockChart analysis={analysis}/>
         <BridgeChart analysis={analysis}/>
-        <ReferenceTable choices={analysis.alternatives}/>
+        <ReferenceTable analysis={analysis}/>
         <Working analysis={analysis}/>
       </div>
     }

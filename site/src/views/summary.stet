@@ -4,12 +4,12 @@ import ../rules/alternatives { reversal_warning }
 import ../rules/analysis { Analysis }
 import ../rules/bands { Side }
 import ../rules/chance { chance_note }
-import ../rules/verdict { explanation, verdict_on }
+import ../rules/verdict { chosen_verdict, explanation }
 import ./empty_bands { EmptyBands }
 import ./transfer { copy_finding }
 
 pub view Summary(analysis: Analysis) {
-  live finding = verdict_on(analysis.comparison)
+  live finding = chosen_verdict(analysis)
 
   <section class="panel summary" class.reversed={@finding == :reversed} aria-label="Finding">
     <div class="finding" role="status">
