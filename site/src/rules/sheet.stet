@@ -11,6 +11,12 @@ pub const max_rows = 24
 pub type Reference = average | pooled | first | second | european | world | united_states | custom
 Reference is Json
 
+// Whether a reference's ages come from somewhere other than the two regions.
+pub table Reference.is_outside(self) -> Bool {
+  :average or :pooled or :first or :second         => false
+  :european or :world or :united_states or :custom => true
+}
+
 // The columns, from left to right. `weight` is only used with a custom reference.
 pub type Column =
   | label

@@ -10,6 +10,7 @@ pub table Verdict | headline: Str {
   only_age        | "It’s all age mix"
   mostly_age      | "It’s mostly age mix"
   evenly_split    | "Half age mix, half higher rates"
+  depends         | "It depends on the reference"
   mostly_rates    | "It’s mostly higher rates"
   only_rates      | "Age mix explains none of it"
   wider_gap       | "Age mix hides a wider gap"
@@ -35,17 +36,23 @@ pub fn verdict_on(
     comparison.split is some(split) and split.rate_part.value().top == 0
   }
 
-  // A standard, or the analyst's own reference, never gets age the blame for half of the gap or
-  // more when the regions' own ages account for less.
+  // With a standard or the analyst's own reference, no headline gives age half of the gap or more
+  // when the regions' own ages account for less.
   spec would_mislead = reference is :european | :world | :united_states | :custom
     and own_ages_part is some(own)
     and is_less(own.value(), times(ratio(1, 2), comparison.gap.value()))
   claim if would_mislead { result is not :only_age | :mostly_age | :evenly_split }
+  claim if result == :depends { would_mislead }
 
   if comparison.is_reversed { return :reversed }
   split = comparison.split else return :unknown
   (age, rate) = (split.age_part, split.rate_part)
-  by_signs(comparison.gap.sign(), rate.sign(), age.sign(), age.sub(rate).sign())
+  found = by_signs(comparison.gap.sign(), rate.sign(), age.sign(), age.sub(rate).sign())
+  is_overstated = found is :only_age | :mostly_age | :evenly_split
+    and reference.is_outside()
+    and own_ages_part is some(own)
+    and own.is_below(Fraction(1, 2).mul(comparison.gap))
+  if is_overstated { :depends } else { found }
 }
 
 table by_signs(gap: Int, rate_part: Int, age_part: Int, age_minus_rate: Int) -> Verdict {
@@ -60,7 +67,8 @@ table by_signs(gap: Int, rate_part: Int, age_part: Int, age_minus_rate: Int) -> 
 }
 
 pub fn explanation(analysis: Analysis) -> Text {
-  "{raw_sentence(analysis)} Give both the same age mix, and {adjusted_clause(analysis)}."
+  gaps = "{raw_sentence(analysis)} Give both the same age mix, and {adjusted_clause(analysis)}."
+  if own_ages_note(analysis) is some(note) { "{gaps} {note}" } else { gaps }
 }
 
 fn raw_sentence(analysis: Analysis) -> Text {
@@ -87,6 +95,19 @@ fn adjusted_clause(analysis: Analysis) -> Text {
     1 => "{name} has {amount} more"
     else => "{name} has {amount} fewer"
   }
+}
+
+// An outside reference can make an age part where the regions' ages don't differ at all.
+fn own_ages_note(analysis: Analysis) -> Text? {
+  if not analysis.sheet.reference.is_outside() { return none }
+  (age_part, own) = (try analysis.comparison.split?.age_part, try analysis.own_ages_part())
+  note = "The regions’ difference in ages accounts for {analysis.change(own)} of the gap."
+  if own.equals(age_part) { return note }
+  rest = age_part.sub(own)
+  both = "{note} The rest of the age part, {analysis.change(rest)}, "
+    + "comes from the choice of reference."
+  if adds_up_as_shown([own, rest], age_part, analysis.places) { return both }
+  "{both} The two add up to the age part before rounding."
 }
 
 pub fn arithmetic(analysis: Analysis) -> Text {

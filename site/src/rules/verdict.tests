@@ -31,6 +31,41 @@ test "the explanation gives the gap before and after adjustment" {
   expect explanation(against_south("400|40", "0|0")).ends_with("depends on a rate that’s unknown.")
 }
 
+test "an own-ages part of just half keeps its headline, and one a hair under doesn't" {
+  (admissions, expected) = each((156_000_000, Verdict.evenly_split), (156_000_001, Verdict.depends))
+  old = "65+|600000000|{admissions}|200|40"
+  expect chosen_verdict(analysis_of(["0–64|400000000|44000000|800|40", old], reference: :world))
+    == expected
+}
+
+test "her own reference can't make all, most or half of a gap out of equal ages" {
+  old = "65+|200|60|200|40|{each(0, 1, 2)}"
+  expect chosen_verdict(analysis_of(["0–64|800|40|800|40|18", old], reference: :custom)) == :depends
+}
+
+test "the own-ages part is given only with an outside reference" {
+  for reference in Reference.all {
+    analysis = analysis_of(["0–64|400|24|800|40|1", "65+|600|132|200|40|1"], reference: reference)
+    expect explanation(analysis).contains("difference in ages accounts for +62.0 of the gap.")
+      == (reference is :european | :world | :united_states | :custom)
+  }
+}
+
+test "an unknown own-ages part isn't taken for zero" {
+  analysis = analysis_of(["0–64|400|20|800|40|1", "65+|0|0|200|40|0"], reference: :custom)
+  expect chosen_verdict(analysis) == :only_age
+  expect explanation(analysis).ends_with("their rates are equal.")
+}
+
+test "the finding says when rounding hides that the age part's pieces add up" {
+  // The own-ages part is 60.333…, the rest is 0.333…, and the age part is 60.666….
+  analysis = analysis_of(["0–64|400|20|800|40|4", "65+|600|121|200|40|1"], reference: :custom)
+  expect explanation(analysis).ends_with(
+    "+60.3 of the gap. The rest of the age part, +0.3, comes from the choice of reference. "
+      + "The two add up to the age part before rounding."
+  )
+}
+
 type Few = Int where 1 <= it <= 4
 type SmallBand { people: (Few, Few), admissions: (Few, Few), weight: Few }
 
