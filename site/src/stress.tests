@@ -54,6 +54,10 @@ test "the largest sheet is split exactly" {
   expect tab.texts(css(".finding h2")) == ["Age mix explains none of it"]
   expect tab.texts(css(".parts dd")) == ["0.0", "+190.5"]
   expect tab.is_disabled("24 bands at most")
+
+  tab.type("Reference population", "Your own reference")
+  tab.paste("Reference, Group 0", "999999999999.999999\n".repeat(24))
+  expect tab.texts(css(".finding p"))[0].ends_with("ages accounts for 0.0 of the gap.")
 }
 
 test "random steps never break the page" {
