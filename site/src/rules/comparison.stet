@@ -21,6 +21,11 @@ pub type Comparison {
   claim if @split is some(split) {
     are_equal(plus(split.age_part.value(), split.rate_part.value()), @gap.value())
   }
+  claim @gap.value().top >= 0
+  // Where there's a split, the order reverses when there's a gap and the rate part runs against it.
+  claim if @split is some(split) {
+    @is_reversed == (@gap.value().top > 0 and split.rate_part.value().top < 0)
+  }
 
 pub fn Comparison.rates(self, side: Side) -> Rates {
   match side {

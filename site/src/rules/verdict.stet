@@ -2,7 +2,7 @@
 import ./analysis { Analysis }
 import ./comparison { Comparison }
 import ./figures { adds_up_as_shown }
-import ./fraction { Fraction, is_less, ratio, times }
+import ./fraction { Fraction, Ratio, are_equal, is_less, plus, ratio, times }
 import ./sheet { Reference }
 
 pub table Verdict | headline: Str {
@@ -44,9 +44,16 @@ pub fn verdict_on(
   claim if would_mislead { result is not :only_age | :mostly_age | :evenly_split }
   claim if result == :depends { would_mislead }
 
+  // The headline's words are true of the figures, and no other headline's are.
+  claim is_true_headline(result.headline, comparison, would_mislead)
+  claim every other: Verdict {
+    if is_true_headline(other.headline, comparison, would_mislead) { other == result }
+  }
+
   if comparison.is_reversed { return :reversed }
   split = comparison.split else return :unknown
   (age, rate) = (split.age_part, split.rate_part)
+  proof parts_against_whole(age.value(), rate.value(), comparison.gap.value())
   found = by_signs(comparison.gap.sign(), rate.sign(), age.sign(), age.sub(rate).sign())
   is_overstated = found is :only_age | :mostly_age | :evenly_split
     and reference.is_outside()
@@ -64,6 +71,39 @@ table by_signs(gap: Int, rate_part: Int, age_part: Int, age_minus_rate: Int) -> 
   _ | _ | _  | 1 => :mostly_age
   _ | _ | _  | 0 => :evenly_split
   _ | _ | _  | _ => :mostly_rates
+}
+
+// What each headline asserts. This goes by the words, since those are what the analyst reads.
+pub spec fn is_true_headline(headline: Str, comparison: Comparison, would_mislead: Bool) -> Bool {
+  if comparison.is_reversed { return headline == "The order reverses" }
+  split = comparison.split else return headline == "This gap can’t be split yet"
+  (gap, age, rate) = (comparison.gap.value(), split.age_part.value(), split.rate_part.value())
+  if gap.top == 0 {
+    return headline
+      == if rate.top == 0 { "No gap, raw or adjusted" } else { "Equal raw rates hide a gap" }
+  }
+
+  half = times(ratio(1, 2), gap)
+  match headline {
+    "It’s all age mix" => are_equal(age, gap) and not would_mislead
+    "It’s mostly age mix" => is_less(half, age) and is_less(age, gap) and not would_mislead
+    "Half age mix, half higher rates" => are_equal(age, half) and not would_mislead
+    "It depends on the reference" => not is_less(age, half) and would_mislead
+    "It’s mostly higher rates" => is_less(half, rate) and is_less(rate, gap)
+    "Age mix explains none of it" => age.top == 0
+    "Age mix hides a wider gap" => is_less(gap, rate)
+    else => false
+  }
+}
+
+proof fn parts_against_whole(a: Ratio, b: Ratio, whole: Ratio) {
+  require a.bottom > 0 and b.bottom > 0 and whole.bottom > 0 and are_equal(plus(a, b), whole)
+
+  spec half = times(ratio(1, 2), whole)
+  claim is_less(a, whole) == (b.top > 0) and are_equal(a, whole) == (b.top == 0)
+  claim is_less(b, whole) == (a.top > 0) and is_less(whole, b) == (a.top < 0)
+  claim is_less(half, a) == is_less(b, a) and are_equal(a, half) == are_equal(a, b)
+  claim is_less(half, b) == is_less(a, b) and is_less(a, half) == is_less(a, b)
 }
 
 pub fn explanation(analysis: Analysis) -> Text {
