@@ -21,3 +21,20 @@ test "more places are shown only when they're needed to see the order" {
   slight_reversal = study_of([(400, 20, 800_000, 40_016), (600, 120, 200, 40)], [1, 1])
   expect places_for(compare(slight_reversal)) == 2
 }
+
+test "six places are the most, however slight the gap" {
+  expect places_for(compare(study_of([(10, 1, 100_000_000, 10_000_001)], [1]))) == 5
+  expect places_for(compare(study_of([(10, 1, 100_000_000_000, 10_000_000_001)], [1]))) == 6
+}
+
+test "a figure that's too small to show keeps its sign" {
+  expect signed(Fraction(-49, 1_000_000), 1) == "−<0.1"
+  expect signed(Fraction(49, 1_000_000), 1) == "+<0.1"
+  expect signed(Fraction(-50, 1_000_000), 1) == "−0.1"
+}
+
+test "rounding carries into the thousands, and keeps the zeros after the point" {
+  expect per_thousand(Fraction(99_995, 100_000), 1) == "1,000.0"
+  expect per_thousand(Fraction(2_000_003, 1_000_000_000), 6) == "2.000003"
+  expect per_thousand(Fraction(999_999_999_999, 1), 6) == "999,999,999,999,000.000000"
+}

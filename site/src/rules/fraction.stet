@@ -20,6 +20,19 @@ pub spec fn are_equal(a: Ratio, b: Ratio) -> Bool { a.top * b.bottom == b.top * 
 
 pub spec fn is_less(a: Ratio, b: Ratio) -> Bool { a.top * b.bottom < b.top * a.bottom }
 
+pub spec fn size_of(a: Ratio) -> Ratio { ratio(max(a.top, -a.top), a.bottom) }
+
+// A value in units of its last decimal place, with a half rounded away from zero.
+pub spec fn nearest(a: Ratio, places: Int) -> Int {
+  require a.bottom > 0 and places >= 0
+
+  // It's never out by more than half a unit.
+  claim -a.bottom <= 2 * (result * a.bottom - a.top * 10.power(places)) <= a.bottom
+
+  units = (2 * size_of(a).top * 10.power(places) + a.bottom) / (2 * a.bottom)
+  if a.top < 0 { -units } else { units }
+}
+
 // A fraction isn't reduced to its lowest terms, so compare two with `equals` and not with `==`.
 pub type Fraction { top: Integer, bottom: Integer }
   claim @bottom.value() > 0
@@ -77,10 +90,16 @@ pub fn Fraction.to_float(self) -> F64 {
   @top.divide_to_float(@bottom) else panic("no rate is too large for a float")
 }
 
-pub fn Fraction.abs(self) -> Fraction { Fraction { top: @top.abs(), bottom: @bottom } }
+pub fn Fraction.abs(self) -> Fraction {
+  claim result.value() == size_of(@value())
+
+  Fraction { top: @top.abs(), bottom: @bottom }
+}
 
 // The fraction in units of its last decimal place, with a half rounded away from zero.
 pub fn Fraction.rounded(self, places: Size) -> Integer {
+  claim result.value() == nearest(@value(), places)
+
   scaled = @top.mul_int(10.pow(places))
   scaled.div_rounded(@bottom, :half_up) else panic("the bottom of a fraction is positive")
 }
