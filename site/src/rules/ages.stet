@@ -38,6 +38,10 @@ fn between(first: Int, last: Int) -> AgeRange? {
 
 pub fn AgeRange.has(self, age: Int) -> Bool { @first <= age <= (@last else age) }
 
+pub spec fn AgeRange.includes(self, age: Int) -> Bool {
+  age >= @first and (if @last is some(last) { age <= last })
+}
+
 // The label for two bands that are merged into one.
 pub fn merged_label(upper: Str, lower: Str) -> Text {
   joined_ages(upper, lower)

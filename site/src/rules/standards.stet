@@ -2,6 +2,8 @@
 import ./ages { AgeRange, read_ages }
 import ./bands { Weight }
 
+part lemmas/standards
+
 // Each is a list of age groups, as the first age in the group and its number of people.
 pub type Standard = List<(Int, Int)>
 
@@ -34,8 +36,24 @@ pub type Misfit =
 
 // The standard's size in each band. Each of its groups has to lie wholly in just one of the bands.
 pub fn regroup(standard: Standard, labels: [Text]) -> List<Weight> {
+  claim succeeds == fits(standard, labels)
+  claim if succeeds {
+    result.size == labels.size and every i, label in labels {
+      read_ages(label) is some(range) and result[i] == people_in(standard, range)
+    }
+  }
+
+  // Nobody in the standard is lost, or counted twice.
+  claim if succeeds { result.sum() == standard.sum(group => group.1) }
+
   var ranges = List<AgeRange>()
-  for label in labels {
+  for index, label in labels {
+    invariant ranges.size == index and every i in 0..index { read_ages(labels[i]) == ranges[i] }
+    invariant every group in standard {
+      ranges.count(range => range.has(group.0))
+        == labels[..index].count(done => names_age(done, group.0))
+    }
+
     range = read_ages(label) else fail Misfit.unreadable(label)
     if not follows_groups(standard, range) { fail Misfit.splits_group(label) }
     ranges.push(range)
@@ -47,15 +65,45 @@ pub fn regroup(standard: Standard, labels: [Text]) -> List<Weight> {
     if holders > 1 { fail Misfit.repeated(age) }
   }
 
-  ranges.map(range => Weight(standard.sum(((age, people)) => if range.has(age) {
-    people
-  } else {
-    0
-  })))
+  proof everyone_is_placed(standard, ranges)
+  ranges.map(range => size_in(standard, range))
+}
+
+fn size_in(standard: Standard, range: AgeRange) -> Weight {
+  claim result == people_in(standard, range)
+
+  Weight(standard.sum(((age, people)) => if range.has(age) { people } else { 0 }))
 }
 
 fn follows_groups(standard: Standard, range: AgeRange) -> Bool {
   starts = standard.map(group => group.0)
   last = range.last else return starts.has(range.first)
   starts.has(range.first) and starts.has(last + 1)
+}
+
+// The definitions below are for claims.
+
+pub spec fn people_in(standard: Standard, range: AgeRange) -> Int {
+  standard.sum(group => part_in(group, range))
+}
+
+spec fn part_in(group: (Int, Int), range: AgeRange) -> Int {
+  if range.includes(group.0) { group.1 } else { 0 }
+}
+
+// The labels begin and end where the standard's groups do, and each group is in just one of them.
+pub spec fn fits(standard: Standard, labels: [Text]) -> Bool {
+  (every label in labels {
+    read_ages(label) is some(range)
+      and begins_group(standard, range.first)
+      and (if range.last is some(last) { begins_group(standard, last + 1) })
+  }) and every group in standard { labels.count(label => names_age(label, group.0)) == 1 }
+}
+
+spec fn names_age(label: Str, age: Int) -> Bool {
+  read_ages(label) is some(range) and range.includes(age)
+}
+
+spec fn begins_group(standard: Standard, age: Int) -> Bool {
+  any group in standard { group.0 == age }
 }
