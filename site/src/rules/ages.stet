@@ -2,7 +2,7 @@
 import unicode
 
 // Whole years, with both ends included. The oldest band has no `last`.
-pub data AgeRange { first: Int, last: Int? }
+pub data AgeRange { first: Int, last: Int? } where first <= (last else first)
 
 // Reads labels such as "15–44", "15 to 44 years", "Under 15", "0" and "85+".
 pub fn read_ages(label: Str) -> AgeRange? {

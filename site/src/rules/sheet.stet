@@ -100,6 +100,8 @@ pub fn Sheet.title(self, column: Column) -> Text {
 
 // The rows with at least one figure. The others are waiting to be filled in, and are left out.
 pub fn Sheet.used_rows(self) -> List<Size> {
+  claim result == @rows_with_figures()
+
   figures = @columns().filter(column => column != :label)
   var used = List<Size>()
   for index, row in @rows {
@@ -107,6 +109,23 @@ pub fn Sheet.used_rows(self) -> List<Size> {
   }
 
   used
+}
+
+pub spec fn Sheet.rows_with_figures(self) -> [Int] {
+  claim every row in result { 0 <= row < @rows.size }
+  claim every later in 0..result.size {
+    every earlier in 0..later { result[earlier] < result[later] }
+  }
+
+  range_list(0, @rows.size).filter(row => has_a_figure(@rows[row], @reference))
+}
+
+spec fn has_a_figure(row: Row, reference: Reference) -> Bool {
+  not row.first_people.is_blank()
+    or not row.first_admissions.is_blank()
+    or not row.second_people.is_blank()
+    or not row.second_admissions.is_blank()
+    or (reference == :custom and not row.weight.is_blank())
 }
 
 pub fn Sheet.rename(edit self, side: Side, name: Str) {
