@@ -1,6 +1,10 @@
 // Turns a sheet into a study, or says what stands in the way.
 import ./bands { Band, Counts, Side, Study, Weight, total_people }
-import ./double_counts { DoubleCount, find_double_counts }
+import ./double_counts { DoubleCount, find_double_counts, is_counted_twice }
+import ./meaning {
+  are_bands_of, are_weights_of, has_sound_rows, is_band_of, is_study_of, has_study, reference_fits,
+  is_complete,
+}
 import ./numbers { read_amount, read_count }
 import ./sheet { Column, Row, Sheet, admissions_column, people_column }
 import ./standards { Misfit }
@@ -17,31 +21,68 @@ pub type Obstacle =
   | empty_reference
 
 pub fn read_study(sheet: Sheet) -> Study fails Obstacle {
+  claim succeeds == has_study(sheet)
+  claim if succeeds { is_study_of(result, sheet) }
+
   used = sheet.used_rows()
   if used.is_empty() { fail Obstacle.no_figures }
   bad = bad_cells(sheet)
   if not bad.is_empty() { fail Obstacle.bad_cells(bad) }
 
   bands = used.map(row => read_band(sheet, row))
+  prove are_bands_of(bands, sheet)
+  prove every study: Study {
+    if is_study_of(study, sheet) { study.bands == bands }
+  } by {
+    meaning.bands_are_unique(study.bands, bands, sheet)
+  }
+
   for side in Side.all {
     if total_people(bands, side) == 0 { fail Obstacle.nobody_in(side) }
   }
 
   weights = reference_weights(sheet, bands) catch misfit { fail Obstacle.misfit(misfit) }
+  prove every study: Study {
+    if is_study_of(study, sheet) { study.weights == weights }
+  } by {
+    meaning.weights_are_unique(study.weights, weights, bands, sheet)
+  }
+
   if weights.sum() == 0 { fail Obstacle.empty_reference }
   Study { bands, weights }
 }
 
 // Rows that are counted twice come first, since the page only lists the first few faults.
 pub fn bad_cells(sheet: Sheet) -> List<BadCell> {
+  claim result.is_empty() == has_sound_rows(sheet)
+
   var bad = find_double_counts(sheet)
     .map(((row, how)) => BadCell { row, column: :label, fault: :counted_twice(how) })
-  for row in sheet.used_rows() {
-    for column in sheet.columns() {
-      if fault_in(sheet.rows[row], column) is some(fault) {
-        bad.push(BadCell { row, column, fault })
-      }
-    }
+  spec rows = sheet.rows_with_figures()
+  spec has_no_repeats = every row in rows { not is_counted_twice(sheet, row) }
+  prove bad.size == rows.count(row => is_counted_twice(sheet, row))
+  for index, row in sheet.used_rows() {
+    invariant bad.is_empty()
+      == (has_no_repeats
+        and every i in 0..index { is_complete(sheet.rows[rows[i]], sheet.reference) })
+
+    bad.append(bad_cells_in(sheet, row))
+  }
+
+  bad
+}
+
+fn bad_cells_in(sheet: Sheet, row: Size) -> List<BadCell> {
+  require row < sheet.rows.size
+  claim result.is_empty() == is_complete(sheet.rows[row], sheet.reference)
+
+  columns = sheet.columns()
+  var bad = List<BadCell>()
+  for index, column in columns {
+    invariant bad.is_empty()
+      == every i in 0..index { fault_in(sheet.rows[row], columns[i]) is none }
+
+    if fault_in(sheet.rows[row], column) is some(fault) { bad.push(BadCell { row, column, fault }) }
   }
 
   bad
@@ -66,6 +107,9 @@ fn has_nobody_to_admit(row: Row, side: Side) -> Bool {
 }
 
 fn read_band(sheet: Sheet, index: Size) -> Band {
+  require index < sheet.rows.size
+  claim is_band_of(result, sheet, index)
+
   row = sheet.rows[index]
   Band {
     label: sheet.label(index),
@@ -82,6 +126,10 @@ fn read_counts(row: Row, side: Side) -> Counts {
 }
 
 fn reference_weights(sheet: Sheet, bands: [Band]) -> List<Weight> {
+  proved require are_bands_of(bands, sheet)
+  claim succeeds == reference_fits(sheet.reference, bands)
+  claim if succeeds { are_weights_of(result, bands, sheet) }
+
   labels = bands.map(band => band.label)
   match sheet.reference {
     :average => average_mix(bands)

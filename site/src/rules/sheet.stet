@@ -76,7 +76,11 @@ pub fn Sheet.name(self, side: Side) -> Text {
   }
 }
 
-pub fn Sheet.label(self, row: Size) -> Text { or_else(@rows[row].label, "Band {row + 1}") }
+pub fn Sheet.label(self, row: Size) -> Text {
+  require row < @rows.size
+
+  or_else(@rows[row].label, "Band {row + 1}")
+}
 
 fn or_else(typed: Str, fallback: Str) -> Text {
   trimmed = unicode.trim(typed)

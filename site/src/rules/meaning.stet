@@ -1,0 +1,104 @@
+// What a sheet means: when it has a study, and which. These definitions are only for claims.
+import ./ages { read_ages }
+import ./bands { Band, Side, Study, Weight }
+import ./double_counts { is_counted_twice }
+import ./numbers { read_amount, read_count }
+import ./sheet { Reference, Row, Sheet }
+import ./standards { Standard, fits, people_in }
+
+pub spec fn has_study(sheet: Sheet) -> Bool {
+  any study: Study { is_study_of(study, sheet) }
+}
+
+pub spec fn is_study_of(study: Study, sheet: Sheet) -> Bool {
+  has_sound_rows(sheet)
+    and are_bands_of(study.bands, sheet)
+    and reference_fits(sheet.reference, study.bands)
+    and are_weights_of(study.weights, study.bands, sheet)
+}
+
+// There's a band for each row with a figure, in the same order.
+pub spec fn are_bands_of(bands: [Band], sheet: Sheet) -> Bool {
+  bands.size == sheet.rows_with_figures().size
+    and every i, row in sheet.rows_with_figures() { is_band_of(bands[i], sheet, row) }
+}
+
+pub spec fn is_band_of(band: Band, sheet: Sheet, row: Int) -> Bool {
+  require 0 <= row < sheet.rows.size
+
+  band.label == sheet.label(row)
+    and read_count(sheet.rows[row].first_people) == band.first.people
+    and read_count(sheet.rows[row].first_admissions) == band.first.admissions
+    and read_count(sheet.rows[row].second_people) == band.second.people
+    and read_count(sheet.rows[row].second_admissions) == band.second.admissions
+}
+
+pub spec fn are_weights_of(weights: [Weight], bands: [Band], sheet: Sheet) -> Bool {
+  rows = sheet.rows_with_figures()
+  weights.size == rows.size and bands.size == rows.size and every i, row in rows {
+    weights[i] == weight_of(sheet.reference, bands[i], bands, sheet.rows[row])
+  }
+}
+
+spec fn weight_of(reference: Reference, band: Band, bands: [Band], row: Row) -> Int? {
+  match reference {
+    :average => band.first.people * bands.sum(other => other.second.people)
+      + band.second.people * bands.sum(other => other.first.people)
+    :pooled => band.first.people + band.second.people
+    :first => band.first.people
+    :second => band.second.people
+    :european | :world | :united_states =>
+      people_in(try standard_of(reference), try read_ages(band.label))
+    :custom => read_amount(row.weight)?.units
+  }
+}
+
+pub spec fn standard_of(reference: Reference) -> Standard? {
+  match reference {
+    :european => standards.european
+    :world => standards.world
+    :united_states => standards.united_states
+    else => none
+  }
+}
+
+pub spec fn reference_fits(reference: Reference, bands: [Band]) -> Bool {
+  if standard_of(reference) is some(standard) { fits(standard, bands.map(band => band.label)) }
+}
+
+pub spec fn has_sound_rows(sheet: Sheet) -> Bool {
+  every row in sheet.rows_with_figures() {
+    is_complete(sheet.rows[row], sheet.reference) and not is_counted_twice(sheet, row)
+  }
+}
+
+pub spec fn is_complete(row: Row, reference: Reference) -> Bool {
+  are_counts(row.first_people, row.first_admissions)
+    and are_counts(row.second_people, row.second_admissions)
+    and (if reference == :custom {
+      not row.weight.is_blank() and read_amount(row.weight) is not none
+    })
+}
+
+// A blank isn't a zero, and a band with no people has no admissions.
+spec fn are_counts(people: Str, admissions: Str) -> Bool {
+  not people.is_blank()
+    and not admissions.is_blank()
+    and read_count(people) is some(at_risk)
+    and read_count(admissions) is some(admitted)
+    and (at_risk > 0 or admitted == 0)
+}
+
+pub proof fn bands_are_unique(a: [Band], b: [Band], sheet: Sheet) {
+  require are_bands_of(a, sheet) and are_bands_of(b, sheet)
+  claim a == b
+
+  prove every i in 0..a.size { a[i] == b[i] }
+}
+
+pub proof fn weights_are_unique(a: [Weight], b: [Weight], bands: [Band], sheet: Sheet) {
+  require are_weights_of(a, bands, sheet) and are_weights_of(b, bands, sheet)
+  claim a == b
+
+  prove every i in 0..a.size { a[i] == b[i] }
+}
