@@ -1,24 +1,41 @@
 // All that the page works out from a sheet.
-import ./alternatives { Alternative, try_references }
+import ./alternatives { Alternative, are_alternatives_of, try_references }
 import ./bands { Side, Study }
-import ./comparison { Comparison, compare }
+import ./comparison { Comparison, compare, is_comparison_of }
+import ./double_counts { is_counted_twice }
 import ./figures { Places }
 import ./fraction { Fraction }
+import ./meaning { has_study, is_complete, is_study_of }
 import ./rates { lacks_rate }
 import ./reading { Obstacle, read_study }
 import ./sheet { Sheet }
 
-pub data Analysis {
-  sheet: Sheet,
-  study: Study,
-  comparison: Comparison,
-  alternatives: List<Alternative>,
-  places: Places,
+pub type Analysis {
+  pub readonly sheet: Sheet,
+  pub readonly study: Study,
+  pub readonly comparison: Comparison,
+  pub readonly alternatives: List<Alternative>,
+  pub readonly places: Places,
 }
+  // All of it comes from this sheet, and from the reference that's chosen there.
+  claim is_study_of(@study, @sheet)
+  claim is_comparison_of(@comparison, @study)
+  claim are_alternatives_of(@alternatives, @sheet)
+  claim @places == figures.places_for(@comparison)
 
 pub type Outcome = ready(Analysis) | blocked(Obstacle)
 
 pub fn analyze(sheet: Sheet) -> Outcome {
+  claim (result is :ready(_)) == has_study(sheet)
+  claim if result is :ready(analysis) { analysis.sheet == sheet }
+
+  // A sheet with a row that's counted twice, or half filled, has no finding.
+  claim every row in sheet.rows_with_figures() {
+    if is_counted_twice(sheet, row) or not is_complete(sheet.rows[row], sheet.reference) {
+      result is :blocked(_)
+    }
+  }
+
   study = read_study(sheet) catch obstacle { return :blocked(obstacle) }
   comparison = compare(study)
   places = figures.places_for(comparison)

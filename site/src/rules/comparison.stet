@@ -46,6 +46,7 @@ pub fn compare(study: Study) -> Comparison {
 
   // Every reversal is found, whichever region is ahead, and nothing else is called one.
   claim result.is_reversed == (falls_behind(study, :first) or falls_behind(study, :second))
+  claim is_comparison_of(result, study)
 
   (first, second) = (rates_of(study, :first), rates_of(study, :second))
   higher = if first.raw.is_below(second.raw) { Side.second } else { Side.first }
@@ -106,6 +107,29 @@ proof fn differences_add_up(a: Ratio, b: Ratio, c: Ratio, d: Ratio) {
   claim are_equal(plus(minus(minus(a, b), minus(c, d)), minus(b, d)), minus(a, c))
 
   prove minus(minus(a, b), minus(c, d)) == minus(minus(a, c), minus(b, d))
+}
+
+// All that `compare` claims, for those who keep its result.
+pub spec fn is_comparison_of(found: Comparison, study: Study) -> Bool {
+  are_rates_of(found.first, study, :first)
+    and are_rates_of(found.second, study, :second)
+    and (found.higher == :second)
+      == is_less(exact_raw_rate(study, :first), exact_raw_rate(study, :second))
+    and found.gap.value() == exact_gap(study, found.higher)
+    and (found.split is not none)
+      == (has_every_rate(study, :first) and has_every_rate(study, :second))
+    and (if found.split is some(split) {
+      split.rate_part.value() == exact_rate_part(study, found.higher)
+    })
+    and found.is_reversed == does_order_reverse(study)
+}
+
+pub spec fn does_order_reverse(study: Study) -> Bool {
+  falls_behind(study, :first) or falls_behind(study, :second)
+}
+
+spec fn exact_rate_part(study: Study, higher: Side) -> Ratio {
+  minus(exact_adjusted(study, higher), exact_adjusted(study, higher.other()))
 }
 
 spec fn exact_gap(study: Study, higher: Side) -> Ratio {

@@ -11,6 +11,8 @@ pub spec fn has_study(sheet: Sheet) -> Bool {
 }
 
 pub spec fn is_study_of(study: Study, sheet: Sheet) -> Bool {
+  opaque
+
   has_sound_rows(sheet)
     and are_bands_of(study.bands, sheet)
     and reference_fits(sheet.reference, study.bands)

@@ -132,6 +132,8 @@ spec fn has_a_figure(row: Row, reference: Reference) -> Bool {
     or (reference == :custom and not row.weight.is_blank())
 }
 
+pub spec fn Sheet.under(self, reference: Reference) -> Sheet { Sheet { ..self, reference } }
+
 pub fn Sheet.rename(edit self, side: Side, name: Str) {
   match side {
     :first => @first_name = name
