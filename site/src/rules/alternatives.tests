@@ -1,5 +1,5 @@
-import ./helpers { analysis_of, sheet_of }
-import ./verdict { verdict_on }
+import ./helpers { analysis_of }
+import ./verdict { verdict_with }
 
 fn warning_for(reference: Reference) -> Text? {
   // North is 20 higher among the young and 20 lower among the old, and its raw rate is 56 higher.
@@ -13,8 +13,8 @@ expect warning_for(:average)
 expect warning_for(:first)?.contains("doesn’t reverse with: Average of the two age mixes;") == true
 
 test "a reference that doesn't fit is left out, and one that needs an unknown rate isn't" {
-  found = try_references(sheet_of(["Young|400|28|800|40", "Old|600|108|0|0"]))
+  analysis = analysis_of(["Young|400|28|800|40", "Old|600|108|0|0"])
+  found = analysis.alternatives
   expect found.map(it => it.reference) == [:average, :pooled, :first, :second]
-  expect found.map(it => verdict_on(it.comparison, it.reference, none))
-    == [:unknown, :unknown, :unknown, :mostly_age]
+  expect found.map(it => verdict_with(analysis, it)) == [:unknown, :unknown, :unknown, :mostly_age]
 }

@@ -53,9 +53,28 @@ pub fn Analysis.change(self, change: read Fraction?) -> Text { figures.signed(ch
 
 // What the regions' difference in ages accounts for: the age part under the average of their mixes.
 pub fn Analysis.own_ages_part(self) -> Fraction? {
+  claim any average in @alternatives {
+    average.reference == :average and result == average.comparison.split?.age_part
+  }
+
   average = @alternatives.first_where(other => other.reference == :average)
     else panic("the average fits any sheet that another reference does")
   average.comparison.split?.age_part
+}
+
+// Every reference splits the same gap, measured up to the same region.
+pub proof fn same_gap_with_each(analysis: Analysis, other: Alternative) {
+  require analysis.alternatives.has(other)
+  claim other.comparison.higher == analysis.comparison.higher
+  claim other.comparison.gap.value() == analysis.comparison.gap.value()
+
+  prove every study: Study {
+    if is_study_of(study, analysis.sheet.under(other.reference)) {
+      study.bands == analysis.study.bands
+    }
+  } by {
+    meaning.references_share_bands(analysis.study, study, analysis.sheet, other.reference)
+  }
 }
 
 // The region and the sheet's row for each unknown rate that the reference needs.

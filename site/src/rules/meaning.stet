@@ -104,3 +104,19 @@ pub proof fn weights_are_unique(a: [Weight], b: [Weight], bands: [Band], sheet: 
 
   prove every i in 0..a.size { a[i] == b[i] }
 }
+
+// Choosing another reference never changes the bands, and so never changes a raw rate or the gap.
+pub proof fn references_share_bands(a: Study, b: Study, sheet: Sheet, reference: Reference) {
+  spec other = sheet.under(reference)
+
+  require is_study_of(a, sheet) and is_study_of(b, other)
+
+  claim a.bands == b.bands
+
+  prove has_sound_rows(sheet) and has_sound_rows(other)
+  prove every row in sheet.rows_with_figures() { other.rows_with_figures().has(row) }
+  prove every row in other.rows_with_figures() { sheet.rows_with_figures().has(row) }
+  prove sheet.rows_with_figures() == other.rows_with_figures()
+  prove every row in 0..sheet.rows.size { sheet.label(row) == other.label(row) }
+  bands_are_unique(a.bands, b.bands, sheet)
+}

@@ -1,6 +1,7 @@
 // The answer to the analyst's question, in words.
+import ./alternatives { Alternative }
 import ./analysis { Analysis }
-import ./comparison { Comparison }
+import ./comparison { Comparison, does_order_reverse }
 import ./figures { adds_up_as_shown }
 import ./fraction { Fraction, Ratio, are_equal, is_less, plus, ratio, times }
 import ./sheet { Reference }
@@ -20,14 +21,21 @@ pub table Verdict | headline: Str {
 }
 
 pub fn chosen_verdict(analysis: Analysis) -> Verdict {
+  claim is_headline_for(result.headline, analysis, analysis.sheet.reference, analysis.comparison)
+
+  // A reversal in the sheet's own figures is always the headline.
+  claim (result.headline == "The order reverses") == does_order_reverse(analysis.study)
+
   verdict_on(analysis.comparison, analysis.sheet.reference, analysis.own_ages_part())
 }
 
-pub fn verdict_on(
-  comparison: Comparison,
-  reference: Reference,
-  own_ages_part: Fraction?,
-) -> Verdict {
+pub fn verdict_with(analysis: Analysis, other: Alternative) -> Verdict {
+  claim is_headline_for(result.headline, analysis, other.reference, other.comparison)
+
+  verdict_on(other.comparison, other.reference, analysis.own_ages_part())
+}
+
+fn verdict_on(comparison: Comparison, reference: Reference, own_ages_part: Fraction?) -> Verdict {
   // A reversal is always the headline, whatever else is true of the figures.
   claim (result == :reversed) == comparison.is_reversed
 
@@ -73,8 +81,26 @@ table by_signs(gap: Int, rate_part: Int, age_part: Int, age_minus_rate: Int) -> 
   _ | _ | _  | _ => :mostly_rates
 }
 
+// The own-ages part here is the age part that this same sheet has under the average of its two
+// mixes.
+pub spec fn is_headline_for(
+  headline: Str,
+  analysis: Analysis,
+  reference: Reference,
+  comparison: Comparison,
+) -> Bool {
+  would_mislead = reference is :european | :world | :united_states | :custom
+    and any average in analysis.alternatives {
+      average.reference == :average
+        and average.comparison.split is some(split)
+        and is_less(split.age_part.value(), times(ratio(1, 2), comparison.gap.value()))
+    }
+
+  is_true_headline(headline, comparison, would_mislead)
+}
+
 // What each headline asserts. This goes by the words, since those are what the analyst reads.
-pub spec fn is_true_headline(headline: Str, comparison: Comparison, would_mislead: Bool) -> Bool {
+spec fn is_true_headline(headline: Str, comparison: Comparison, would_mislead: Bool) -> Bool {
   if comparison.is_reversed { return headline == "The order reverses" }
   split = comparison.split else return headline == "This gap can’t be split yet"
   (gap, age, rate) = (comparison.gap.value(), split.age_part.value(), split.rate_part.value())

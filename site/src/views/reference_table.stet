@@ -1,38 +1,8 @@
 // The split under each reference, side by side.
-import fields
 import extra/data_table
-import ../rules/alternatives { Alternative }
 import ../rules/analysis { Analysis }
-import ../rules/figures { places_for, signed }
-import ../rules/sheet { Reference }
-import ../rules/verdict { verdict_on }
+import ../rules/reference_lines { Line, lines_for }
 import ../workbook
-
-data Line {
-  reference: Reference,
-  name: Text,
-  age_part: Text,
-  rate_part: Text,
-  finding: Text,
-  is_reversed: Bool,
-}
-
-pub Line is fields.Fields
-
-fn line_for(analysis: Analysis, alternative: Alternative) -> Line {
-  comparison = alternative.comparison
-  places = places_for(comparison)
-  finding = verdict_on(comparison, alternative.reference, analysis.own_ages_part())
-  qualifier = if comparison.is_reversed and comparison.split is none { " even so" } else { "" }
-  Line {
-    reference: alternative.reference,
-    name: alternative.name,
-    age_part: signed(comparison.split?.age_part, places),
-    rate_part: signed(comparison.split?.rate_part, places),
-    finding: "{finding.headline}{qualifier}",
-    is_reversed: comparison.is_reversed,
-  }
-}
 
 pub view ReferenceTable(analysis: Analysis) {
   live columns = [
@@ -41,7 +11,7 @@ pub view ReferenceTable(analysis: Analysis) {
     data_table.column("rate_part", "Rate part", sortable: false, numeric: true),
     data_table.column("finding", "Finding", sortable: false),
   ]
-  live lines = analysis.alternatives.map(alternative => line_for(analysis, alternative))
+  live lines = lines_for(analysis)
   live table = data_table.table(@lines, line => line.reference.name, @columns)
 
   <section class="panel references" aria-labelledby="references-title">
