@@ -33,24 +33,6 @@ pub fn try_references(sheet: Sheet) -> List<Alternative> {
   found
 }
 
-// Says so if another reference disagrees with the chosen one about a reversal.
-pub fn reversal_warning(chosen: Comparison, others: [Alternative]) -> Text? {
-  disagreeing = others.filter(other => disagrees(other.comparison, chosen))
-  if disagreeing.is_empty() { return none }
-  names = disagreeing.map(other => other.name).join("; ")
-  outcome = if chosen.is_reversed { "doesn’t reverse" } else { "reverses" }
-  "The choice of reference matters here. The order {outcome} with: {names}."
-}
-
-// A comparison that has no split may be hiding a reversal, so it's no evidence against one.
-fn disagrees(other: Comparison, chosen: Comparison) -> Bool {
-  if chosen.is_reversed {
-    not other.is_reversed and other.split is not none
-  } else {
-    other.is_reversed
-  }
-}
-
 // The definitions below are for claims.
 
 // Every reference that fits the sheet is listed once, with its own name and comparison.

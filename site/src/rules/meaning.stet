@@ -120,3 +120,11 @@ pub proof fn references_share_bands(a: Study, b: Study, sheet: Sheet, reference:
   prove every row in 0..sheet.rows.size { sheet.label(row) == other.label(row) }
   bands_are_unique(a.bands, b.bands, sheet)
 }
+
+pub proof fn study_is_unique(a: Study, b: Study, sheet: Sheet) {
+  require is_study_of(a, sheet) and is_study_of(b, sheet)
+  claim a == b
+
+  bands_are_unique(a.bands, b.bands, sheet)
+  weights_are_unique(a.weights, b.weights, a.bands, sheet)
+}

@@ -1,12 +1,16 @@
 // The finding as plain text, to paste into an email or a report.
-import ./alternatives { reversal_warning }
 import ./analysis { Analysis }
 import ./bands { Side }
 import ./chance { chance_note }
+import ./reversals { reversal_warning }
 import ./verdict { arithmetic, chosen_verdict, explanation }
 import ./wording { reference_name }
 
 pub fn write_report(analysis: Analysis) -> Text {
+  // Neither way of pointing out a reversal is lost in the copy.
+  claim result.starts_with(chosen_verdict(analysis).headline)
+  claim if reversal_warning(analysis) is some(warning) { result.ends_with(warning) }
+
   var lines: List<Text> = ["{chosen_verdict(analysis).headline}. {explanation(analysis)}"]
   for side in Side.all {
     rates = analysis.comparison.rates(side)
@@ -17,9 +21,6 @@ pub fn write_report(analysis: Analysis) -> Text {
   lines.push("Reference: {reference_name(analysis.sheet, analysis.sheet.reference)}.")
   lines.push(arithmetic(analysis))
   if chance_note(analysis) is some(note) { lines.push(note) }
-  if reversal_warning(analysis.comparison, analysis.alternatives) is some(warning) {
-    lines.push(warning)
-  }
-
+  if reversal_warning(analysis) is some(warning) { lines.push(warning) }
   lines.join("\n")
 }

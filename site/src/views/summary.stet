@@ -1,9 +1,9 @@
 // The verdict, and the figures that it rests on.
 import icons { Icon }
-import ../rules/alternatives { reversal_warning }
 import ../rules/analysis { Analysis }
 import ../rules/bands { Side }
 import ../rules/chance { chance_note }
+import ../rules/reversals { reversal_warning }
 import ../rules/verdict { chosen_verdict, explanation }
 import ./empty_bands { EmptyBands }
 import ./transfer { copy_finding }
@@ -19,7 +19,7 @@ pub view Summary(analysis: Analysis) {
       </h2>
       <p>{explanation(analysis)}</p>
     </div>
-    if reversal_warning(analysis.comparison, analysis.alternatives) is some(warning) {
+    if reversal_warning(analysis) is some(warning) {
       <p class="reversal warning-line"><Icon name={icons.arrow_up_down}/>{warning}</p>
     }
     <EmptyBands analysis={analysis}/>
