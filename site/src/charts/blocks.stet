@@ -1,7 +1,7 @@
 // Lays out each band as a block, with population share as width and rate as height. Every length is
 // a percentage of the plot.
 import ../rules/bands { Side, Study }
-import ../rules/comparison { band_contribution }
+import ../rules/contributions { band_contribution }
 import ../rules/fraction { Fraction }
 import ../rules/rates { band_rate, own_share, reference_share }
 import ./axis { Axis, on_scale }

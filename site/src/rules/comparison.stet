@@ -95,14 +95,6 @@ fn split_gap(high: Rates, low: Rates) -> Split? {
   }
 }
 
-// How much one band adds to a region's adjusted rate, beyond what it adds to the other's.
-pub fn band_contribution(study: Study, side: Side, index: Size) -> Fraction? {
-  if study.weights[index] == 0 { return Fraction(0, 1) }
-  own = try rates.band_rate(study.bands[index].counts(side))
-  other = try rates.band_rate(study.bands[index].counts(side.other()))
-  rates.reference_share(study, index).mul(own.sub(other))
-}
-
 proof fn differences_add_up(a: Ratio, b: Ratio, c: Ratio, d: Ratio) {
   claim are_equal(plus(minus(minus(a, b), minus(c, d)), minus(b, d)), minus(a, c))
 
@@ -128,7 +120,7 @@ pub spec fn does_order_reverse(study: Study) -> Bool {
   falls_behind(study, :first) or falls_behind(study, :second)
 }
 
-spec fn exact_rate_part(study: Study, higher: Side) -> Ratio {
+pub spec fn exact_rate_part(study: Study, higher: Side) -> Ratio {
   minus(exact_adjusted(study, higher), exact_adjusted(study, higher.other()))
 }
 

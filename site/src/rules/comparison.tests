@@ -1,3 +1,4 @@
+import ./contributions { band_contribution }
 import ./helpers { Figures, is_per_thousand, study_of }
 
 test "a gap of 42 splits into 62 for age and -20 for rates, whichever region is listed first" {

@@ -2,7 +2,7 @@
 import ./bands { Side, Study }
 import ./comparison { compare }
 import ./fraction { Ratio, is_less, plus, ratio, times }
-import ./rates { has_every_rate, weighted_sum }
+import ./rates { has_every_rate, rate_in, weighted_sum }
 
 // A region that's no worse in any band never gets the worse adjusted rate, whatever the age mixes.
 pub proof fn age_alone_never_counts_against(study: Study, side: Side) {
@@ -21,12 +21,6 @@ spec fn is_no_worse_in_any_band(study: Study, side: Side) -> Bool {
   every i in 0..study.bands.size {
     not is_less(rate_in(study, side.other(), i), rate_in(study, side, i))
   }
-}
-
-spec fn rate_in(study: Study, side: Side, index: Int) -> Ratio {
-  require 0 <= index < study.bands.size
-
-  ratio(study.bands[index].counts(side).admissions, study.bands[index].counts(side).people)
 }
 
 spec fn are_in_order(a: Ratio, b: Ratio) -> Bool {

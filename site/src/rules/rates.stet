@@ -79,3 +79,9 @@ pub spec fn weighted_sum(study: Study, side: Side, count: Int) -> Ratio {
   share = ratio(study.weights[count - 1], study.weights.sum())
   plus(earlier, times(share, ratio(counts.admissions, counts.people)))
 }
+
+pub spec fn rate_in(study: Study, side: Side, index: Int) -> Ratio {
+  require 0 <= index < study.bands.size
+
+  ratio(study.bands[index].counts(side).admissions, study.bands[index].counts(side).people)
+}
