@@ -2,8 +2,8 @@
 // a percentage of the plot.
 import ../rules/bands { Side, Study }
 import ../rules/contributions { band_contribution }
-import ../rules/fraction { Fraction }
-import ../rules/rates { band_rate, own_share, reference_share }
+import ../rules/fraction { Fraction, ratio }
+import ../rules/rates { band_rate, has_every_rate, own_share, rate_in, reference_share }
 import ./axis { Axis, on_scale }
 
 pub type Mix = own | reference
@@ -26,8 +26,14 @@ pub fn rate_axis(study: Study) -> Axis {
 }
 
 pub fn lay_out(study: Study, side: Side, mix: Mix) -> List<Block> {
+  claim result.size == study.bands.size
+  claim every i, block in result { is_block_of(block, study, side, mix, i) }
+
   var blocks = List<Block>(), left = 0.0
   for index, band in study.bands {
+    invariant blocks.size == index
+      and every i in 0..index { is_block_of(blocks[i], study, side, mix, i) }
+
     share = if mix == :own { own_share(study, side, index) } else { reference_share(study, index) }
     rate = band_rate(band.counts(side))
     lead = if band_rate(band.counts(side.other())) is some(other) { rate?.sub(other) } else { none }
@@ -41,6 +47,8 @@ pub fn lay_out(study: Study, side: Side, mix: Mix) -> List<Block> {
 
 // An unknown rate takes the plot's whole height, since a flat block would read as zero.
 pub fn Block.height(self, axis: Axis) -> F64 {
+  claim if @rate is none { result == 100.0 }
+
   if @rate is some(rate) { axis.position(on_scale(rate)) } else { 100.0 }
 }
 
@@ -51,6 +59,8 @@ pub fn Block.excess_height(self, axis: Axis) -> F64 {
 
 // The area of those parts, at the reference's widths.
 pub fn excess_area(study: Study, side: Side) -> Fraction? {
+  claim (result is not none) == (has_every_rate(study, :first) and has_every_rate(study, :second))
+
   var area = Fraction(0, 1)
   for index in 0..study.bands.size {
     contribution = try band_contribution(study, side, index)
@@ -58,4 +68,19 @@ pub fn excess_area(study: Study, side: Side) -> Fraction? {
   }
 
   area
+}
+
+// A block has its own band's share and rate. Where it's drawn is only tested.
+spec fn is_block_of(block: Block, study: Study, side: Side, mix: Mix, index: Int) -> Bool {
+  band = study.bands.get(index) else return false
+  people = band.counts(side).people
+  share = match mix {
+    :own => ratio(people, study.bands.sum(other => other.counts(side).people))
+    :reference => ratio(study.weights[index], study.weights.sum())
+  }
+
+  block.label == band.label
+    and block.share.value() == share
+    and (block.rate is none) == (people == 0)
+    and (if block.rate is some(rate) { rate.value() == rate_in(study, side, index) })
 }
