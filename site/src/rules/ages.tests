@@ -16,3 +16,35 @@ expect merged_label("Under 15", "15-44") == "0–44"
 expect merged_label("80+", "65–79") == "65+"
 expect merged_label("0–14", "45–64") == "0–14 & 45–64"
 expect merged_label("Young", "") == "Young"
+
+// The proofs take read_ages on trust, so these try every age, and every spelling.
+
+test "any two ages make a range, if they're in order" {
+  for first in 0..=110 {
+    for last in 0..=110 {
+      expected = if first <= last { some(AgeRange { first, last }) } else { none }
+      expect read_ages("{first}–{last}") == expected
+    }
+  }
+}
+
+test "every kind of label is read, with any words around it" {
+  for (before, after) in [("", ""), ("Age ", " year"), ("AGES ", ""), ("\u{a0}aged ", " Years ")] {
+    for age in 0..=110 {
+      expect read_ages("{before}{age}{after}") == AgeRange { first: age, last: age }
+      for under in ["<", "< ", "UNDER "] {
+        expect read_ages("{before}{under}{age + 1}{after}") == AgeRange { first: 0, last: age }
+        expect says_under("{before}{under}{age + 1}{after}")
+      }
+
+      for over in ["+", " +", " and over", " and older", " Or Older"] {
+        expect read_ages("{before}{age}{after}{over}") == AgeRange { first: age, last: none }
+      }
+
+      for dash in ["-", "–", " — ", " TO "] {
+        label = "{before}{age}{dash}{age + 4}{after}"
+        expect read_ages(label) == AgeRange { first: age, last: age + 4 } and not says_under(label)
+      }
+    }
+  }
+}
