@@ -112,3 +112,23 @@ test "Enter and the arrows move along a column" {
   tab.press("up")
   expect tab.is_focused("Seacliff people, 65–79")
 }
+
+test "a row that's counted twice can't be hidden by a merge" {
+  // Each of these merges would leave the same people in two places, and no way to tell.
+  (extra, band) = each(("80+,5,2,8,3", "80+"), ("All,40,4,60,6", "All"), ("All,40,4,60,6", "65+"))
+  tab = open_tab("/")
+  tab.click("Start blank")
+  tab.paste("Age band, 0–14", "0–64,10,1,20,2\n65+,30,3,40,4\n{extra}\nx\ny".replace(",", "\t"))
+  expect tab.has_text(css(".blocked li"), "counted twice")
+  tab.click("Change band {band}")
+  expect tab.is_disabled("Merge with the band above")
+  expect tab.is_disabled("Merge with the band below")
+  tab.press("escape")
+
+  // Once that row has gone, the others can be merged.
+  tab.click("Change band {extra.cut(',').0}")
+  tab.click("Remove")
+  tab.click("Change band 65+")
+  tab.click("Merge with the band above")
+  expect tab.value("Region A people, 0+") == "40"
+}

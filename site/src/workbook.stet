@@ -18,6 +18,7 @@ var typing_in: Field? = none
 
 pub live outcome = analyze(@current)
 pub live bad_cells = reading.bad_cells(@current)
+live has_double_count = @bad_cells.any(bad => bad.fault is :counted_twice(_))
 pub live can_undo = @history.can_undo()
 pub live can_redo = @history.can_redo()
 
@@ -37,7 +38,12 @@ pub fn insert_row(row: Size) { change(sheet => sheet.insert_row(row)) }
 
 pub fn remove_row(row: Size) { change(sheet => sheet.remove_row(row)) }
 
-pub fn merge(upper: Int) { change(sheet => sheet.merge(upper)) }
+// A merge could hide a row that's counted twice, and its people would still be there.
+pub fn can_merge(upper: Int) -> Bool { not @has_double_count and @current.can_merge(upper) }
+
+pub fn merge(upper: Int) {
+  if can_merge(upper) { change(sheet => sheet.merge(upper)) }
+}
 
 pub fn step_back() {
   @typing_in = none

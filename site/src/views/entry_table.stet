@@ -79,10 +79,10 @@ view RowMenu(row: Size) {
     <menus.MenuItem disabled={@sheet.rows.size == max_rows} on.click={insert_band(row)}>
       "Insert a band above"
     </menus.MenuItem>
-    <menus.MenuItem disabled={not @sheet.can_merge(row - 1)} on.click={workbook.merge(row - 1)}>
+    <menus.MenuItem disabled={not workbook.can_merge(row - 1)} on.click={workbook.merge(row - 1)}>
       "Merge with the band above"
     </menus.MenuItem>
-    <menus.MenuItem disabled={not @sheet.can_merge(row)} on.click={workbook.merge(row)}>
+    <menus.MenuItem disabled={not workbook.can_merge(row)} on.click={workbook.merge(row)}>
       "Merge with the band below"
     </menus.MenuItem>
     <menus.MenuItem disabled={@sheet.rows.size == 1} on.click={workbook.remove_row(row)}>
