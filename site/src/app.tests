@@ -152,3 +152,41 @@ test "a region that's just older has nothing put down to the reference" {
   expect tab.texts(css(".finding h2, .parts dd")) == ["It’s all age mix", "+49.1", "0.0"]
   expect tab.texts(css(".finding p"))[0].ends_with("ages accounts for +49.1 of the gap.")
 }
+
+test "a slight reversal is shown with enough decimals to see it" {
+  tab = open_with("0-64,400,20,800000,40016\n65+,600,120,200000,40000", "Region A’s population")
+  expect tab.texts(css(".finding h2, .parts dd")) == ["The order reverses", "+59.99", "−0.01"]
+  expect tab.texts(css(".region dd")) == ["140.00", "140.00", "80.02", "140.01"]
+  expect tab.texts(css(".amount")) == ["80.02", "+59.99", "−0.01", "140.00"]
+  expect tab.is_checked(css(".references tr:nth-child(3) input"))
+}
+
+test "an empty band in each region is never shown as a zero" {
+  tab = open_with(
+    "0-14,0,0,100,5\n15-64,100,10,100,8\n65+,100,30,0,0",
+    "Both regions added together",
+  )
+  expect tab.texts(css(".empty-bands p")) == [
+    "Region A has nobody in 0-14, so its rate there is unknown, not zero. "
+      + "The reference does have people there. In all, 2 rates are missing.",
+  ]
+  expect tab.texts(css(".region dd")) == ["200.0", "unknown", "65.0", "unknown"]
+  expect tab.texts(css(".arithmetic"))
+    == ["The raw gap is +135.0. Its age part and rate part are unknown."]
+  tab.click("What remains")
+  expect tab.texts(css(".side-first .value")) == ["unknown", "+20.0", "unknown"]
+  expect tab.texts(css("figcaption"))
+    == ["Region A · solid area unknown", "Region B · solid area unknown"]
+}
+
+test "a region or a reference with nobody in it is named" {
+  tab = open_with("0+,10,1,0,0", "Your own reference")
+  tab.type("Reference, 0+", "0")
+  expect tab.texts(css(".blocked li"))
+    == ["Region B has no people, so all of its rates are unknown."]
+  tab.type("Region B admissions, 0+", "1")
+  expect tab.texts(css(".blocked li"))
+    == ["Region B admissions, 0+: a band with no people can’t have admissions."]
+  tab.type("Region B people, 0+", "5")
+  expect tab.texts(css(".blocked li")) == ["The reference needs people in at least one band."]
+}

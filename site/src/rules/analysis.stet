@@ -3,7 +3,7 @@ import ./alternatives { Alternative, are_alternatives_of, try_references }
 import ./bands { Side, Study }
 import ./comparison { Comparison, compare, is_comparison_of }
 import ./double_counts { is_counted_twice }
-import ./figures { Places }
+import ./figures { Places, rate_text }
 import ./fraction { Fraction }
 import ./meaning { has_study, is_complete, is_study_of }
 import ./rates { lacks_rate }
@@ -47,9 +47,17 @@ pub fn Analysis.ranked(self) -> (Side, Side) { (@comparison.higher, @comparison.
 
 pub fn Analysis.name(self, side: Side) -> Text { @sheet.name(side) }
 
-pub fn Analysis.rate(self, rate: read Fraction?) -> Text { figures.per_thousand(rate, @places) }
+pub fn Analysis.rate(self, rate: read Fraction?) -> Text {
+  claim result == rate_text(rate, @places, "")
 
-pub fn Analysis.change(self, change: read Fraction?) -> Text { figures.signed(change, @places) }
+  figures.per_thousand(rate, @places)
+}
+
+pub fn Analysis.change(self, change: read Fraction?) -> Text {
+  claim result == rate_text(change, @places, "+")
+
+  figures.signed(change, @places)
+}
 
 // What the regions' difference in ages accounts for: the age part under the average of their mixes.
 pub fn Analysis.own_ages_part(self) -> Fraction? {

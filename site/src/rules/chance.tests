@@ -8,3 +8,19 @@ expect chance_note(analysis_of(["|1000|59|1000|0", "|1000|190|1000|150"]))
   == "Chance could move the rate part by about ±19.60 (95%), so it’s unlikely to be only noise."
 
 expect chance_note(analysis_of(["|1000|50|1000|40", "|0|0|1000|150"])) is none
+
+test "a rate part just beyond the margin isn't called noise, in either direction" {
+  // North's raw rate is the higher, and its rate part is 20 or 19 above zero, or as far below.
+  (young, ending) = each(
+    ("90|1000|50", "it’s unlikely to be only noise."),
+    ("89|1000|51", "it may be only noise."),
+    ("51|1000|89", "it may be only noise."),
+    ("50|1000|90", "it’s unlikely to be only noise."),
+  )
+  lines = ["|1000|{young}|1", "|1000|130|1000|130|1", "|1000|500|0|0|0"]
+  expect chance_note(analysis_of([lines[0], lines[1], lines[2]], reference: :custom))
+    == "Chance could move the rate part by about ±19.60 (95%), so {ending}"
+}
+
+expect chance_note(analysis_of(["|1000|50|1000|50", "|1000|150|1000|150"]))
+  == "Chance could move the rate part by about ±19.60 (95%)."
