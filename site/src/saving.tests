@@ -32,6 +32,15 @@ test "her own figures are only replaced once she agrees, and Undo brings them ba
   expect tab.value("Region A") == "Bay"
 }
 
+test "a step that's redone outlasts a reload" {
+  tab = open_tab("/")
+  tab.type("Region A", "Bay")
+  tab.click("Undo")
+  tab.click("Redo")
+  tab.reload()
+  expect tab.value("Region A") == "Bay"
+}
+
 test "a half-filled sheet outlasts a reload" {
   tab = open_tab("/")
   tab.type("Reference population", "Your own reference")

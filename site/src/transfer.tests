@@ -65,6 +65,17 @@ test "a download can be opened again, and a file that isn't a sheet changes noth
   expect tab.texts(css(".parts dd")) == ["+57.9", "−27.9"]
 }
 
+test "a file with the largest sheet is opened, and one of over 100,000 bytes isn't" {
+  set_time_limit(120s)
+  tab = open_tab("/")
+  rows = List.filled_by(24, age => "{age}{",999 999 999 999".repeat(4)}").join("\n")
+  tab.add_file("padded.csv", "text/csv", rows.pad_end(100_001).bytes)
+  tab.type(css("input[type=file]"), "padded.csv")
+  expect tab.has_text(css(".toast"), "wasn’t opened") and tab.is_disabled("Undo")
+  bring_in(tab, :file, rows)
+  expect tab.value("Region B admissions, 23") == "999 999 999 999"
+}
+
 type Route = file | paste
 
 fn bring_in(tab: BrowserTab, route: Route, csv: Str) {

@@ -11,6 +11,10 @@ pub table Refusal | message: Str {
 
 // Overwrites the cells that the block lies over, and adds rows as needed. It's all or nothing.
 pub fn paste(sheet: Sheet, top: Size, left: Column, block: [List<Text>]) -> Sheet {
+  spec width = if sheet.reference == :custom { 6 } else { 5 }
+  claim succeeds
+    == (top + block.size <= 24 and every cells in block { Int(left) + cells.size <= width })
+
   columns = sheet.columns()
   if top + block.size > max_rows { fail Refusal.too_long }
   if block.any(cells => Int(left) + cells.size > columns.size) { fail Refusal.too_wide }

@@ -14,6 +14,52 @@ expect not is_heading(["Children", "1.200", "3.5", "1.100", "2.5"])
 expect not is_heading(["Children", "n/a", "n/a", "n/a", "n/a"])
 expect not is_heading(["n/a"])
 
+test "a band isn't dropped as headings, even with words in its cells" {
+  cells: List<Text> = each(
+    ["0–14", "none", "missing", "none", "missing"],
+    ["Children", "missing", "missing", "missing", "missing"],
+    ["Children", "1200", "suppressed", "1100", "25"],
+    ["Children", "1.2mn", "35k", "1.1mn", "25k"],
+  )
+  expect without_heading([cells, ["x"]]).size == 2
+}
+
+test "headings are dropped above even one row" {
+  headings: List<Text> = ["Age", "Pop", "Adm", "Pop", "Adm"]
+  expect without_heading([headings, ["x"]]).size == 1
+  expect without_heading([headings]).size == 1
+}
+
+type Few = Int where 0 <= it <= 3
+type Widths = List<Few> where it.size <= 5
+
+test "each pasted cell lands under its place in the block, and no other changes" (
+  top: Few,
+  left: Few,
+  widths: Widths,
+) {
+  before =
+    sheet_of(["a|b|c|d|e|f", "g|h|i|j|k|l", "m|n|o|p|q|r", "s|t|u|v|w|x"], reference: :custom)
+  block =
+    List.filled_by(widths.size, down => List.filled_by(widths[down], across => "{down}:{across}"))
+  pasted = paste(before, top, Column.all[left], block)
+  expect pasted.rows.size == max(4, top + widths.size)
+  expect Sheet { ..pasted, rows: before.rows } == before
+  for index, row in pasted.rows {
+    for column in Column.all {
+      (down, across) = (Int(index) - top, Int(column) - left)
+      is_covered = 0 <= across < (widths.get(down) else 0)
+      expected: Text = if is_covered {
+        "{down}:{across}"
+      } else {
+        before.rows.get(index)?.cell(column) else ""
+      }
+
+      expect row.cell(column) == expected
+    }
+  }
+}
+
 test "headings are checked only on the four counts' columns, and a line of figures has none" {
   expect check_headings(:label, [
     ["Age at admission", "A", "B", "C", "D", "Population", "Admissions"],

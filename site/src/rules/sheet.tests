@@ -29,6 +29,15 @@ test "rows aren't merged if a count is missing, or if there's no neighbor" {
   expect not sheet.can_merge(upper) and sheet == before
 }
 
+test "a blank in any column of either row is never merged as a zero" {
+  var sheet = sheet_of(["0–64|900|20|300|4|1", "65+|200|50|10|2|3"], reference: :custom)
+  column = Column.all[each(1..6)]
+  sheet.rows[each(0, 1)].cell(column) = ""
+  expect sheet.can_merge(0) == (column == :weight)
+  sheet.merge(0)
+  expect sheet.rows.any(row => row.cell(column) == "")
+}
+
 test "a sheet keeps from 1 to 24 rows" {
   var sheet = sheet_of(["0+"])
   sheet.remove_row(0)

@@ -16,3 +16,8 @@ expect from_csv("") is none
 expect from_csv("Dear Ann,\nHello") is none
 expect from_csv("a,1,2,3,4,5,6") is none
 expect from_csv("a,1,2,3,4\n".repeat(25)) is none
+
+test "a region is named by the heading over its people" {
+  opened = from_csv("Age,Upper North Population,Spells,People,Admissions\n0+,10,1,20,2")
+  expect opened == Sheet { first_name: "Upper North", rows: [row_of("0+|10|1|20|2")] }
+}
