@@ -21,6 +21,7 @@ pub type Analysis {
   claim is_study_of(@study, @sheet)
   claim is_comparison_of(@comparison, @study)
   claim are_alternatives_of(@alternatives, @sheet)
+  claim any other in @alternatives { other.reference == :average }
   claim @places == figures.places_for(@comparison)
 
 pub type Outcome = ready(Analysis) | blocked(Obstacle)
@@ -37,6 +38,7 @@ pub fn analyze(sheet: Sheet) -> Outcome {
   }
 
   study = read_study(sheet) catch obstacle { return :blocked(obstacle) }
+  proof meaning.average_always_fits(study, sheet)
   comparison = compare(study)
   places = figures.places_for(comparison)
   :ready(Analysis { sheet, study, comparison, alternatives: try_references(sheet), places })

@@ -38,6 +38,6 @@ pub fn total_admissions(bands: [Band], side: Side) -> Int {
 // All that's needed to compare two regions. `weights` has the reference's size in each band.
 pub data Study { bands: List<Band>, weights: List<Weight> }
   where weights.size == bands.size
-    and weights.sum() > 0
+    and weights.any(weight => weight > 0)
     and total_people(bands, :first) > 0
     and total_people(bands, :second) > 0

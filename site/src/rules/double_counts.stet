@@ -2,7 +2,7 @@
 import ./ages { AgeRange, read_ages, says_under }
 import ./bands { Count }
 import ./numbers { read_count }
-import ./sheet { Column, Row, Sheet }
+import ./sheet { Column, Reference, Row, Sheet }
 
 pub type DoubleCount = total | sum_of_others | shares_ages(other_label: Text)
 
@@ -191,4 +191,20 @@ spec fn column_sum(sheet: Sheet, column: Column) -> Int {
 
 spec fn count_at(sheet: Sheet, row: Int, column: Column) -> Count? {
   read_count((try sheet.rows.get(row)).cell(column))
+}
+
+pub proof fn reference_is_ignored(sheet: Sheet, reference: Reference, row: Int) {
+  spec other = sheet.under(reference)
+
+  require 0 <= row < sheet.rows.size and other.rows_with_figures() == sheet.rows_with_figures()
+
+  claim is_counted_twice(other, row) == is_counted_twice(sheet, row)
+
+  prove every i in 0..sheet.rows.size { age_label(other, i) == age_label(sheet, i) }
+  prove every column: Column { column_sum(other, column) == column_sum(sheet, column) }
+  prove every column: Column {
+    has_every_count(other, column) == has_every_count(sheet, column)
+  }
+
+  prove is_sum(other, row) == is_sum(sheet, row)
 }

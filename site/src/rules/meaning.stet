@@ -1,6 +1,6 @@
 // What a sheet means: when it has a study, and which. These definitions are only for claims.
 import ./ages { read_ages }
-import ./bands { Band, Side, Study, Weight }
+import ./bands { Band, Study, Weight, max_count }
 import ./double_counts { is_counted_twice }
 import ./numbers { read_amount, read_count }
 import ./sheet { Reference, Row, Sheet }
@@ -127,4 +127,36 @@ pub proof fn study_is_unique(a: Study, b: Study, sheet: Sheet) {
 
   bands_are_unique(a.bands, b.bands, sheet)
   weights_are_unique(a.weights, b.weights, a.bands, sheet)
+}
+
+// A sheet that has a finding always has the average to take its own-ages part from.
+pub proof fn average_always_fits(study: Study, sheet: Sheet) {
+  require is_study_of(study, sheet)
+  claim has_study(sheet.under(:average))
+
+  (other, bands) = (sheet.under(:average), study.bands)
+  soundness_carries_over(sheet)
+  prove bands.size <= 24
+  (first, second) = (bands.sum(band => band.first.people), bands.sum(band => band.second.people))
+  prove 0 < first <= 24 * max_count and 0 < second <= 24 * max_count
+  weights = bands.map(band => Weight(band.first.people * second + band.second.people * first))
+  prove weights.sum() >= first
+  prove every weight in weights { weight <= 48 * max_count * max_count }
+  prove weights.sum() <= 24 * 48 * max_count * max_count
+  prove are_bands_of(bands, other)
+  prove are_weights_of(weights, bands, other)
+  prove is_study_of(Study { bands, weights }, other)
+}
+
+proof fn soundness_carries_over(sheet: Sheet) {
+  spec other = sheet.under(:average)
+
+  require has_sound_rows(sheet)
+
+  claim other.rows_with_figures() == sheet.rows_with_figures() and has_sound_rows(other)
+
+  prove other.rows_with_figures() == sheet.rows_with_figures()
+  prove every row in sheet.rows_with_figures() { not is_counted_twice(other, row) } by {
+    double_counts.reference_is_ignored(sheet, :average, row)
+  }
 }
