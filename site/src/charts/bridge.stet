@@ -68,6 +68,8 @@ pub fn detailed_steps(analysis: Analysis) -> List<Step>? {
   spec opening = steps
   for index, band in analysis.study.bands {
     invariant steps.size == 3 + index and identical(steps[..3], opening)
+
+    // Each band so far has its step, after the three that open the bridge.
     invariant every i in 0..index { is_band_step(steps[3 + i], analysis, i) }
 
     add(

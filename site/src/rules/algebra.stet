@@ -5,12 +5,7 @@ pub spec fn are_same(a: Ratio, b: Ratio) -> Bool {
   a.bottom > 0 and b.bottom > 0 and are_equal(a, b)
 }
 
-pub proof fn equals_chain(a: Ratio, b: Ratio, c: Ratio) {
-  require are_same(a, b) and are_same(b, c)
-  claim are_same(a, c)
-}
-
-pub proof fn adding_equals(a: Ratio, b: Ratio, c: Ratio, d: Ratio) {
+proof fn adding_equals(a: Ratio, b: Ratio, c: Ratio, d: Ratio) {
   require are_same(a, b) and are_same(c, d)
   claim are_same(plus(a, c), plus(b, d))
 }

@@ -14,8 +14,6 @@ pub fn try_references(sheet: Sheet) -> List<Alternative> {
 
   var found = List<Alternative>(), trial = copy sheet
   for index, reference in Reference.all {
-    invariant identical(trial, sheet.under(trial.reference))
-    invariant are_in_order(found)
     invariant every other in found {
       Int(other.reference) < index and is_alternative_of(other, sheet)
     }

@@ -54,9 +54,8 @@ proof fn first_contributions_add_up(study: Study, side: Side, count: Int) {
     sum = sum_of_contributions(study, side, last)
     (a, b) = (weighted_sum(study, side, last), weighted_sum(study, side.other(), last))
     if study.weights[last] == 0 {
-      prove are_same(a, own) and are_same(b, other)
+      // The band adds zero to each sum, which may still change how that sum is written.
       algebra.subtracting_equals(a, own, b, other)
-      algebra.equals_chain(sum, minus(a, b), minus(own, other))
     } else {
       share = ratio(study.weights[last], study.weights.sum())
       algebra.adding_to_a_difference(

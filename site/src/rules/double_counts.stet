@@ -113,7 +113,6 @@ fn total_of(sheet: Sheet, used: [Size], column: Column) -> Int? {
   for index, row in used {
     invariant sum
       == sheet.rows_with_figures()[..index].sum(done => count_at(sheet, done, column) else 0)
-    invariant every i in 0..index { count_at(sheet, used[i], column) is not none }
 
     sum += try read_count(sheet.rows[row].cell(column))
   }
@@ -200,11 +199,7 @@ pub proof fn reference_is_ignored(sheet: Sheet, reference: Reference, row: Int) 
 
   claim is_counted_twice(other, row) == is_counted_twice(sheet, row)
 
-  prove every i in 0..sheet.rows.size { age_label(other, i) == age_label(sheet, i) }
-  prove every column: Column { column_sum(other, column) == column_sum(sheet, column) }
   prove every column: Column {
     has_every_count(other, column) == has_every_count(sheet, column)
   }
-
-  prove is_sum(other, row) == is_sum(sheet, row)
 }

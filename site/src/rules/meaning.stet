@@ -94,15 +94,11 @@ spec fn are_counts(people: Str, admissions: Str) -> Bool {
 pub proof fn bands_are_unique(a: [Band], b: [Band], sheet: Sheet) {
   require are_bands_of(a, sheet) and are_bands_of(b, sheet)
   claim a == b
-
-  prove every i in 0..a.size { a[i] == b[i] }
 }
 
 pub proof fn weights_are_unique(a: [Weight], b: [Weight], bands: [Band], sheet: Sheet) {
   require are_weights_of(a, bands, sheet) and are_weights_of(b, bands, sheet)
   claim a == b
-
-  prove every i in 0..a.size { a[i] == b[i] }
 }
 
 // Choosing another reference never changes the bands, and so never changes a raw rate or the gap.
@@ -113,7 +109,6 @@ pub proof fn references_share_bands(a: Study, b: Study, sheet: Sheet, reference:
 
   claim a.bands == b.bands
 
-  prove has_sound_rows(sheet) and has_sound_rows(other)
   prove every row in sheet.rows_with_figures() { other.rows_with_figures().has(row) }
   prove every row in other.rows_with_figures() { sheet.rows_with_figures().has(row) }
   prove sheet.rows_with_figures() == other.rows_with_figures()
@@ -126,7 +121,6 @@ pub proof fn study_is_unique(a: Study, b: Study, sheet: Sheet) {
   claim a == b
 
   bands_are_unique(a.bands, b.bands, sheet)
-  weights_are_unique(a.weights, b.weights, a.bands, sheet)
 }
 
 // A sheet that has a finding always has the average to take its own-ages part from.

@@ -76,12 +76,8 @@ fn bad_cells_in(sheet: Sheet, row: Size) -> List<BadCell> {
   require row < sheet.rows.size
   claim result.is_empty() == is_complete(sheet.rows[row], sheet.reference)
 
-  columns = sheet.columns()
   var bad = List<BadCell>()
-  for index, column in columns {
-    invariant bad.is_empty()
-      == every i in 0..index { fault_in(sheet.rows[row], columns[i]) is none }
-
+  for column in sheet.columns() {
     if fault_in(sheet.rows[row], column) is some(fault) { bad.push(BadCell { row, column, fault }) }
   }
 
