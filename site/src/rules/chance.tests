@@ -24,3 +24,7 @@ test "a rate part just beyond the margin isn't called noise, in either direction
 
 expect chance_note(analysis_of(["|1000|50|1000|50", "|1000|150|1000|150"]))
   == "Chance could move the rate part by about ±19.60 (95%)."
+
+// The margin is 1.96 × √(12,000 ÷ 60,000² + 800 ÷ 80,000²) per 1,000.
+expect chance_note(analysis_of(["|60,000,000|12,000|80,000,000|800"]))
+  == "Chance could move the rate part by about ±0.0036 (95%), so it’s unlikely to be only noise."
