@@ -28,3 +28,15 @@ expect chance_note(analysis_of(["|1000|50|1000|50", "|1000|150|1000|150"]))
 // The margin is 1.96 × √(12,000 ÷ 60,000² + 800 ÷ 80,000²) per 1,000.
 expect chance_note(analysis_of(["|60,000,000|12,000|80,000,000|800"]))
   == "Chance could move the rate part by about ±0.0036 (95%), so it’s unlikely to be only noise."
+
+test "a margin of any size is shown to within a twentieth of itself" {
+  for digits in 0..12 {
+    for admissions in [1, 3, 14, 250, 70_000, 999_999_999_999] {
+      people = 10.pow(digits)
+      note = chance_note(analysis_of(["|{people}|{admissions}|{people}|{admissions}"])) else ""
+      shown = (note.cut_text("±").1 else "").cut(' ').0.replace(",", "").to_float() else 0.0
+      margin = 1960.0 * F64(2 * admissions).sqrt() / F64(people)
+      expect (shown - margin).abs() <= margin / 20.0
+    }
+  }
+}
