@@ -1,6 +1,7 @@
 // How much of the rate part could be noise.
 import ./analysis { Analysis }
 import ./bands { Study }
+import ./figures { Places }
 import ./rates { reference_share }
 
 // Half the width of a 95% interval, per person, taking admissions as independent Poisson counts.
@@ -21,11 +22,17 @@ fn margin_of_error(study: Study) -> F64 {
   1.96 * variance.sqrt()
 }
 
+// A margin has one more decimal than the rates, and always at least two significant digits.
+fn margin_text(margin: F64, rate_places: Places) -> Text {
+  per_thousand = margin * 1000.0
+  first_digit = (-per_thousand.log10()).ceil().to_int() else panic("a margin is above zero")
+  per_thousand.to_fixed(max(rate_places, first_digit) + 1).with_commas()
+}
+
 pub fn chance_note(analysis: Analysis) -> Text? {
   rate_part = (try analysis.comparison.split).rate_part
   margin = margin_of_error(analysis.study)
-  shown = (margin * 1000.0).to_fixed(analysis.places + 1).with_commas()
-  note = "Chance could move the rate part by about ±{shown} (95%)"
+  note = "Chance could move the rate part by about ±{margin_text(margin, analysis.places)} (95%)"
   if rate_part.sign() == 0 { return "{note}." }
   if rate_part.abs().to_float() <= margin { return "{note}, so it may be only noise." }
   "{note}, so it’s unlikely to be only noise."
