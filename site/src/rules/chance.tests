@@ -40,3 +40,7 @@ test "a margin of any size is shown to within a twentieth of itself" {
     }
   }
 }
+
+// At South's rate North would expect 3 admissions, and see 1 or none in a fifth of all years.
+expect chance_note(analysis_of(["|100|1|1,000,000|30,000"]))?.ends_with("may be only noise.")
+  == true
