@@ -44,3 +44,25 @@ test "a margin of any size is shown to within a twentieth of itself" {
 // At South's rate North would expect 3 admissions, and see 1 or none in a fifth of all years.
 expect chance_note(analysis_of(["|100|1|1,000,000|30,000"]))?.ends_with("may be only noise.")
   == true
+
+type Expected = Int where 1 <= it <= 25
+
+test "where the true rates are equal, at most one year in twenty is said to be more than noise" (
+  expected: Expected,
+  is_north_small: Bool,
+) {
+  // The small region has 100 old people. The rest are so many that their luck doesn't matter.
+  large = "1,000,000,000|{expected * 10_000_000}"
+  var likelihood = (-F64(expected)).exp(), false_alarms = 0.0
+  for seen in 0..expected * 2 + 10 {
+    old_band = if is_north_small { "|100|{seen}|{large}" } else { "|{large}|100|{seen}" }
+    note = chance_note(analysis_of(["|{large}|{large}", old_band])) else panic("there's a split")
+    if not note.ends_with("(95%).") and not note.ends_with("may be only noise.") {
+      false_alarms += likelihood
+    }
+
+    likelihood *= F64(expected) / F64(seen + 1)
+  }
+
+  expect false_alarms <= 0.05
+}
