@@ -80,7 +80,7 @@ test "an empty band is named, and either remedy gives a split" {
 
 test "the working has each band's shares and rates" {
   tab = open_tab("/")
-  expect tab.has_text(css(".summary"), "±2.01 (95%), so it’s unlikely to be only noise.")
+  expect tab.has_text(css(".summary"), "±2.05 (95%), so it’s unlikely to be only noise.")
   tab.click("An empty band")
   expect tab.texts(css(".working th")) == [
     "Ages", "Seacliff share", "Newtown share", "Reference share", "Seacliff rate", "Newtown rate",

@@ -170,7 +170,7 @@ test "the copied finding points out the reversal, and names the reference" {
     Millbrook, per 1,000 people: raw 125.3, age-adjusted 156.8.
     Reference: Average of the two age mixes.
     The age part (+57.9) and the rate part (−27.9) add up exactly to the raw gap (+30.0).
-    Chance could move the rate part by about ±2.01 (95%), so it’s unlikely to be only noise.
+    Chance could move the rate part by about ±2.05 (95%), so it’s unlikely to be only noise.
     """
 }
 

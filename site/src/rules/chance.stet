@@ -1,25 +1,33 @@
 // How much of the rate part could be noise.
 import ./analysis { Analysis }
-import ./bands { Study }
+import ./bands { Band, Study }
 import ./figures { Places }
 import ./rates { reference_share }
 
 // Half the width of a 95% interval, per person, taking admissions as independent Poisson counts.
+// A count that's low by luck would shrink its own margin, so the margin is at least what it would
+// be if the regions had the same rate in each band.
 fn margin_of_error(study: Study) -> F64 {
-  var variance = 0.0
+  var as_seen = 0.0, if_equal = 0.0
   for index, band in study.bands {
+    // Where there's a split, the reference gives an empty band no weight.
+    if study.weights[index] == 0 { continue }
     share = reference_share(study, index).to_float()
     for counts in [band.first, band.second] {
-      // Where there's a split, the reference gives an empty band no weight.
-      if counts.people == 0 { continue }
       per_admission = share / F64(counts.people)
 
       // Seeing no admissions doesn't make a rate certain, so it's as uncertain as seeing one.
-      variance += per_admission * per_admission * F64(max(counts.admissions, 1))
+      as_seen += per_admission * per_admission * F64(max(counts.admissions, 1))
+      if_equal += per_admission * per_admission * shared_rate(band) * F64(counts.people)
     }
   }
 
+  variance = max(as_seen, if_equal)
   1.96 * variance.sqrt()
+}
+
+fn shared_rate(band: Band) -> F64 {
+  F64(band.first.admissions + band.second.admissions) / F64(band.first.people + band.second.people)
 }
 
 // A margin has one more decimal than the rates, and always at least two significant digits.
