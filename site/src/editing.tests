@@ -132,3 +132,11 @@ test "a row that's counted twice can't be hidden by a merge" {
   tab.click("Merge with the band above")
   expect tab.value("Region A people, 0+") == "40"
 }
+
+test "a subtotal labeled “65 or over” holds up the results, as 65+ does" {
+  tab = open_tab("/")
+  tab.click("Add a band")
+  tab.paste("Age band, Band 6", "65 or over\t68000\t19820\t60000\t19950")
+  expect tab.texts(css(".results:not([inert]) .parts h3")) == []
+  expect tab.has_text(css(".blocked li"), "65 or over: this shares ages with 65–79")
+}
