@@ -48,3 +48,8 @@ test "every kind of label is read, with any words around it" {
     }
   }
 }
+
+test "words about ages that don't make one range aren't guessed at" {
+  label = each("0–14 & 45–64", "5 or 6", "5 up to 64", "-14", "65<", "65≤", "65>", "Older", "Up to")
+  expect read_ages(label) is none
+}
