@@ -53,3 +53,18 @@ test "words about ages that don't make one range aren't guessed at" {
   label = each("0–14 & 45–64", "5 or 6", "5 up to 64", "-14", "65<", "65≤", "65>", "Older", "Up to")
   expect read_ages(label) is none
 }
+
+type Years = Int where 1 <= it <= 40
+
+test "two neighboring bands merge into a label that has the ages of both" (
+  start: Years,
+  widths: (Years, Years?),
+  do_ranges_meet: Bool,
+) {
+  (first, border) = (start - 1, start - 1 + widths.0)
+  last = widths.1.map(width => border + width)
+  younger = "{first}–{if do_ranges_meet { border } else { border - 1 }}"
+  older = if last is some(age) { "{border} to {age}" } else { "{border} or over" }
+  expect read_ages(merged_label(younger, older)) == AgeRange { first, last }
+  expect read_ages(merged_label(older, younger)) == AgeRange { first, last }
+}
