@@ -69,6 +69,8 @@ pub fn merged_label(upper: Str, lower: Str) -> Text {
 
 fn joined_ages(younger: Str, older: Str) -> Text? {
   (young, later) = (try read_ages(younger), try read_ages(older))
-  if young.last != later.first - 1 { return none }
+
+  // The band before 15–45 may be written as 0–14 or as 0–15.
+  if young.last != later.first - 1 and young.last != later.first { return none }
   if later.last is some(last) { "{young.first}–{last}" } else { "{young.first}+" }
 }
