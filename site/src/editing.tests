@@ -151,3 +151,15 @@ test "an overlap is still seen after ranges that just meet are merged" {
   expect tab.texts(css(".results:not([inert]) .finding h2")) == []
   expect tab.has_text(css(".blocked li"), "5–10: this shares ages with 0–45")
 }
+
+test "a merge keeps what she typed in her own reference, though it's hidden" {
+  tab = open_tab("/")
+  tab.type("Reference population", "Your own reference")
+  tab.paste("Reference, 65–79", "14,500\n5,00")
+  tab.type("Reference population", "WHO World Standard")
+  tab.click("Change band 80+")
+  tab.click("Merge with the band above")
+  tab.type("Reference population", "Your own reference")
+  expect tab.value("Reference, 65+") == "14,500 + 5,00"
+  expect tab.attribute("Reference, 65+", "aria-invalid") == "true"
+}
