@@ -1,4 +1,5 @@
 import ./helpers { row_of, sheet_of }
+import ./numbers { read_amount }
 
 test "regions and bands always have names that tell them apart" {
   var sheet = sheet_of(["0–64", " "])
@@ -36,6 +37,16 @@ test "a blank in any column of either row is never merged as a zero" {
   expect sheet.can_merge(0) == (column == :weight)
   sheet.merge(0)
   expect sheet.rows.any(row => row.cell(column) == "")
+}
+
+test "a reference's figures that can't be added are both kept, and don't read as a sum" {
+  (sound, unsound) = (each("1.5", "500", "x"), each("", " ", "5,00", "n/a"))
+  (upper, lower) = each((sound, unsound), (unsound, sound))
+  var sheet = sheet_of(["0–64|900|20|300|4|{upper}", "65+|200|50|10|2|{lower}"])
+  sheet.merge(0)
+  [merged] = sheet.rows else panic("the rows were merged")
+  expect merged.weight.contains(upper) and merged.weight.contains(lower)
+  expect read_amount(merged.weight) is none
 }
 
 test "a sheet keeps from 1 to 24 rows" {
