@@ -167,6 +167,11 @@ fn Sheet.merged_row(self, index: Int) -> Row? {
     first_admissions: try add_counts(upper.first_admissions, lower.first_admissions),
     second_people: try add_counts(upper.second_people, lower.second_people),
     second_admissions: try add_counts(upper.second_admissions, lower.second_admissions),
-    weight: add_amounts(upper.weight, lower.weight) else "",
+    weight: add_amounts(upper.weight, lower.weight) else unfinished_sum(upper.weight, lower.weight),
   }
+}
+
+// This doesn't read as a number, so it's left for the analyst to finish.
+fn unfinished_sum(a: Str, b: Str) -> Text {
+  if a.is_blank() and b.is_blank() { "" } else { "{or_else(a, "?")} + {or_else(b, "?")}" }
 }

@@ -33,10 +33,17 @@ test "rows aren't merged if a count is missing, or if there's no neighbor" {
 test "a blank in any column of either row is never merged as a zero" {
   var sheet = sheet_of(["0–64|900|20|300|4|1", "65+|200|50|10|2|3"], reference: :custom)
   column = Column.all[each(1..6)]
-  sheet.rows[each(0, 1)].cell(column) = ""
+  (blank_row, unfinished) = each((0, "? + 3"), (1, "1 + ?"))
+  sheet.rows[blank_row].cell(column) = ""
   expect sheet.can_merge(0) == (column == :weight)
   sheet.merge(0)
-  expect sheet.rows.any(row => row.cell(column) == "")
+  expect sheet.rows.any(row => row.cell(column) == if column == :weight { unfinished } else { "" })
+}
+
+test "a reference that was never filled in stays blank in a merge" {
+  var sheet = sheet_of(["0–64|900|20|300|4", "65+|200|50|10|2"])
+  sheet.merge(0)
+  expect sheet.rows == [row_of("0+|1,100|70|310|6")]
 }
 
 test "a reference's figures that can't be added are both kept, and don't read as a sum" {
