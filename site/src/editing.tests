@@ -163,3 +163,30 @@ test "a merge keeps what she typed in her own reference, though it's hidden" {
   expect tab.value("Reference, 65+") == "14,500 + 5,00"
   expect tab.attribute("Reference, 65+", "aria-invalid") == "true"
 }
+
+test "her own reference isn't used while its figures can be read in two ways" {
+  (figures, advice) = each(
+    (
+      "3.200 7.600 5.300 2.950 950",
+      "Beside “950”, “3.200” could be thousands or decimals. "
+        + "Write thousands without a point, or give decimals a fourth digit.",
+    ),
+    (
+      "16% 38% 0.265 14.75% 4.75%",
+      "Beside “16%”, “0.265” may not be a percentage. Give every figure a % sign, or none.",
+    ),
+  )
+  tab = open_tab("/")
+  tab.type("Reference population", "Your own reference")
+  tab.paste("Reference, 0–14", figures.replace(" ", "\n"))
+  expect tab.texts(css(".results:not([inert]) .region dd")) == []
+  expect tab.texts(css(".blocked h2, .blocked li")) == ["This reference can’t be used yet", advice]
+
+  // Nor is it among the references that are compared.
+  tab.click("Use the average age mix")
+  expect tab.count(css(".references input")) == 7
+  tab.click("Undo")
+  tab.paste("Reference, 0–14", "3200\n7600\n5300\n2950\n950")
+  expect tab.count(css(".results:not([inert]) .references input")) == 8
+  expect tab.texts(css(".parts dd")) == ["+56.3", "−26.3"]
+}
