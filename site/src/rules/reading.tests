@@ -44,3 +44,58 @@ test "a row that's counted twice is listed ahead of the cells that are still bla
   expect bad_cells(sheet).map(cell => cell.fault)
     == [:counted_twice(:sum_of_others), :blank, :blank, :blank]
 }
+
+type People = Int where 0 <= it <= 5000
+
+// The ways to write some of a reference's 10,000 people. `with_point` is usual in much of Europe.
+type Writing = plain | with_comma | with_point | percentage | proportion
+
+fn written(people: People, writing: Writing) -> Text {
+  match writing {
+    :plain => "{people}"
+    :with_comma => people.with_commas()
+    :with_point => people.with_commas().replace(",", ".")
+    :percentage => "{people / 100}.{(people % 100).zero_pad(2)}%"
+    :proportion => "0.{people.zero_pad(4)}"
+  }
+}
+
+test "her own reference has the mix that she meant or isn't used, even after a merge" (
+  sizes: (People, People, People),
+  is_merged: Bool,
+) {
+  people: List<People> = [sizes.0, sizes.1, sizes.2]
+  for (usual, other, is_plain) in [
+    (Writing.plain, Writing.with_comma, true),
+    (Writing.percentage, Writing.percentage, true),
+    (Writing.proportion, Writing.proportion, true),
+    (Writing.with_point, Writing.with_point, false),
+    (Writing.with_comma, Writing.with_point, false),
+    (Writing.percentage, Writing.proportion, false),
+    (Writing.plain, Writing.percentage, false),
+  ] {
+    for odd_one in 0..3 {
+      var sheet = sheet_of(["0–14|9|1|9|1", "15–64|9|1|9|1", "65+|9|1|9|1"], reference: :custom)
+      for index in 0..3 {
+        sheet.rows[index].weight =
+          written(people[index], if index == odd_one { other } else { usual })
+      }
+
+      if is_merged { sheet.merge(0) }
+      study = read_study(sheet) catch _ {
+        expect not is_plain or people.all(size => size == 0)
+        continue
+      }
+
+      meant: List<Int> = if is_merged {
+        [sizes.0 + sizes.1, sizes.2]
+      } else {
+        [sizes.0, sizes.1, sizes.2]
+      }
+
+      for index, size in meant {
+        expect study.weights[index] * meant.sum() == study.weights.sum() * size
+      }
+    }
+  }
+}
