@@ -2,6 +2,7 @@
 import ./ages { read_ages }
 import ./bands { Band, Study, Weight, max_count }
 import ./double_counts { is_counted_twice }
+import ./notation { have_one_reading }
 import ./numbers { read_amount, read_count }
 import ./sheet { Reference, Row, Sheet }
 import ./standards { Standard, fits, people_in }
@@ -16,6 +17,7 @@ pub spec fn is_study_of(study: Study, sheet: Sheet) -> Bool {
   has_sound_rows(sheet)
     and are_bands_of(study.bands, sheet)
     and reference_fits(sheet.reference, study.bands)
+    and (if sheet.reference == :custom { have_one_reading(sheet.rows.map(row => row.weight)) })
     and are_weights_of(study.weights, study.bands, sheet)
 }
 

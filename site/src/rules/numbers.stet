@@ -31,12 +31,28 @@ pub fn read_amount(text: Str) -> Amount? {
   Amount.read("{count}.{digits}")
 }
 
+// How an amount is written. In a dotted one, such as "12.500", the point could mark thousands.
+pub type Notation = percentage | whole | dotted | decimal
+
+// A zero has no notation, since it's the same in all of them.
+pub fn notation_of(text: Str) -> Notation? {
+  if (try read_amount(text)).units == 0 { return none }
+  if text.has('%') { return Notation.percentage }
+  (whole, some(decimals)) = unicode.trim(text).cut('.') else return Notation.whole
+  if are_thousands([whole, decimals]) { Notation.dotted } else { Notation.decimal }
+}
+
 pub fn add_counts(a: Str, b: Str) -> Text? {
   sum = (try read_count(a)) + (try read_count(b))
   if sum <= max_count { sum.with_commas() } else { none }
 }
 
+// The sum keeps its parts' percent sign, or their three digits after the point.
 pub fn add_amounts(a: Str, b: Str) -> Text? {
-  sum = (try read_amount(a)) + (try read_amount(b))
-  sum.text().without_trailing_zeros()
+  sum: Text = ((try read_amount(a)) + (try read_amount(b))).text()
+  match notation_of(a) else notation_of(b) {
+    some(:percentage) => "{sum.without_trailing_zeros()}%"
+    some(:dotted) => sum.strip_suffix("000") else sum
+    else => sum.without_trailing_zeros()
+  }
 }

@@ -33,7 +33,10 @@ expect read_amount("5,500") == Amount.units(5_500_000_000)
 expect add_counts("900", "1,100") == "2,000"
 expect add_counts("900", "") is none
 expect add_counts("999999999999", "1") is none
-expect add_amounts("8.86", "1.14%") == "10"
+expect add_amounts("8.86", "1.14") == "10"
+expect add_amounts("8.86%", "1.14%") == "10%"
+expect add_amounts("0", "1.14%") == "1.14%"
+expect add_amounts("5.500", "2.500") == "8.000"
 
 // The proofs take these two readers on trust, so they're compared with plain ones, which go through
 // the characters from the right and share no code with them.

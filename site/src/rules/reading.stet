@@ -5,6 +5,7 @@ import ./meaning {
   are_bands_of, are_weights_of, has_sound_rows, is_band_of, is_study_of, has_study, reference_fits,
   is_complete,
 }
+import ./notation { Clash, find_clash }
 import ./numbers { read_amount, read_count }
 import ./sheet { Column, Row, Sheet, admissions_column, people_column }
 import ./standards { Misfit }
@@ -18,6 +19,7 @@ pub type Obstacle =
   | bad_cells(List<BadCell>)
   | nobody_in(Side)
   | misfit(Misfit)
+  | unclear_reference(Clash)
   | empty_reference
 
 pub fn read_study(sheet: Sheet) -> Study fails Obstacle {
@@ -39,6 +41,10 @@ pub fn read_study(sheet: Sheet) -> Study fails Obstacle {
 
   for side in Side.all {
     if total_people(bands, side) == 0 { fail Obstacle.nobody_in(side) }
+  }
+
+  if sheet.reference == :custom and find_clash(sheet.own_reference()) is some(clash) {
+    fail Obstacle.unclear_reference(clash)
   }
 
   weights = reference_weights(sheet, bands) catch misfit { fail Obstacle.misfit(misfit) }

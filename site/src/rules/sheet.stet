@@ -3,6 +3,7 @@ import json { Json }
 import unicode
 import ./ages { merged_label }
 import ./bands { Side }
+import ./notation { find_clash }
 import ./numbers { add_amounts, add_counts }
 
 // This leaves room for five-year bands from birth to 100 and over.
@@ -102,6 +103,9 @@ pub fn Sheet.title(self, column: Column) -> Text {
   }
 }
 
+// The Reference column, whether or not it's showing.
+pub fn Sheet.own_reference(self) -> List<Text> { @rows.map(row => row.weight) }
+
 // The rows with at least one figure. The others are waiting to be filled in, and are left out.
 pub fn Sheet.used_rows(self) -> List<Size> {
   claim result == @rows_with_figures()
@@ -161,13 +165,17 @@ pub fn Sheet.merge(edit self, upper: Int) {
 
 fn Sheet.merged_row(self, index: Int) -> Row? {
   (upper, lower) = (try @rows.get(index), try @rows.get(index + 1))
+
+  // Adding figures that clash would settle on one reading of them, and hide the clash.
+  is_clear = find_clash(@own_reference()) is none
+  weight = if is_clear { add_amounts(upper.weight, lower.weight) } else { none }
   Row {
     label: merged_label(upper.label, lower.label),
     first_people: try add_counts(upper.first_people, lower.first_people),
     first_admissions: try add_counts(upper.first_admissions, lower.first_admissions),
     second_people: try add_counts(upper.second_people, lower.second_people),
     second_admissions: try add_counts(upper.second_admissions, lower.second_admissions),
-    weight: add_amounts(upper.weight, lower.weight) else unfinished_sum(upper.weight, lower.weight),
+    weight: weight else unfinished_sum(upper.weight, lower.weight),
   }
 }
 

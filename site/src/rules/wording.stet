@@ -1,4 +1,5 @@
 // Words for the references, and for what has to be mended before there's an answer.
+import ./notation { Clash }
 import ./reading { BadCell, Fault, Obstacle }
 import ./sheet { Reference, Sheet }
 import ./standards { Misfit }
@@ -30,6 +31,7 @@ pub fn advice(sheet: Sheet, obstacle: Obstacle) -> List<Text> {
     :bad_cells(cells) => cells.map(cell => cell_advice(sheet, cell))
     :nobody_in(side) => ["{sheet.name(side)} has no people, so all of its rates are unknown."]
     :misfit(misfit) => [misfit_advice(misfit)]
+    :unclear_reference(clash) => [clash_advice(clash)]
     :empty_reference => ["The reference needs people in at least one band."]
   }
 }
@@ -60,5 +62,14 @@ fn misfit_advice(misfit: Misfit) -> Text {
     :splits_group(label) => "“{label}” cuts through one of this standard’s age groups."
     :missing(age) => "A standard covers all ages, but no band with figures includes age {age}."
     :repeated(age) => "More than one band includes age {age}."
+  }
+}
+
+fn clash_advice(clash: Clash) -> Text {
+  match clash {
+    :percent_sign(signed, bare) =>
+      "Beside “{signed}”, “{bare}” may not be a percentage. Give every figure a % sign, or none."
+    :point(dotted, whole) => "Beside “{whole}”, “{dotted}” could be thousands or decimals. "
+      + "Write thousands without a point, or give decimals a fourth digit."
   }
 }

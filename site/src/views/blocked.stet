@@ -13,7 +13,7 @@ pub view Blocked(obstacle: Obstacle) {
       match obstacle {
         :no_figures => "Ready for your figures"
         :bad_cells(_) | :nobody_in(_) => "A little more is needed"
-        :misfit(_) | :empty_reference => "This reference can’t be used yet"
+        :misfit(_) | :unclear_reference(_) | :empty_reference => "This reference can’t be used yet"
       }
     </h2>
     <ul>
@@ -22,7 +22,7 @@ pub view Blocked(obstacle: Obstacle) {
         <li>"{@items.size - max_listed} more, marked in the table."</li>
       }
     </ul>
-    if obstacle is :misfit(_) | :empty_reference {
+    if obstacle is :misfit(_) | :unclear_reference(_) | :empty_reference {
       <div><button on.click={workbook.choose(:average)}>"Use the average age mix"</button></div>
     }
   </section>
