@@ -65,6 +65,20 @@ test "a download can be opened again, and a file that isn't a sheet changes noth
   expect tab.texts(css(".parts dd")) == ["+57.9", "−27.9"]
 }
 
+test "a download keeps her own reference, even while another is chosen" {
+  tab = open_tab("/")
+  tab.type("Reference population", "Your own reference")
+  tab.paste("Reference, 0–14", "1\n2\n3\n4\n5")
+  tab.type("Reference population", "Average of the two age mixes")
+  tab.click("Download CSV")
+
+  elsewhere = open_tab("/", browser: "laptop")
+  bring_in(elsewhere, :file, tab.downloads()[0].text())
+  expect elsewhere.texts(css(".parts dd")) == ["+57.9", "−27.9"]
+  elsewhere.type("Reference population", "Your own reference")
+  expect elsewhere.value("Reference, 80+") == "5"
+}
+
 test "a file with the largest sheet is opened, and one of over 100,000 bytes isn't" {
   set_time_limit(120s)
   tab = open_tab("/")
