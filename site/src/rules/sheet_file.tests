@@ -9,6 +9,27 @@ test "a sheet reads back from its file" {
   expect from_csv(to_csv(sheet)) == sheet
 }
 
+table Typed | text: Str {
+  blank     | ""
+  count     | "1,200"
+  ages      | "5-9"
+  share     | "8.86%"
+  formula   | "=1+1"
+  words     | "\"n/a\"; ask"
+}
+
+type TypedRows = List<(Typed, Typed, Typed, Typed, Typed, Typed)> where 1 <= it.size <= 24
+
+test "every cell reads back from the file, whichever reference is chosen" (
+  typed: TypedRows,
+  reference: Reference,
+) {
+  rows = typed.map(((a, b, c, d, e, f)) => row_of([a, b, c, d, e, f].map(it => it.text).join("|")))
+  sheet = Sheet { first_name: "North", second_name: "South", rows, reference }
+  expect from_csv(to_csv(sheet))
+    == Sheet { ..sheet, reference: if reference == :custom { :custom } else { :average } }
+}
+
 expect from_csv("0-64;10;1;20;2\n65+;30;3;40;4")?.rows
   == some([row_of("0-64|10|1|20|2"), row_of("65+|30|3|40|4")])
 
