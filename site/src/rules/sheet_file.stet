@@ -3,12 +3,20 @@ import csv
 import ./pasting { check_headings, is_heading, paste }
 import ./sheet { Column, Reference, Row, Sheet }
 
+// The heading over an analyst's own reference, while she has chosen another.
+const unused_reference = "Reference (not in use)"
+
 pub fn to_csv(sheet: Sheet) -> Text {
-  columns = sheet.columns()
+  var columns = sheet.columns()
+  var headings = columns.map(column => sheet.title(column))
+  if not columns.has(:weight) and sheet.own_reference().any(figure => not figure.is_blank()) {
+    columns.push(:weight)
+    headings.push(unused_reference)
+  }
 
   // Without `:words`, a spreadsheet would turn the label 5-9 into a date.
   var writer = csv.Writer.for_people(',', columns: [:words])
-  writer.write_row(columns.map(column => sheet.title(column)))
+  writer.write_row(headings)
   for row in sheet.rows { writer.write_row(columns.map(column => row.cell(column))) }
 
   // Excel needs the byte-order mark to read the file as UTF-8.
@@ -32,7 +40,10 @@ pub fn from_csv(text: Str) -> Sheet? {
     sheet.rename(:second, region_name(top[3]))
   }
 
-  paste(sheet, 0, :label, lines[if is_heading(top) { 1 } else { 0 }..]) catch _ { return none }
+  rows = lines[if is_heading(top) { 1 } else { 0 }..]
+  sheet = paste(sheet, 0, :label, rows) catch _ { return none }
+  if top.last() == unused_reference { sheet.reference = :average }
+  sheet
 }
 
 // "North people" and "North Population" give "North", and a bare "People" gives no name.
