@@ -127,6 +127,15 @@ test "columns that are out of order are refused, and nothing changes" {
   expect_refused(tab, named)
 }
 
+test "a pasted table's figures aren't put under the other region's name" {
+  tab = open_tab("/")
+  headings = "Age,Millbrook people,Millbrook admissions,Seacliff people,Seacliff admissions"
+  bring_in(tab, :paste, "{headings}\n{reversal_csv}")
+  expect tab.has_text(css(".finding p"), "Millbrook has 30.0 more admissions")
+  tab.click("Undo")
+  expect tab.has_text(css(".finding p"), "Seacliff has 30.0 more admissions")
+}
+
 test "headings that say both things, or neither, are read by position" {
   tab = open_tab("/")
   tab.click("Start blank")
