@@ -136,6 +136,32 @@ test "a pasted table's figures aren't put under the other region's name" {
   expect tab.has_text(css(".finding p"), "Seacliff has 30.0 more admissions")
 }
 
+test "a table that replaces every figure has its headings' regions, by file or by paste" {
+  (first, second, expected) = each(
+    ("South people", "North population", "South, North"),
+    ("Upper Bay Population", "People", "Upper Bay, Region B"),
+    ("People", "Hill people", "Region A, Hill"),
+    ("Number of people", "Number of people", "Region A, Region B"),
+  )
+  tab = open_tab("/")
+  tab.click("Start blank")
+  headings = "Age,{first},Admissions,{second},Admissions"
+  bring_in(tab, each(Route.file, Route.paste), "{headings}\n0+,9,1,8,2")
+  expect tab.texts(css(".region h3")).join(", ") == expected
+}
+
+test "a paste leaves the regions' names if it gives none, or keeps some of their figures" {
+  named = "Age,North people,North admissions,South people,South admissions"
+  (band, block) = each(
+    ("0–14", "Age,People,Admissions,People,Admissions\n{reversal_csv}"),
+    ("0–14", "{named}\n0–14,9,1,8,2"),
+    ("80+", "{named}\n80+,9,1,8,2"),
+  )
+  tab = open_tab("/")
+  tab.paste("Age band, {band}", block.replace(",", "\t"))
+  expect tab.texts(css(".region h3")) == ["Seacliff", "Millbrook"] and tab.is_enabled("Undo")
+}
+
 test "headings that say both things, or neither, are read by position" {
   tab = open_tab("/")
   tab.click("Start blank")
