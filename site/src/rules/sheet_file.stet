@@ -1,6 +1,6 @@
 // A sheet as a CSV file, whose columns are those of the table on the page.
 import csv
-import ./pasting { check_headings, is_heading, paste }
+import ./pasting { check_headings, is_heading, name_regions, paste }
 import ./sheet { Column, Reference, Row, Sheet }
 
 // The heading over an analyst's own reference, while she has chosen another.
@@ -35,19 +35,9 @@ pub fn from_csv(text: Str) -> Sheet? {
 
   reference = if top.size == Column.all.size { Reference.custom } else { Reference.average }
   var sheet = Sheet { rows: [Row {}], reference }
-  if is_heading(top) {
-    sheet.rename(:first, region_name(top[1]))
-    sheet.rename(:second, region_name(top[3]))
-  }
-
+  if is_heading(top) { name_regions(edit sheet, top) }
   rows = lines[if is_heading(top) { 1 } else { 0 }..]
   sheet = paste(sheet, 0, :label, rows) catch _ { return none }
   if top.last() == unused_reference { sheet.reference = :average }
   sheet
-}
-
-// "North people" and "North Population" give "North", and a bare "People" gives no name.
-fn region_name(heading: Str) -> Text {
-  (name, some(word)) = heading.trim().cut_last(' ') else return ""
-  if word.lower_ascii() is "people" | "population" { name } else { "" }
 }

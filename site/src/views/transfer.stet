@@ -2,7 +2,7 @@
 import extra/data_table/clipboard_text
 import widgets/toasts
 import ../rules/analysis { Analysis }
-import ../rules/pasting { check_headings, paste, without_heading }
+import ../rules/pasting { check_headings, name_regions, paste, without_heading }
 import ../rules/report { write_report }
 import ../rules/sheet { Column, Sheet, max_rows }
 import ../rules/sheet_file { from_csv, to_csv }
@@ -19,9 +19,14 @@ pub fn paste_cells(event: TextEvent, row: Size, column: Column) {
   event.prevent_default()
   check_headings(column, copied) catch misplaced { return refuse(misplaced.message()) }
   block = without_heading(copied)
-  pasted = paste(workbook.current, row, column, block) catch refusal {
+  var pasted = paste(workbook.current, row, column, block) catch refusal {
     return toasts.show(refusal.message, kind: :error)
   }
+
+  // Any figures that are kept still belong to the regions that they were entered for.
+  has_headings = column == :label and block.size < copied.size
+  keeps_figures = pasted.used_rows().any(used => not (row <= used < row + block.size))
+  if has_headings and not keeps_figures { name_regions(edit pasted, copied[0]) }
 
   workbook.open(pasted)
   below = pasted.used_rows().count(used => used >= row + block.size)
