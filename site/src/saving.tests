@@ -58,6 +58,22 @@ test "two tabs keep each other's work" {
   expect first.texts(css(".region h3")) == ["Bay", "Hill"] and first.is_disabled("Undo")
 }
 
+test "before she replaces her figures, she's told of each way to lose the Undo" {
+  (tab, other) = (open_tab("/"), open_tab("/"))
+  tab.type("Region A", "Bay")
+  tab.click("Just older")
+  warning = tab.texts(css("dialog")).join(" ")
+  tab.click("Replace")
+  wait(1s)
+  expect other.value("Region A") == "Seacliff" and warning.contains("in every tab")
+
+  is_reloaded = each(true, false)
+  if is_reloaded { tab.reload() } else { other.type("Reference population", "WHO World Standard") }
+  wait(1s)
+  expect tab.is_disabled("Undo")
+  expect warning.contains(if is_reloaded { "reload" } else { "another tab" })
+}
+
 test "the page works when what's saved is damaged, and when it can't save" {
   tab = open_tab("/")
   tab.store(:local, "sheet", `{"rows":[]}`)
