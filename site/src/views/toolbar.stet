@@ -35,7 +35,8 @@ pub view Toolbar() {
 // Asks first if that would replace the analyst's own work, since Undo doesn't outlast a reload.
 pub fn replace_sheet(next: Sheet) {
   question = "Replace your figures?"
-  detail = "Undo can bring them back, until you close or reload this page."
+  detail = "They’ll be replaced in every tab. Undo can bring them back, until you close or reload "
+    + "this page, or make a change in another tab."
   if is_ready_made(workbook.current)
       or await dialog.confirm(question, detail: detail, accept: "Replace") {
     workbook.open(next)
