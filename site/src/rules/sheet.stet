@@ -154,32 +154,31 @@ pub fn Sheet.remove_row(edit self, row: Size) {
 }
 
 // Rows can only be merged once all of their counts are there, since a blank isn't a zero.
-pub fn Sheet.can_merge(self, upper: Int) -> Bool { @merged_row(upper) is not none }
+pub fn Sheet.can_merge(self, upper: Int) -> Bool { @merged_counts(upper) is not none }
 
 // Makes one band of a row and the row below it.
 pub fn Sheet.merge(edit self, upper: Int) {
-  merged = @merged_row(upper) else return
-  @rows[upper] = merged
+  merged = @merged_counts(upper) else return
+  @rows[upper] = Row { ..merged, weight: @merged_weight(upper) }
   @remove_row(upper + 1)
 }
 
-fn Sheet.merged_row(self, index: Int) -> Row? {
+fn Sheet.merged_counts(self, index: Int) -> Row? {
   (upper, lower) = (try @rows.get(index), try @rows.get(index + 1))
-
-  // Adding figures that clash would settle on one reading of them, and hide the clash.
-  is_clear = find_clash(@own_reference()) is none
-  weight = if is_clear { add_amounts(upper.weight, lower.weight) } else { none }
   Row {
     label: merged_label(upper.label, lower.label),
     first_people: try add_counts(upper.first_people, lower.first_people),
     first_admissions: try add_counts(upper.first_admissions, lower.first_admissions),
     second_people: try add_counts(upper.second_people, lower.second_people),
     second_admissions: try add_counts(upper.second_admissions, lower.second_admissions),
-    weight: weight else unfinished_sum(upper.weight, lower.weight),
   }
 }
 
-// This doesn't read as a number, so it's left for the analyst to finish.
-fn unfinished_sum(a: Str, b: Str) -> Text {
-  if a.is_blank() and b.is_blank() { "" } else { "{or_else(a, "?")} + {or_else(b, "?")}" }
+// Figures that can't be added are left as a sum for the analyst to finish. So are any in a
+// reference that clashes, since adding them could hide the clash.
+fn Sheet.merged_weight(self, index: Int) -> Text {
+  (upper, lower) = (@rows[index].weight, @rows[index + 1].weight)
+  if upper.is_blank() and lower.is_blank() { return "" }
+  if find_clash(@own_reference()) is none and add_amounts(upper, lower) is some(sum) { return sum }
+  "{or_else(upper, "?")} + {or_else(lower, "?")}"
 }
