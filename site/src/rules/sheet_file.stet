@@ -37,7 +37,6 @@ pub fn from_csv(text: Str) -> Sheet? {
   var sheet = Sheet { rows: [Row {}], reference }
   if is_heading(top) { name_regions(edit sheet, top) }
   rows = lines[if is_heading(top) { 1 } else { 0 }..]
-  sheet = paste(sheet, 0, :label, rows) catch _ { return none }
-  if top.last() == unused_reference { sheet.reference = :average }
-  sheet
+  filled = paste(sheet, 0, :label, rows) catch _ { return none }
+  if top.last() == unused_reference { Sheet { ..filled, reference: :average } } else { filled }
 }
