@@ -10,6 +10,8 @@ const reversal_csv = """
   80+,22000,9240,15000,7350
   """
 
+const north_and_south = "Age,North people,North admissions,South people,South admissions"
+
 test "a table is pasted without its headings, and its row of totals is caught" {
   tab = open_tab("/")
   tab.click("Start blank")
@@ -48,6 +50,32 @@ test "a paste says what it left, is one step to undo, and is refused if it doesn
   tab.click("Undo")
   tab.paste("Millbrook admissions, 15–44", "10\t1")
   expect tab.has_text(css(".toast[data-kind=error]"), "more columns") and tab.is_disabled("Undo")
+}
+
+test "a pasted table replaces the old one, and one Undo brings that back" {
+  tab = open_tab("/")
+  bring_in(tab, :paste, "{north_and_south}\n0-4,5000,600,9000,900\n5-14,12000,480,15000,450")
+  expect tab.texts(css(".finding h2, .parts dd")) == ["Age mix hides a wider gap", "−6.1", "+13.3"]
+  expect tab.has_text(
+    css(".finding p"),
+    "North has 7.3 more admissions per 1,000 people than South",
+  )
+  expect tab.count(css(".entries tbody tr")) == 2
+  expect tab.is_visible("Pasted 2 rows, and removed the other 3 rows.")
+  tab.click("Undo")
+  expect tab.texts(css(".region h3, .parts dd")) == ["Seacliff", "Millbrook", "+57.9", "−27.9"]
+  expect tab.count(css(".entries tbody tr")) == 5 and tab.is_disabled("Undo")
+}
+
+test "one whole row, or rows without their labels, keep the rows around them" {
+  tab = open_tab("/")
+  bring_in(tab, :paste, each("", "{north_and_south}\n") + "0-14,24000,1680,100000,7200")
+  expect tab.texts(css(".finding h2, .parts h3, .parts dd"))
+    == ["The order reverses", "The gap of 31.2", "+57.5", "−26.3"]
+  expect tab.is_visible("Pasted 1 row, and kept 4 rows below.")
+  tab.paste("Seacliff people, 0-14", "5000\t600\t9000\t900\n12000\t480\t15000\t450")
+  expect tab.value("Seacliff people, 15–44") == "12000"
+  expect tab.count(css(".entries tbody tr")) == 5
 }
 
 test "a download can be opened again, and a file that isn't a sheet changes nothing" {
