@@ -2,7 +2,7 @@
 import unicode
 import ./ages { read_ages }
 import ./numbers { read_count }
-import ./sheet { Column, Sheet, max_rows }
+import ./sheet { Column, Row, Sheet, max_rows }
 
 pub table Refusal | message: Str {
   too_long        | "That would make more bands than the table holds. Group the ages more widely."
@@ -11,9 +11,26 @@ pub table Refusal | message: Str {
 
 // Overwrites the cells that the block lies over, and adds rows as needed. It's all or nothing.
 pub fn paste(sheet: Sheet, top: Size, left: Column, block: [List<Text>]) -> Sheet {
+  require top < sheet.rows.size
+
   spec width = if sheet.reference == :custom { 6 } else { 5 }
   claim succeeds
     == (top + block.size <= 24 and every cells in block { Int(left) + cells.size <= width })
+  claim if succeeds { Sheet { ..result, rows: sheet.rows } == sheet }
+
+  // A table leaves no old row, label or count. Any other paste keeps all that it doesn't lie over.
+  spec kept = if is_table(top, left, block) { 0 } else { sheet.rows.size }
+  claim if succeeds { result.rows.size == max(kept, top + block.size) }
+  claim if succeeds {
+    every index, row in result.rows {
+      has_counts_of(
+        row,
+        left,
+        block.get(index - top) else [],
+        if index < kept { sheet.rows[index] } else { Row {} },
+      )
+    }
+  }
 
   columns = sheet.columns()
   if top + block.size > max_rows { fail Refusal.too_long }
@@ -29,6 +46,16 @@ pub fn paste(sheet: Sheet, top: Size, left: Column, block: [List<Text>]) -> Shee
 
   pasted
 }
+
+// Whether a paste is a table of its own: two or more whole rows, put in at the first label.
+pub fn is_table(top: Size, left: Column, block: [List<Text>]) -> Bool {
+  top == 0 and block.count(cells => is_whole(left, cells) and has_counts(cells)) >= 2
+}
+
+// A whole row reaches from the label to the last count, though a cell may be blank or mistyped.
+fn is_whole(left: Column, cells: [Text]) -> Bool { left == :label and cells.size >= 5 }
+
+fn has_counts(cells: [Text]) -> Bool { cells[1..5].any(text => not text.is_blank()) }
 
 // A field can't show a line break, so it would hide one in a number that won't read.
 fn one_line(text: Str) -> Text { text.lines().join(" ").trim() }
@@ -105,4 +132,18 @@ fn measure_named_by(heading: Str) -> Measure? {
     (false, true) => :admissions
     else => none
   }
+}
+
+// The definitions below are for claims.
+
+// The label and each count come from the pasted cell that lies over them, or else from `under`.
+spec fn has_counts_of(row: Row, left: Column, cells: [Text], under: Row) -> Bool {
+  every column: Column {
+    column == :weight
+      or row.cell(column) == (text_over(column, left, cells) else under.cell(column))
+  }
+}
+
+spec fn text_over(column: Column, left: Column, cells: [Text]) -> Text? {
+  one_line(try cells.get(Int(column) - Int(left)))
 }
