@@ -147,7 +147,8 @@ test "an overlap is still seen after ranges that just meet are merged" {
   tab.paste("Age band, 0–14", "0–15,10,1,20,2\n15–45,30,3,40,4\n45+,5,2,8,3".replace(",", "\t"))
   tab.click("Change band 0–15")
   tab.click("Merge with the band below")
-  tab.paste("Age band, 80+", "5–10\t3\t0\t6\t1")
+  tab.click("Add a band")
+  tab.paste("Age band, Band 3", "5–10\t3\t0\t6\t1")
   expect tab.texts(css(".results:not([inert]) .finding h2")) == []
   expect tab.has_text(css(".blocked li"), "5–10: this shares ages with 0–45")
 }

@@ -20,7 +20,7 @@ test "a table is pasted without its headings, and its row of totals is caught" {
     "Age\tPeople\tAdmissions\tPeople\tAdmissions\r\n0-64\t800\t40\t4,000\t240\r\n"
       + "65+\t200\t40\t6,000\t1,260\r\nTotal\t1,000\t80\t10,000\t1,500\r\n",
   )
-  expect tab.is_visible("Pasted 3 rows.")
+  expect tab.is_visible("Pasted 3 rows, and removed 2 other rows.")
   expect tab.is_visible("Age band, Total: remove this row, or everyone would be counted twice.")
   tab.click("Change band Total")
   tab.click("Remove")
@@ -61,7 +61,7 @@ test "a pasted table replaces the old one, and one Undo brings that back" {
     "North has 7.3 more admissions per 1,000 people than South",
   )
   expect tab.count(css(".entries tbody tr")) == 2
-  expect tab.is_visible("Pasted 2 rows, and removed the other 3 rows.")
+  expect tab.is_visible("Pasted 2 rows, and removed 3 other rows.")
   tab.click("Undo")
   expect tab.texts(css(".region h3, .parts dd")) == ["Seacliff", "Millbrook", "+57.9", "−27.9"]
   expect tab.count(css(".entries tbody tr")) == 5 and tab.is_disabled("Undo")

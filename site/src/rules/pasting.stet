@@ -9,7 +9,8 @@ pub table Refusal | message: Str {
   too_wide        | "That has more columns than there’s room for, from this cell to the right."
 }
 
-// Overwrites the cells that the block lies over, and adds rows as needed. It's all or nothing.
+// Overwrites the cells that the block lies over, and adds rows as needed. A block that's a table of
+// its own takes the old one's place. It's all or nothing.
 pub fn paste(sheet: Sheet, top: Size, left: Column, block: [List<Text>]) -> Sheet {
   require top < sheet.rows.size
 
@@ -37,6 +38,11 @@ pub fn paste(sheet: Sheet, top: Size, left: Column, block: [List<Text>]) -> Shee
   if block.any(cells => Int(left) + cells.size > columns.size) { fail Refusal.too_wide }
 
   var pasted = sheet
+  if is_table(top, left, block) {
+    pasted.rows =
+      List.filled_by(block.size, row => Row { weight: sheet.rows.get(row)?.weight else "" })
+  }
+
   for down, cells in block {
     if top + down == pasted.rows.size { pasted.insert_row(top + down) }
     for across, text in cells {

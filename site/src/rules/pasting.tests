@@ -71,3 +71,26 @@ expect check_headings(:first_people, [["2026", " North\npeople"]]) fails Misplac
   heading: "North people",
   falls_on: :admissions,
 }
+
+fn block_of(lines: [Str]) -> List<List<Text>> {
+  lines.map(line => line.split('|').list().map(cell => Text(cell)))
+}
+
+test "a table with a blank, a typo or a short line still leaves no old count" {
+  old_rows = sheet_of(["a|1|1|1|1", "b|2|2|2|2", "c|3|3|3|3", "d|4|4|4|4"], reference: :world)
+  lines = ["|5||5|5", each("y|6", "", "Source: a census"), "z|n/a|7.000|7|7"]
+  expect paste(old_rows, 0, :label, block_of(lines)) == sheet_of(lines, reference: :world)
+}
+
+test "it takes two whole rows with figures, in the first label, to replace the table" {
+  before = sheet_of(["a|1|1|1|1", "b|2|2|2|2", "c|3|3|3|3", "d|4|4|4|4"], reference: :custom)
+  (top, left, second, size) = each(
+    (0, Column.label, "6|6|6|6|6", 2),
+    (0, Column.label, "6|6|6|6|6|6", 2),
+    (1, Column.label, "6|6|6|6|6", 4),
+    (0, Column.first_people, "6|6|6|6|6", 4),
+    (0, Column.label, "6|6|6|6", 4),
+    (0, Column.label, "6||| |", 4),
+  )
+  expect paste(before, top, left, block_of(["5|5|5|5|5", second])).rows.size == size
+}

@@ -28,10 +28,16 @@ pub fn paste_cells(event: TextEvent, row: Size, column: Column) {
   keeps_figures = pasted.used_rows().any(used => not (row <= used < row + block.size))
   if has_headings and not keeps_figures { name_regions(edit pasted, copied[0]) }
 
-  workbook.open(pasted)
+  removed = workbook.current.rows.size - pasted.rows.size
   below = pasted.used_rows().count(used => used >= row + block.size)
-  reminder = if below > 0 { ", and kept {below.with_noun("row", "rows")} below" } else { "" }
-  toasts.show("Pasted {block.size.with_noun("row", "rows")}{reminder}.")
+  workbook.open(pasted)
+  toasts.show(paste_notice(block.size, removed, below))
+}
+
+fn paste_notice(pasted: Int, removed: Int, below: Int) -> Text {
+  start = "Pasted {pasted.with_noun("row", "rows")}"
+  if removed > 0 { return "{start}, and removed {removed.with_noun("other row", "other rows")}." }
+  if below > 0 { "{start}, and kept {below.with_noun("row", "rows")} below." } else { "{start}." }
 }
 
 // Returns none, and says why, if the file doesn't hold a sheet.
