@@ -78,6 +78,27 @@ test "one whole row, or rows without their labels, keep the rows around them" {
   expect tab.count(css(".entries tbody tr")) == 5
 }
 
+test "her own reference follows its bands through a paste, even while it's hidden" {
+  tab = open_tab("/")
+  tab.type("Reference population", "Your own reference")
+  tab.paste("Reference, 0–14", "16000\n38000\n26500\n14500\n5000")
+  expect tab.texts(css(".parts dd")) == ["+56.3", "−26.3"]
+  tab.type("Reference population", "Average of the two age mixes")
+  bring_in(tab, :paste, reversal_csv.replace("–", "-").lines().reversed().join("\n"))
+  expect tab.value("Reference population") == "average"
+  tab.type("Reference population", "Your own reference")
+  expect tab.texts(css(".results:not([inert]) .parts dd")) == ["+56.3", "−26.3"]
+  expect tab.value("Reference, 80+") == "5000"
+
+  // These bands are new, so the results wait for their figures.
+  tab.paste("Age band, 80+", "0-64\t7000\t560\t8000\t480\n65+\t3000\t750\t2000\t600")
+  expect tab.value("Reference, 0-64") == "" and tab.value("Reference, 65+") == ""
+  expect tab.texts(css(".blocked li")) == [
+    "Reference, 0-64: enter a number, or 0 for none.",
+    "Reference, 65+: enter a number, or 0 for none.",
+  ]
+}
+
 test "a download can be opened again, and a file that isn't a sheet changes nothing" {
   tab = open_tab("/")
   tab.click("Download CSV")
