@@ -33,6 +33,22 @@ pub fn paste(sheet: Sheet, top: Size, left: Column, block: [List<Text>]) -> Shee
     }
   }
 
+  // A whole row never has another band's reference figure, and no other row's figure moves.
+  claim if succeeds {
+    every index, row in result.rows {
+      cells = block.get(index - top) else []
+      if text_over(:weight, left, cells) is some(text) {
+        row.weight == text
+      } else if not is_whole(left, cells) and not is_table(top, left, block) {
+        row.weight == (sheet.rows.get(index)?.weight else "")
+      } else if has_sixth_column(block) {
+        row.weight == ""
+      } else {
+        has_its_own_figure(row, sheet.rows)
+      }
+    }
+  }
+
   columns = sheet.columns()
   if top + block.size > max_rows { fail Refusal.too_long }
   if block.any(cells => Int(left) + cells.size > columns.size) { fail Refusal.too_wide }
@@ -62,6 +78,14 @@ pub fn is_table(top: Size, left: Column, block: [List<Text>]) -> Bool {
 fn is_whole(left: Column, cells: [Text]) -> Bool { left == :label and cells.size >= 5 }
 
 fn has_counts(cells: [Text]) -> Bool { cells[1..5].any(text => not text.is_blank()) }
+
+fn has_sixth_column(block: [List<Text>]) -> Bool { block.any(cells => cells.size > 5) }
+
+// A blank label says nothing about which band a row is.
+fn is_same_band(a: Str, b: Str) -> Bool {
+  if read_ages(a) is some(ages) { return read_ages(b) == ages }
+  not unicode.trim(a).is_empty() and unicode.trim(a) == unicode.trim(b)
+}
 
 // A field can't show a line break, so it would hide one in a number that won't read.
 fn one_line(text: Str) -> Text { text.lines().join(" ").trim() }
@@ -152,4 +176,12 @@ spec fn has_counts_of(row: Row, left: Column, cells: [Text], under: Row) -> Bool
 
 spec fn text_over(column: Column, left: Column, cells: [Text]) -> Text? {
   one_line(try cells.get(Int(column) - Int(left)))
+}
+
+// The figure is that of the only old row for this band. With none or several, it's blank.
+spec fn has_its_own_figure(row: Row, before: [Row]) -> Bool {
+  if before.count(other => is_same_band(other.label, row.label)) != 1 { return row.weight == "" }
+  any other in before {
+    is_same_band(other.label, row.label) and other.weight == row.weight
+  }
 }

@@ -1,4 +1,5 @@
 import ./helpers { row_of, sheet_of }
+import ./sheet { Reference }
 
 test "a paste changes only the cells under it, and adds the rows that it needs" {
   pasted = paste(sheet_of(["a|1|2|3|4", "b|5|6|7|8"]), 1, :first_admissions, [[" 60", "70"], ["9"]])
@@ -93,4 +94,58 @@ test "it takes two whole rows with figures, in the first label, to replace the t
     (0, Column.label, "6||| |", 4),
   )
   expect paste(before, top, left, block_of(["5|5|5|5|5", second])).rows.size == size
+}
+
+// Labels with the same number name the same band, and a blank one names none.
+table Label | text: Str      | band: Int? {
+  dash      | "0–14"         | 1
+  hyphen    | "0-14"         | 1
+  under     | "Under 15"     | 1
+  wider     | "0–15"         | 2
+  plus      | "80+"          | 3
+  or_over   | "80 or over"   | 3
+  single    | "80"           | 4
+  young     | "Young"        | 5
+  padded    | " Young\u{a0}" | 5
+  elderly   | "Elderly"      | 6
+  blank     | ""             | none
+}
+
+type Labels = List<Label> where 1 <= it.size <= 5
+
+test "each whole row takes its own band's reference figure, wherever it's pasted" (
+  old_labels: Labels,
+  new_labels: Labels,
+  at: Few,
+  reference: Reference,
+) {
+  rows = List.filled_by(old_labels.size, i => row_of("{old_labels[i].text}|1|1|1|1|{100 + i}"))
+  top = at % rows.size
+  block = new_labels.map(label => block_of(["{label.text}|2|2|2|2"])[0])
+  pasted = paste(Sheet { rows, reference }, top, :label, block)
+  for index, row in pasted.rows {
+    label = new_labels.get(Int(index) - top) else {
+      expect row == rows[index]
+      continue
+    }
+
+    is_its_band = old_labels.map(other => label.band is not none and other.band == label.band)
+    expected: Text = if is_its_band.count(it => it) == 1 and is_its_band.find(true) is some(i) {
+      "{100 + i}"
+    } else {
+      ""
+    }
+
+    expect row.weight == expected
+  }
+}
+
+test "a pasted reference isn't mixed with the old one, and a narrower paste moves no figure" {
+  before = sheet_of(["a|1|1|1|1|10", "b|2|2|2|2|20", "c|3|3|3|3|30"], reference: :custom)
+  (first, second, expected) = each(
+    ("c|3|3|3|3|0.3", "b|2|2|2|2", "10 0.3 "),
+    ("c|3|3|3", "b", "10 20 30"),
+    ("a|1|1|1|1", "b|2", "10 10 30"),
+  )
+  expect paste(before, 1, :label, block_of([first, second])).own_reference().join(" ") == expected
 }
