@@ -53,20 +53,26 @@ pub fn paste(sheet: Sheet, top: Size, left: Column, block: [List<Text>]) -> Shee
   if top + block.size > max_rows { fail Refusal.too_long }
   if block.any(cells => Int(left) + cells.size > columns.size) { fail Refusal.too_wide }
 
+  is_replacing = is_table(top, left, block)
   var pasted = sheet
-  if is_table(top, left, block) {
-    pasted.rows =
-      List.filled_by(block.size, row => Row { weight: sheet.rows.get(row)?.weight else "" })
-  }
-
+  if is_replacing { pasted.rows = [Row {}] }
   for down, cells in block {
     if top + down == pasted.rows.size { pasted.insert_row(top + down) }
-    for across, text in cells {
-      pasted.rows[top + down].cell(columns[Int(left) + across]) = one_line(text)
+    edit row = pasted.rows[top + down]
+    for across, text in cells { row.cell(Column.all[Int(left) + across]) = one_line(text) }
+
+    // A pasted reference may be in other units, so the old one never fills its gaps.
+    if (is_replacing or is_whole(left, cells)) and cells.size <= 5 {
+      row.weight = if has_sixth_column(block) { "" } else { old_figure(sheet.rows, row.label) }
     }
   }
 
   pasted
+}
+
+fn old_figure(rows: [Row], label: Str) -> Text {
+  [only] = rows.filter(row => is_same_band(row.label, label)) else return ""
+  only.weight
 }
 
 // Whether a paste is a table of its own: two or more whole rows, put in at the first label.
