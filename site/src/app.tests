@@ -124,6 +124,28 @@ test "a younger region's excess isn't put down to age" {
   expect tab.is_visible("Finding: It depends on the reference")
 }
 
+test "a gap that's mostly the regions' ages isn't put down to their rates" {
+  tab = open_with("0-64,7000,560,8000,480\n65+,3000,750,2000,600", "WHO World Standard")
+  expect tab.texts(css(".finding h2, .parts dd"))
+    == ["It depends on the reference", "+8.8", "+14.2"]
+  expect tab.has_text(css(".finding p"), "ages accounts for +20.5 of the gap.")
+  expect tab.has_text(css(".references tr", text: "WHO World"), "It depends on the reference")
+  expect tab.has_text(css(".references tr", text: "US Standard"), "It’s mostly age mix")
+  expect tab.has_text(css(".warning-line"), "The order reverses with: Region A’s population.")
+  tab.click("Copy finding")
+  expect tab.copied()?.starts_with("It depends on the reference. ") == true
+}
+
+test "an own-ages part of exactly half leaves the headline, and a larger one doesn't" {
+  tab = open_with("0-64,7000,490,8000,400\n65+,3000,630,2000,420", "WHO World Standard")
+  expect tab.texts(css(".finding h2, .parts dd")) == ["It’s mostly higher rates", "+11.6", "+18.4"]
+  tab.type("Reference population", "Your own reference")
+  tab.paste("Age band, 0-64", "0-64\t7000\t630\t8000\t480\t19\n65+\t3000\t690\t2000\t600\t1")
+  expect tab.texts(css(".finding h2, .parts dd"))
+    == ["It depends on the reference", "−1.0", "+25.0"]
+  expect tab.has_text(css(".finding p"), "ages accounts for +19.0 of the gap.")
+}
+
 test "each line in the table of references has its own headline, whichever is chosen" {
   chosen = each("WHO World Standard", "Average of the two age mixes")
   tab = open_with("0-64,76000,6080,150000,12000\n65+,24000,8640,50000,15000", chosen)
