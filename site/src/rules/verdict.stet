@@ -45,17 +45,16 @@ fn verdict_on(comparison: Comparison, reference: Reference, own_ages_part: Fract
   }
 
   // With a standard or the analyst's own reference, no headline gives age half of the gap or more
-  // when the regions' own ages account for less.
-  spec would_mislead = reference is :european | :world | :united_states | :custom
-    and own_ages_part is some(own)
-    and is_less(own.value(), times(ratio(1, 2), comparison.gap.value()))
-  claim if would_mislead { result is not :only_age | :mostly_age | :evenly_split }
-  claim if result == :depends { would_mislead }
+  // when the regions' own ages account for less, or under half when they account for more.
+  spec own_ages = own_ages_share(reference, own_ages_part, comparison.gap)
+  claim if own_ages == :under_half { result is not :only_age | :mostly_age | :evenly_split }
+  claim if own_ages == :over_half { result is not :mostly_rates | :only_rates | :wider_gap }
+  claim if result == :depends { own_ages != :no_objection }
 
   // The headline's words are true of the figures, and no other headline's are.
-  claim is_true_headline(result.headline, comparison, would_mislead)
+  claim is_true_headline(result.headline, comparison, own_ages)
   claim every other: Verdict {
-    if is_true_headline(other.headline, comparison, would_mislead) { other == result }
+    if is_true_headline(other.headline, comparison, own_ages) { other == result }
   }
 
   if comparison.is_reversed { return :reversed }
@@ -89,18 +88,25 @@ pub spec fn is_headline_for(
   reference: Reference,
   comparison: Comparison,
 ) -> Bool {
-  would_mislead = reference is :european | :world | :united_states | :custom
-    and any average in analysis.alternatives {
-      average.reference == :average
-        and average.comparison.split is some(split)
-        and is_less(split.age_part.value(), times(ratio(1, 2), comparison.gap.value()))
-    }
+  any average in analysis.alternatives {
+    own_ages = own_ages_share(reference, average.comparison.split?.age_part, comparison.gap)
+    average.reference == :average and is_true_headline(headline, comparison, own_ages)
+  }
+}
 
-  is_true_headline(headline, comparison, would_mislead)
+// How much of the gap the regions' own ages account for, where that can count against a headline.
+type OwnAges = under_half | over_half | no_objection
+
+spec fn own_ages_share(reference: Reference, own_ages_part: Fraction?, gap: Fraction) -> OwnAges {
+  if reference is not :european | :world | :united_states | :custom { return :no_objection }
+  own = own_ages_part else return :no_objection
+  half = times(ratio(1, 2), gap.value())
+  if is_less(own.value(), half) { return :under_half }
+  if is_less(half, own.value()) { :over_half } else { :no_objection }
 }
 
 // What each headline asserts. This goes by the words, since those are what the analyst reads.
-spec fn is_true_headline(headline: Str, comparison: Comparison, would_mislead: Bool) -> Bool {
+spec fn is_true_headline(headline: Str, comparison: Comparison, own_ages: OwnAges) -> Bool {
   if comparison.is_reversed { return headline == "The order reverses" }
   split = comparison.split else return headline == "This gap can’t be split yet"
   (gap, age, rate) = (comparison.gap.value(), split.age_part.value(), split.rate_part.value())
@@ -110,14 +116,15 @@ spec fn is_true_headline(headline: Str, comparison: Comparison, would_mislead: B
   }
 
   half = times(ratio(1, 2), gap)
+  (is_under, is_over) = (own_ages == :under_half, own_ages == :over_half)
   match headline {
-    "It’s all age mix" => are_equal(age, gap) and not would_mislead
-    "It’s mostly age mix" => is_less(half, age) and is_less(age, gap) and not would_mislead
-    "Half age mix, half higher rates" => are_equal(age, half) and not would_mislead
-    "It depends on the reference" => not is_less(age, half) and would_mislead
-    "It’s mostly higher rates" => is_less(half, rate) and is_less(rate, gap)
-    "Age mix explains none of it" => age.top == 0
-    "Age mix hides a wider gap" => is_less(gap, rate)
+    "It’s all age mix" => are_equal(age, gap) and not is_under
+    "It’s mostly age mix" => is_less(half, age) and is_less(age, gap) and not is_under
+    "Half age mix, half higher rates" => are_equal(age, half) and not is_under
+    "It depends on the reference" => if is_less(age, half) { is_over } else { is_under }
+    "It’s mostly higher rates" => is_less(half, rate) and is_less(rate, gap) and not is_over
+    "Age mix explains none of it" => age.top == 0 and not is_over
+    "Age mix hides a wider gap" => is_less(gap, rate) and not is_over
     else => false
   }
 }

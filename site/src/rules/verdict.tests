@@ -43,6 +43,20 @@ test "her own reference can't make all, most or half of a gap out of equal ages"
   expect chosen_verdict(analysis_of(["0–64|800|40|800|40|18", old], reference: :custom)) == :depends
 }
 
+test "an own-ages part a hair over half is enough to count against higher rates" {
+  // With 490,000,000 it's exactly half. One admission fewer narrows the gap.
+  (admissions, expected) = each((490_000_000, Verdict.mostly_rates), (489_999_999, Verdict.depends))
+  (young, old) = ("0–64|7000000000|{admissions}|8000|400", "65+|3000000000|630000000|2000|420")
+  expect chosen_verdict(analysis_of([young, old], reference: :world)) == expected
+}
+
+test "her own reference can't make little, none or less than none of a gap that's mostly age" {
+  // The own-ages part is 19.0 of 24.0, and the age part is +4.0, 0 and −1.0.
+  weight = each(90, 94, 95)
+  (young, old) = ("0–64|7000|630|8000|480|{weight}", "65+|3000|690|2000|600|{100 - weight}")
+  expect chosen_verdict(analysis_of([young, old], reference: :custom)) == :depends
+}
+
 test "the own-ages part is given only with an outside reference" {
   for reference in Reference.all {
     analysis = analysis_of(["0–64|400|24|800|40|1", "65+|600|132|200|40|1"], reference: reference)
@@ -87,6 +101,7 @@ fn expected_headline(bands: [SmallBand], weights: [Int], is_outside: Bool) -> St
 
   if gap < 0 { (gap, own_ages, rates) = (-gap, -own_ages, -rates) }
   if rates < 0 { return "The order reverses" }
+  if is_outside and rates * 2 > gap and own_ages * 2 > gap { return "It depends on the reference" }
   if rates > gap { return "Age mix hides a wider gap" }
   if rates == gap { return "Age mix explains none of it" }
   if rates * 2 > gap { return "It’s mostly higher rates" }
