@@ -129,8 +129,10 @@ test "a gap that's mostly the regions' ages isn't put down to their rates" {
   expect tab.texts(css(".finding h2, .parts dd"))
     == ["It depends on the reference", "+8.8", "+14.2"]
   expect tab.has_text(css(".finding p"), "ages accounts for +20.5 of the gap.")
-  expect tab.has_text(css(".references tr", text: "WHO World"), "It depends on the reference")
-  expect tab.has_text(css(".references tr", text: "US Standard"), "It’s mostly age mix")
+  expect tab.texts(css(".references tr:nth-child(6) td"))
+    == ["WHO World Standard", "+8.8", "+14.2", "It depends on the reference"]
+  expect tab.texts(css(".references tr:nth-child(7) td:is(:first-child, :last-child)"))
+    == ["US Standard (2000)", "It’s mostly age mix"]
   expect tab.has_text(css(".warning-line"), "The order reverses with: Region A’s population.")
   tab.click("Copy finding")
   expect tab.copied()?.starts_with("It depends on the reference. ") == true

@@ -62,11 +62,14 @@ fn verdict_on(comparison: Comparison, reference: Reference, own_ages_part: Fract
   (age, rate) = (split.age_part, split.rate_part)
   proof parts_against_whole(age.value(), rate.value(), comparison.gap.value())
   found = by_signs(comparison.gap.sign(), rate.sign(), age.sign(), age.sub(rate).sign())
-  is_overstated = found is :only_age | :mostly_age | :evenly_split
-    and reference.is_outside()
-    and own_ages_part is some(own)
-    and own.is_below(Fraction(1, 2).mul(comparison.gap))
-  if is_overstated { :depends } else { found }
+  if not reference.is_outside() { return found }
+  own = own_ages_part else return found
+  half = Fraction(1, 2).mul(comparison.gap)
+  match found {
+    :only_age | :mostly_age | :evenly_split if own.is_below(half) => :depends
+    :mostly_rates | :only_rates | :wider_gap if half.is_below(own) => :depends
+    else => found
+  }
 }
 
 table by_signs(gap: Int, rate_part: Int, age_part: Int, age_minus_rate: Int) -> Verdict {
