@@ -176,6 +176,40 @@ test "columns that are out of order are refused, and nothing changes" {
   expect_refused(tab, named)
 }
 
+fn with_sixth_column(heading: Str, figures: Str) -> Text {
+  var lines: List<Text> = ["{north_and_south},{heading}"]
+  for index, figure in figures.words().list() {
+    lines.push("{reversal_csv.lines()[index]},{figure}")
+  }
+
+  lines.join("\n")
+}
+
+test "a sixth column of rate ratios is refused, and nothing changes" {
+  (heading, route) = (each("Rate ratio", "RR"), each(Route.file, Route.paste))
+  tab = open_tab("/")
+  tab.type("Reference population", each("Your own reference", "WHO World Standard"))
+  chosen = tab.value("Reference population")
+  bring_in(tab, route, with_sixth_column(heading, "0.83 0.82 0.79 0.82 0.86"))
+  expect tab.value("Region A") == "Seacliff" and tab.value("Reference population") == chosen
+  toast = css(".toast[data-kind=error]")
+  expect tab.has_text(toast, "“{heading}”")
+  expect tab.has_text(toast, "Remove that column, or head it “Reference”")
+
+  // The only step to undo is her choice of reference.
+  tab.click("Undo")
+  expect tab.value("Reference population") == "average" and tab.is_disabled("Undo")
+}
+
+test "a sixth column that's headed as a reference, or a table with no headings, is taken" {
+  route = each(Route.file, Route.paste)
+  tab = open_tab("/")
+  if route == :paste { tab.type("Reference population", "Your own reference") }
+  lines = with_sixth_column("REFERENCE population", "16000 38000 26500 14500 5000").lines()
+  bring_in(tab, route, lines[each(0, 1)..].join("\n"))
+  expect tab.texts(css(".results:not([inert]) .parts dd")) == ["+56.3", "−26.3"]
+}
+
 test "a pasted table's figures aren't put under the other region's name" {
   tab = open_tab("/")
   headings = "Age,Millbrook people,Millbrook admissions,Seacliff people,Seacliff admissions"
