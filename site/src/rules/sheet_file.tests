@@ -1,4 +1,6 @@
+import ./analysis { analyze }
 import ./helpers { row_of, sheet_of }
+import ./pasting { MisplacedHeading }
 
 test "a sheet reads back from its file" {
   var sheet = sheet_of(["5-9|1,200|3|4|5|0.5", "=1+1|6||8|x|2"], reference: :custom)
@@ -41,4 +43,49 @@ expect from_csv("a,1,2,3,4\n".repeat(25)) is none
 test "a region is named by the heading over its people" {
   opened = from_csv("Age,Upper North Population,Spells,People,Admissions\n0+,10,1,20,2")
   expect opened == Sheet { first_name: "Upper North", rows: [row_of("0+|10|1|20|2")] }
+}
+
+table SixthHeading | words: Str               | is_reference: Bool {
+  plain            | "Reference"              | true
+  unused           | "Reference (not in use)" | true
+  capitals         | " REFERENCE population"  | true
+  ratio            | "Rate ratio"             | false
+  initials         | "RR"                     | false
+  sign             | "%"                      | false
+  people           | "Standard population"    | false
+  late             | "Ratio to reference"     | false
+  year             | "2023"                   | false
+  blank            | ""                       | false
+}
+
+test "a sixth column under headings is taken exactly when it's headed as a reference" {
+  heading = SixthHeading.all[each(0..SixthHeading.all.size)]
+  (above, is_plain) = each(
+    ("Age,People,Admissions,People,Admissions,", true),
+    (",Pop 2023,Adm 2023,Pop 2023,Adm 2023,", true),
+    ("Age,N,Adm,N,Adm,", false),
+    (",North,,South,,\nAge,People,Admissions,People,Admissions,", false),
+    ("Admissions by age,,,,,\nAge,People,Admissions,People,Admissions,", false),
+  )
+  text = "{above}{heading.words}\n0–64,10,1,20,2,0.8\n65+,30,3,40,4,0.9"
+  if heading.is_reference {
+    expect from_csv(text)?.rows.last() == row_of("65+|30|3|40|4|0.9")
+  } else if is_plain or heading is not :year | :blank {
+    expect from_csv(text) fails MisplacedHeading { .. }
+  } else {
+    // Nothing marks these lines as headings. They become rows, which hold up the results.
+    expect from_csv(text) is some(sheet) and analyze(sheet) is :blocked(:bad_cells(_))
+  }
+}
+
+expect from_csv(
+  "Age,People,Admissions,People,Admissions\n0+,10,1,20,2,0.8"
+) fails MisplacedHeading { .. }
+
+test "a table with no headings is read by position, even with words in its cells" {
+  line = each("Young,n/a,n/a,n/a,n/a,5", "Young,10,1,20,2,n/a", "Young,-,-,-,-,-", "0–64,a,b,c,d,e")
+  expect from_csv("{line}\nOld,30,3,40,4,6") == Sheet {
+    rows: [row_of(line.replace(",", "|")), row_of("Old|30|3|40|4|6")],
+    reference: :custom,
+  }
 }
