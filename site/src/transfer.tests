@@ -201,6 +201,13 @@ test "a sixth column of rate ratios is refused, and nothing changes" {
   expect tab.value("Reference population") == "average" and tab.is_disabled("Undo")
 }
 
+test "a sixth column that the headings leave out is refused" {
+  tab = open_tab("/")
+  bring_in(tab, each(Route.file, Route.paste), with_sixth_column("", "0.83 0.82"))
+  expect tab.has_text(css(".toast[data-kind=error]"), "The sixth column has no heading")
+  expect tab.is_disabled("Undo")
+}
+
 test "a sixth column that's headed as a reference, or a table with no headings, is taken" {
   route = each(Route.file, Route.paste)
   tab = open_tab("/")

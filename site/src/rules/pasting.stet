@@ -1,7 +1,7 @@
 // Puts a block of cells from a spreadsheet or a file into the sheet.
 import unicode
 import ./ages { read_ages }
-import ./numbers { read_count }
+import ./numbers { read_amount, read_count }
 import ./sheet { Column, Row, Sheet, max_rows }
 
 pub table Refusal | message: Str {
@@ -128,11 +128,17 @@ fn region_name(heading: Str) -> Text {
   if word.lower_ascii() is "people" | "population" { name } else { "" }
 }
 
-type Measure = people | admissions
+type Measure = people | admissions | reference
 
 pub type MisplacedHeading { heading: Text, falls_on: Measure }
 
 pub fn MisplacedHeading.message(self) -> Text {
+  if @falls_on == :reference {
+    fault: Text = if @heading.is_empty() { "has no heading" } else { "is headed “{@heading}”" }
+    return "The sixth column {fault}, so nothing was changed. "
+      + "Remove that column, or head it “Reference” if it’s your reference population."
+  }
+
   "The heading “{@heading}” falls on a column for {@falls_on.name}, so nothing was changed. "
     + "The order has to be: ages, Region A people, Region A admissions, Region B people, "
     + "Region B admissions."
@@ -150,6 +156,34 @@ pub fn check_headings(left: Column, block: [List<Text>]) {
       }
     }
   }
+
+  if left == :label
+      and sixth_heading(block) is some(heading)
+      and not heading.lower_ascii().starts_with("reference") {
+    fail MisplacedHeading { heading, falls_on: :reference }
+  }
+}
+
+// This is none if there's no sixth column or no headings, and blank if they leave that column out.
+fn sixth_heading(block: [List<Text>]) -> Text? {
+  if not has_sixth_column(block) { return none }
+  top = block[0]
+  headings = if top.size >= 5 and is_heading(top[..5]) {
+    top
+  } else {
+    try block.first_where(heads_sixth_column)
+  }
+
+  unicode.trim(one_line(headings.get(5) else ""))
+}
+
+// Such a line has no ages or figures. A band that has "n/a" all the way across isn't one.
+fn heads_sixth_column(cells: List<Text>) -> Bool {
+  cells.size > 5
+    and not cells[5].is_blank()
+    and cells[5] != cells[4]
+    and read_ages(cells[0]) is none
+    and cells[1..].all(text => read_amount(text) is none)
 }
 
 fn measure_in(column: Column?) -> Measure? {

@@ -61,12 +61,14 @@ test "each pasted cell lands under its place in the block, and no other changes"
   }
 }
 
-test "headings are checked only on the four counts' columns, and a line of figures has none" {
+test "only the four counts' columns are checked for people and admissions, and not in figures" {
   expect check_headings(:label, [
-    ["Age at admission", "A", "B", "C", "D", "Population", "Admissions"],
+    ["Age at admission", "A", "B", "C", "D", "Reference population", "Admissions"],
   ]) succeeds
   expect check_headings(:first_people, [["10", "1"], ["20", "2 people"]]) succeeds
 }
+
+expect check_headings(:second_people, block_of(["People|Admissions|Share", "1|2|3"])) succeeds
 
 expect check_headings(:first_people, [["2026", " North\npeople"]]) fails MisplacedHeading {
   heading: "North people",

@@ -24,7 +24,7 @@ pub fn to_csv(sheet: Sheet) -> Text {
 }
 
 // The headings are optional, and a sixth column is a custom reference. Returns none if the text
-// isn't a sheet, and fails if a heading is on the wrong column.
+// isn't a sheet, and fails if a heading doesn't suit its column.
 pub fn from_csv(text: Str) -> Sheet? {
   separator = csv.guess_separator(text)
   escaped = csv.rows(csv.repair(text, separator), separator) catch _ { return none }
