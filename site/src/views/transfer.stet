@@ -36,7 +36,10 @@ pub fn paste_cells(event: TextEvent, row: Size, column: Column) {
 
 fn paste_notice(pasted: Int, removed: Int, below: Int) -> Text {
   start = "Pasted {pasted.with_noun("row", "rows")}"
-  if removed > 0 { return "{start}, and removed {removed.with_noun("other row", "other rows")}." }
+  if removed > 0 {
+    return "{start}, and removed {removed.with_noun("other row", "other rows")}."
+  }
+
   if below > 0 { "{start}, and kept {below.with_noun("row", "rows")} below." } else { "{start}." }
 }
 
