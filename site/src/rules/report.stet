@@ -3,6 +3,7 @@ import ./analysis { Analysis }
 import ./bands { Side }
 import ./chance { chance_note }
 import ./reversals { reversal_warning }
+import ./stray_rows { stray_caution }
 import ./verdict { arithmetic, chosen_verdict, explanation }
 import ./wording { reference_name }
 
@@ -11,7 +12,11 @@ pub fn write_report(analysis: Analysis) -> Text {
   claim result.starts_with(chosen_verdict(analysis).headline)
   claim if reversal_warning(analysis) is some(warning) { result.ends_with(warning) }
 
+  // Nor is the caution about rows that aren't ages.
+  claim if stray_caution(analysis) is some(caution) { result.contains(caution) }
+
   var lines: List<Text> = ["{chosen_verdict(analysis).headline}. {explanation(analysis)}"]
+  if stray_caution(analysis) is some(caution) { lines.push(caution) }
   for side in Side.all {
     rates = analysis.comparison.rates(side)
     (raw, adjusted) = (analysis.rate(rates.raw), analysis.rate(rates.adjusted))

@@ -3,7 +3,9 @@
 
 .finding h2 { display: flex; align-items: center; gap: 0.5rem; font-size: clamp(1.5rem, 4vw, 2rem) }
 .finding p { margin-top: 0.4rem; font-size: 1.125rem; line-height: 1.5; overflow-wrap: anywhere }
-.warning-line { display: grid; grid-template-columns: auto 1fr; align-items: center; gap: 0.5rem; margin: 0; font-weight: 600 }
+.warning-line, .caution { display: grid; grid-template-columns: auto 1fr; align-items: center; gap: 0.5rem; margin: 0 }
+.warning-line { font-weight: 600 }
+.caution { padding: 0.8rem 1rem; border-radius: var(--radius); background: var(--warning-soft); overflow-wrap: anywhere }
 
 .regions { display: flex; flex-wrap: wrap; gap: 0.75rem }
 .parts { --tone: var(--foreground); --tone-wash: var(--muted) }

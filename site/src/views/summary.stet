@@ -4,6 +4,7 @@ import ../rules/analysis { Analysis }
 import ../rules/bands { Side }
 import ../rules/chance { chance_note }
 import ../rules/reversals { reversal_warning }
+import ../rules/stray_rows { stray_caution }
 import ../rules/verdict { chosen_verdict, explanation }
 import ./empty_bands { EmptyBands }
 import ./transfer { copy_finding }
@@ -19,6 +20,9 @@ pub view Summary(analysis: Analysis) {
       </h2>
       <p>{explanation(analysis)}</p>
     </div>
+    if stray_caution(analysis) is some(caution) {
+      <p class="caution" role="status"><Icon name={icons.triangle_alert}/>{caution}</p>
+    }
     if reversal_warning(analysis) is some(warning) {
       <p class="reversal warning-line"><Icon name={icons.arrow_up_down}/>{warning}</p>
     }
