@@ -23,28 +23,25 @@ pub fn paste(sheet: Sheet, top: Size, left: Column, block: [List<Text>]) -> Shee
   spec kept = if is_table(top, left, block) { 0 } else { sheet.rows.size }
   claim if succeeds { result.rows.size == max(kept, top + block.size) }
   claim if succeeds {
-    every index, row in result.rows {
-      has_counts_of(
-        row,
-        left,
-        block.get(index - top) else [],
-        if index < kept { sheet.rows[index] } else { Row {} },
-      )
+    every index, row in result.rows { top <= index < top + block.size or row == sheet.rows[index] }
+  }
+
+  claim if succeeds {
+    every down, cells in block {
+      under = if top + down < kept { sheet.rows[top + down] } else { Row {} }
+      every column: Column {
+        is_pasted_over(result.rows[top + down], under, column, left, cells)
+          or (column == :weight and lacks_figure(cells, top, left, block))
+      }
     }
   }
 
-  // A whole row never has another band's reference figure, and no other row's figure moves.
+  // A whole row never has another band's reference figure.
   claim if succeeds {
-    every index, row in result.rows {
-      cells = block.get(index - top) else []
-      if text_over(:weight, left, cells) is some(text) {
-        row.weight == text
-      } else if not is_whole(left, cells) and not is_table(top, left, block) {
-        row.weight == (sheet.rows.get(index)?.weight else "")
-      } else if has_sixth_column(block) {
-        row.weight == ""
-      } else {
-        has_its_own_figure(row, sheet.rows)
+    every down, cells in block {
+      row = result.rows[top + down]
+      if lacks_figure(cells, top, left, block) {
+        if has_sixth_column(block) { row.weight == "" } else { has_its_own_figure(row, sheet.rows) }
       }
     }
   }
@@ -54,20 +51,28 @@ pub fn paste(sheet: Sheet, top: Size, left: Column, block: [List<Text>]) -> Shee
   if block.any(cells => Int(left) + cells.size > columns.size) { fail Refusal.too_wide }
 
   is_replacing = is_table(top, left, block)
-  var pasted = sheet
-  if is_replacing { pasted.rows = [Row {}] }
-  for down, cells in block {
-    if top + down == pasted.rows.size { pasted.insert_row(top + down) }
-    edit row = pasted.rows[top + down]
-    for across, text in cells { row.cell(Column.all[Int(left) + across]) = one_line(text) }
+  size = if is_replacing { block.size } else { max(sheet.rows.size, top + block.size) }
+  rows = List.filled_by(size, index => {
+    var row = if is_replacing { Row {} } else { sheet.rows.get(index) else Row {} }
+    cells = block.get(index - top) else return row
+    overwrite(edit row, left, cells)
 
     // A pasted reference may be in other units, so the old one never fills its gaps.
     if (is_replacing or is_whole(left, cells)) and cells.size <= 5 {
       row.weight = if has_sixth_column(block) { "" } else { old_figure(sheet.rows, row.label) }
     }
-  }
 
-  pasted
+    row
+  })
+
+  Sheet { ..sheet, rows }
+}
+
+fn overwrite(edit row: Row, left: Column, cells: [Text]) {
+  require Int(left) + cells.size <= 6
+  claim every column: Column { is_pasted_over(row, old row, column, left, cells) }
+
+  for across, text in cells { row.cell(Column.all[Int(left) + across]) = one_line(text) }
 }
 
 fn old_figure(rows: [Row], label: Str) -> Text {
@@ -206,16 +211,16 @@ fn measure_named_by(heading: Str) -> Measure? {
 
 // The definitions below are for claims.
 
-// The label and each count come from the pasted cell that lies over them, or else from `under`.
-spec fn has_counts_of(row: Row, left: Column, cells: [Text], under: Row) -> Bool {
-  every column: Column {
-    column == :weight
-      or row.cell(column) == (text_over(column, left, cells) else under.cell(column))
-  }
+// A cell has the pasted text that lies over it, or else what was under it.
+spec fn is_pasted_over(row: Row, under: Row, column: Column, left: Column, cells: [Text]) -> Bool {
+  across = Int(column) - Int(left)
+  row.cell(column)
+    == if 0 <= across < cells.size { one_line(cells[across]) } else { under.cell(column) }
 }
 
-spec fn text_over(column: Column, left: Column, cells: [Text]) -> Text? {
-  one_line(try cells.get(Int(column) - Int(left)))
+// A whole row, or any line of a table, that brings no reference figure with it.
+spec fn lacks_figure(cells: [Text], top: Size, left: Column, block: [List<Text>]) -> Bool {
+  left == :label and (cells.size == 5 or (cells.size < 5 and is_table(top, left, block)))
 }
 
 // The figure is that of the only old row for this band. With none or several, it's blank.

@@ -1,6 +1,7 @@
 // Points out rows that were counted as age bands, and may be totals or headings.
 import ./ages { read_ages }
 import ./analysis { Analysis }
+import ./meaning
 import ./sheet { Sheet }
 
 // A sheet with no ages in any label just names its bands another way, so it gets no caution.
@@ -15,6 +16,11 @@ pub fn stray_caution(analysis: Analysis) -> Text? {
 
   bands = analysis.study.bands
   strays = bands.map(band => band.label).filter(label => read_ages(label) is none)
+  prove meaning.are_bands_of(bands, sheet)
+  prove every i, row in rows {
+    (read_ages(bands[i].label) is not none) == has_ages(sheet, row)
+  }
+
   if strays.is_empty() or strays.size == bands.size { return none }
   names = strays.join("”, “")
   if strays.size == 1 {
