@@ -81,14 +81,17 @@ fn old_figure(rows: [Row], label: Str) -> Text {
 }
 
 // Whether a paste is a table of its own: two or more whole rows, put in at the first label.
-pub fn is_table(top: Size, left: Column, block: [List<Text>]) -> Bool {
-  top == 0 and block.count(cells => is_whole(left, cells) and has_counts(cells)) >= 2
+fn is_table(top: Size, left: Column, block: [List<Text>]) -> Bool {
+  top == 0 and block.count(cells => is_whole(left, cells) and has_figures(cells)) >= 2
 }
 
 // A whole row reaches from the label to the last count, though a cell may be blank or mistyped.
 fn is_whole(left: Column, cells: [Text]) -> Bool { left == :label and cells.size >= 5 }
 
-fn has_counts(cells: [Text]) -> Bool { cells[1..5].any(text => not text.is_blank()) }
+// A blank line has none, and nor has a second line of headings.
+fn has_figures(cells: [Text]) -> Bool {
+  cells[1..5].any(text => text.bytes.any(byte => byte.is_digit()))
+}
 
 fn has_sixth_column(block: [List<Text>]) -> Bool { block.any(cells => cells.size > 5) }
 

@@ -94,6 +94,7 @@ test "it takes two whole rows with figures, in the first label, to replace the t
     (0, Column.first_people, "6|6|6|6|6", 4),
     (0, Column.label, "6|6|6|6", 4),
     (0, Column.label, "6||| |", 4),
+    (0, Column.label, "Age|N|Adm|N|Adm", 4),
   )
   expect paste(before, top, left, block_of(["5|5|5|5|5", second])).rows.size == size
 }
