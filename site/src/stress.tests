@@ -66,3 +66,19 @@ test "random steps never break the page" {
   tab.click(each("A reversal", "An empty band", "Start blank"))
   tab.run_random_steps(40)
 }
+
+test "the largest table keeps its reference when it's pasted backward, and each stray row is named" {
+  set_time_limit(120s)
+  tab = open_tab("/")
+  tab.type("Reference population", "Your own reference")
+  labels: List<Text> = ["0+"] + List.filled_by(23, index => "Group {index}")
+  lines = labels.map(label => "{label}{"\t999999999999".repeat(4)}")
+  tab.paste("Age band, 0–14", List.filled_by(24, i => "{lines[i]}\t{i + 1}").join("\n"))
+  tab.paste("Age band, 0+", lines.reversed().join("\n"))
+  for index, label in labels { expect tab.value("Reference, {label}") == "{index + 1}" }
+  names = labels[1..].reversed().join("”, “")
+  expect tab.texts(css(".caution")) == [
+    "“{names}” were counted as age bands, though their labels don’t read as ages. "
+      + "Remove any that’s a total or a heading.",
+  ]
+}
