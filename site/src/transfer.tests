@@ -217,6 +217,25 @@ test "a sixth column that's headed as a reference, or a table with no headings, 
   expect tab.texts(css(".results:not([inert]) .parts dd")) == ["+56.3", "−26.3"]
 }
 
+test "a pasted column headed “Reference” is taken while it's hidden, and one with no heading isn't" {
+  tab = open_tab("/")
+  lines = with_sixth_column("Reference", "16000 38000 26500 14500 5000").lines()
+  bring_in(tab, :paste, lines[1..].join("\n"))
+  expect tab.has_text(css(".toast[data-kind=error]"), "more columns") and tab.is_disabled("Undo")
+
+  if each(true, false) {
+    bring_in(tab, :paste, lines.join("\n"))
+  } else {
+    unlabeled = lines.map(line => Text(line.cut(',').1 else ""))
+    tab.paste("Seacliff people, 0–14", unlabeled.join("\n").replace(",", "\t"))
+  }
+
+  expect tab.value("Reference population") == "average"
+  expect tab.texts(css(".parts dd")) == ["+57.9", "−27.9"]
+  tab.type("Reference population", "Your own reference")
+  expect tab.texts(css(".results:not([inert]) .parts dd")) == ["+56.3", "−26.3"]
+}
+
 test "a pasted table's figures aren't put under the other region's name" {
   tab = open_tab("/")
   headings = "Age,Millbrook people,Millbrook admissions,Seacliff people,Seacliff admissions"

@@ -10,11 +10,12 @@ pub table Refusal | message: Str {
 }
 
 // Overwrites the cells that the block lies over, and adds rows as needed. A block that's a table of
-// its own takes the old one's place. It's all or nothing.
-pub fn paste(sheet: Sheet, top: Size, left: Column, block: [List<Text>]) -> Sheet {
+// its own takes the old one's place. It's all or nothing. A column that was headed as a reference
+// is taken even while that column is hidden.
+pub fn paste(sheet: Sheet, top: Size, left: Column, block: [List<Text>], has_reference: Bool = false) -> Sheet {
   require top < sheet.rows.size
 
-  spec width = if sheet.reference == :custom { 6 } else { 5 }
+  spec width = if has_reference or sheet.reference == :custom { 6 } else { 5 }
   claim succeeds
     == (top + block.size <= 24 and every cells in block { Int(left) + cells.size <= width })
   claim if succeeds { Sheet { ..result, rows: sheet.rows } == sheet }
@@ -46,9 +47,9 @@ pub fn paste(sheet: Sheet, top: Size, left: Column, block: [List<Text>]) -> Shee
     }
   }
 
-  columns = sheet.columns()
+  room = if has_reference { Column.all.size } else { sheet.columns().size }
   if top + block.size > max_rows { fail Refusal.too_long }
-  if block.any(cells => Int(left) + cells.size > columns.size) { fail Refusal.too_wide }
+  if block.any(cells => Int(left) + cells.size > room) { fail Refusal.too_wide }
 
   is_replacing = is_table(top, left, block)
   size = if is_replacing { block.size } else { max(sheet.rows.size, top + block.size) }
@@ -167,10 +168,17 @@ pub fn check_headings(left: Column, block: [List<Text>]) {
 
   if left == :label
       and sixth_heading(block) is some(heading)
-      and not heading.lower_ascii().starts_with("reference") {
+      and not names_reference(heading) {
     fail MisplacedHeading { heading, falls_on: :reference }
   }
 }
+
+// Whether a heading that says "Reference" falls on that column.
+pub fn heads_reference(left: Column, block: [List<Text>]) -> Bool {
+  block.any(cells => cells.get(Int(Column.weight) - Int(left)) is some(text) and names_reference(text))
+}
+
+fn names_reference(heading: Str) -> Bool { unicode.trim(heading).lower_ascii().starts_with("reference") }
 
 // This is none if there's no sixth column or no headings, and blank if they leave that column out.
 fn sixth_heading(block: [List<Text>]) -> Text? {

@@ -2,7 +2,7 @@
 import extra/data_table/clipboard_text
 import widgets/toasts
 import ../rules/analysis { Analysis }
-import ../rules/pasting { check_headings, name_regions, paste, without_heading }
+import ../rules/pasting { check_headings, heads_reference, name_regions, paste, without_heading }
 import ../rules/report { write_report }
 import ../rules/sheet { Column, Sheet, max_rows }
 import ../rules/sheet_file { from_csv, to_csv }
@@ -19,7 +19,8 @@ pub fn paste_cells(event: TextEvent, row: Size, column: Column) {
   event.prevent_default()
   check_headings(column, copied) catch misplaced { return refuse(misplaced.message()) }
   block = without_heading(copied)
-  var pasted = paste(workbook.current, row, column, block) catch refusal {
+  has_reference = heads_reference(column, copied)
+  var pasted = paste(workbook.current, row, column, block, has_reference: has_reference) catch refusal {
     return toasts.show(refusal.message, kind: :error)
   }
 
