@@ -25,7 +25,7 @@ pub live can_redo = @history.can_redo()
 pub fn open(next: Sheet) { change(sheet => sheet = copy next) }
 
 pub fn set_cell(row: Size, column: Column, text: Str) {
-  change(sheet => sheet.rows[row].cell(column) = text, field: :cell(row, column))
+  change(sheet => sheet.set_cell(row, column, text), field: :cell(row, column))
 }
 
 pub fn rename(side: Side, name: Str) {

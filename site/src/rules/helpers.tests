@@ -1,6 +1,7 @@
 import ./analysis { Analysis, analyze }
 import ./bands { Band, Count, Counts, Study, Weight }
 import ./fraction { Fraction }
+import ./regions { Entry, Region }
 import ./sheet { Column, Reference, Row, Sheet }
 
 // The first region's people and admissions, and then the second's.
@@ -34,4 +35,32 @@ pub fn analysis_of(lines: [Str], reference: Reference = :average) -> Analysis {
   :ready(analysis) =
     analyze(sheet_of(lines, reference: reference)) else panic("the sheet is complete")
   analysis
+}
+
+// Each line has a region's name, and then its people and admissions in each band.
+pub fn extract_of(labels: [Str], lines: [Str], reference: Reference = :average) -> Sheet {
+  var sheet = Sheet {
+    rows: labels.map(label => Row { label }),
+    regions: lines.map(region_of),
+    reference,
+  }
+
+  sheet.show_pair()
+  sheet
+}
+
+pub fn region_of(line: Str) -> Region {
+  cells = line.split('|').list()
+  entries = cells[1..].chunks(2).map(two => Entry { people: two[0], admissions: two[1] })
+  Region { name: cells[0], entries }
+}
+
+// The ticket's extract, with any other regions after its four.
+pub fn four_regions(more: [Str] = [], reference: Reference = :average) -> Sheet {
+  var lines: List<Str> = [
+    "North|7000|420|3000|750", "South|9000|720|1000|300", "East|16000|800|4000|800",
+    "West|18000|1260|2000|420",
+  ]
+  lines.extend(more)
+  extract_of(["0-64", "65+"], lines, reference: reference)
 }

@@ -12,7 +12,13 @@ pub table Refusal | message: Str {
 // Overwrites the cells that the block lies over, and adds rows as needed. A block that's a table of
 // its own takes the old one's place. It's all or nothing. A column that was headed as a reference
 // is taken even while that column is hidden.
-pub fn paste(sheet: Sheet, top: Size, left: Column, block: [List<Text>], has_reference: Bool = false) -> Sheet {
+pub fn paste(
+  sheet: Sheet,
+  top: Size,
+  left: Column,
+  block: [List<Text>],
+  has_reference: Bool = false,
+) -> Sheet {
   require top < sheet.rows.size
 
   spec width = if has_reference or sheet.reference == :custom { 6 } else { 5 }
@@ -166,19 +172,21 @@ pub fn check_headings(left: Column, block: [List<Text>]) {
     }
   }
 
-  if left == :label
-      and sixth_heading(block) is some(heading)
-      and not names_reference(heading) {
+  if left == :label and sixth_heading(block) is some(heading) and not names_reference(heading) {
     fail MisplacedHeading { heading, falls_on: :reference }
   }
 }
 
 // Whether a heading that says "Reference" falls on that column.
 pub fn heads_reference(left: Column, block: [List<Text>]) -> Bool {
-  block.any(cells => cells.get(Int(Column.weight) - Int(left)) is some(text) and names_reference(text))
+  block.any(
+    cells => cells.get(Int(Column.weight) - Int(left)) is some(text) and names_reference(text)
+  )
 }
 
-fn names_reference(heading: Str) -> Bool { unicode.trim(heading).lower_ascii().starts_with("reference") }
+fn names_reference(heading: Str) -> Bool {
+  unicode.trim(heading).lower_ascii().starts_with("reference")
+}
 
 // This is none if there's no sixth column or no headings, and blank if they leave that column out.
 fn sixth_heading(block: [List<Text>]) -> Text? {

@@ -5,6 +5,9 @@ import ./ages { merged_label }
 import ./bands { Side }
 import ./notation { find_clash }
 import ./numbers { add_amounts, add_counts }
+import ./regions { Entry, Pair, Region, Rival, all_the_others, max_regions }
+
+part sheet_regions
 
 // This leaves room for five-year bands from birth to 100 and over.
 pub const max_rows = 24
@@ -59,21 +62,42 @@ pub fn Row.cell(self, column: Column) -> edit Text {
   }
 }
 
+// With three regions or more, `regions` has them all, and the two names and the rows' counts show
+// the chosen pair. An ordinary sheet has no `regions`.
 pub data Sheet {
   first_name: Text = "",
   second_name: Text = "",
   rows: List<Row>,
   reference: Reference = :average,
-} where 1 <= rows.size <= max_rows
+  regions: List<Region> = [],
+  pair: Pair = Pair {},
+}
+  where 1 <= rows.size <= max_rows
+    and (regions.is_empty() or are_regions_for(regions, pair, rows.size))
+
+fn are_regions_for(regions: [Region], pair: Pair, row_count: Size) -> Bool {
+  3 <= regions.size <= max_regions
+    and regions.all(region => region.entries.size == row_count)
+    and pair.first < regions.size
+    and (if pair.second is :region(second) { second < regions.size } else { true })
+}
 
 pub Sheet is Json
 
 // The name to show for a region, which is never blank and never the same as the other's.
 pub fn Sheet.name(self, side: Side) -> Text {
-  (first, second) = (or_else(@first_name, "Region A"), or_else(@second_name, "Region B"))
+  (first, second) = (@own_name(:first), @own_name(:second))
   match side {
     :first => if first == second { "{first} (A)" } else { first }
     :second => if first == second { "{second} (B)" } else { second }
+  }
+}
+
+fn Sheet.own_name(self, side: Side) -> Text {
+  if @region_on(side) is some(index) { return @region_name(index) }
+  match side {
+    :first => or_else(@first_name, "Region A")
+    :second => or_else(@second_name, "Region B")
   }
 }
 
@@ -106,14 +130,17 @@ pub fn Sheet.title(self, column: Column) -> Text {
 // The Reference column, whether or not it's showing.
 pub fn Sheet.own_reference(self) -> List<Text> { @rows.map(row => row.weight) }
 
-// The rows with at least one figure. The others are waiting to be filled in, and are left out.
+// The rows with a figure in any region. The others are waiting to be filled in, and are left out.
 pub fn Sheet.used_rows(self) -> List<Size> {
   claim result == @rows_with_figures()
 
   figures = @columns().filter(column => column != :label)
   var used = List<Size>()
   for index, row in @rows {
-    if figures.any(column => not row.cell(column).is_blank()) { used.push(index) }
+    if figures.any(column => not row.cell(column).is_blank())
+        or @regions.any(region => not region.entries[index].is_blank()) {
+      used.push(index)
+    }
   }
 
   used
@@ -125,7 +152,8 @@ pub spec fn Sheet.rows_with_figures(self) -> [Int] {
     every earlier in 0..later { result[earlier] < result[later] }
   }
 
-  range_list(0, @rows.size).filter(row => has_a_figure(@rows[row], @reference))
+  range_list(0, @rows.size)
+    .filter(row => has_a_figure(@rows[row], @reference) or has_an_entry(@regions, row))
 }
 
 spec fn has_a_figure(row: Row, reference: Reference) -> Bool {
@@ -136,37 +164,77 @@ spec fn has_a_figure(row: Row, reference: Reference) -> Bool {
     or (reference == :custom and not row.weight.is_blank())
 }
 
+spec fn has_an_entry(regions: [Region], row: Int) -> Bool {
+  any region in regions {
+    region.entries.get(row) is some(entry)
+      and not (entry.people.is_blank() and entry.admissions.is_blank())
+  }
+}
+
 pub spec fn Sheet.under(self, reference: Reference) -> Sheet { Sheet { ..self, reference } }
+
+pub fn Sheet.set_cell(edit self, row: Size, column: Column, text: Str) {
+  @rows[row].cell(column) = text
+  @keep_pair()
+}
 
 pub fn Sheet.rename(edit self, side: Side, name: Str) {
   match side {
     :first => @first_name = name
     :second => @second_name = name
   }
+
+  @keep_pair()
 }
 
 pub fn Sheet.insert_row(edit self, row: Size) {
-  if @rows.size < max_rows { @rows.insert(row, Row {}) }
+  if @rows.size == max_rows { return }
+  var rows = @rows, regions = @regions
+  rows.insert(row, Row {})
+  for edit region in regions { region.entries.insert(row, Entry {}) }
+  self = Sheet { ..self, rows, regions }
 }
 
 pub fn Sheet.remove_row(edit self, row: Size) {
-  if @rows.size > 1 { _ = @rows.remove(row) }
+  if @rows.size == 1 { return }
+  var rows = @rows, regions = @regions
+  _ = rows.remove(row)
+  for edit region in regions { _ = region.entries.remove(row) }
+  self = Sheet { ..self, rows, regions }
 }
 
-// Rows can only be merged once all of their counts are there, since a blank isn't a zero.
-pub fn Sheet.can_merge(self, upper: Int) -> Bool { @merged_counts(upper) is not none }
+// Rows can only be merged once every region's counts are there, since a blank isn't a zero.
+pub fn Sheet.can_merge(self, upper: Int) -> Bool {
+  @merged_counts(upper) is not none and @merged_entries(upper) is not none
+}
 
 // Makes one band of a row and the row below it.
 pub fn Sheet.merge(edit self, upper: Int) {
   merged = @merged_counts(upper) else return
+  entries = @merged_entries(upper) else return
   @rows[upper] = Row { ..merged, weight: @merged_weight(upper) }
+  for index, entry in entries { @regions[index].entries[upper] = entry }
   @remove_row(upper + 1)
+  @show_pair()
+}
+
+fn Sheet.merged_entries(self, index: Int) -> List<Entry>? {
+  var merged = List<Entry>()
+  for region in @regions {
+    merged.push(try region.entries[index].merged_with(region.entries[index + 1]))
+  }
+
+  merged
 }
 
 fn Sheet.merged_counts(self, index: Int) -> Row? {
   (upper, lower) = (try @rows.get(index), try @rows.get(index + 1))
+  label = merged_label(upper.label, lower.label)
+
+  // An extract's counts are merged in its regions.
+  if @is_extract() { return Row { label } }
   Row {
-    label: merged_label(upper.label, lower.label),
+    label,
     first_people: try add_counts(upper.first_people, lower.first_people),
     first_admissions: try add_counts(upper.first_admissions, lower.first_admissions),
     second_people: try add_counts(upper.second_people, lower.second_people),

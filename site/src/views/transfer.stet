@@ -20,7 +20,13 @@ pub fn paste_cells(event: TextEvent, row: Size, column: Column) {
   check_headings(column, copied) catch misplaced { return refuse(misplaced.message()) }
   block = without_heading(copied)
   has_reference = heads_reference(column, copied)
-  var pasted = paste(workbook.current, row, column, block, has_reference: has_reference) catch refusal {
+  var pasted = paste(
+    workbook.current,
+    row,
+    column,
+    block,
+    has_reference: has_reference,
+  ) catch refusal {
     return toasts.show(refusal.message, kind: :error)
   }
 

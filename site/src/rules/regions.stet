@@ -1,0 +1,76 @@
+// The regions of an extract, and the sums that are made of them. Counts are kept as they were
+// typed.
+import json { Json }
+import ./bands { Count }
+import ./numbers { add_counts, read_count }
+
+pub const max_regions = 60
+
+// One region's counts in one band.
+pub data Entry { people: Text = "", admissions: Text = "" }
+Entry is Json
+
+// There's an entry for each of the sheet's rows. A total is never added into a sum.
+pub data Region { name: Text, is_total: Bool = false, entries: List<Entry> }
+Region is Json
+
+// What Region B is: one of the regions, or all but Region A added up.
+pub type Rival = region(Size) | others
+Rival is Json
+
+pub data Pair { first: Size = 0, second: Rival = :region(1) } where second != :region(first)
+Pair is Json
+
+pub fn Pair.has(self, region: Size) -> Bool { @first == region or @second == :region(region) }
+
+pub type Quantity = people | admissions
+
+pub fn Entry.is_blank(self) -> Bool { @people.is_blank() and @admissions.is_blank() }
+
+// This is none for a blank, a typo, or admissions where there's nobody to admit.
+pub fn Entry.count(self, quantity: Quantity) -> Count? {
+  if quantity == :people { return read_count(@people) }
+  admitted = try read_count(@admissions)
+  if admitted > 0 and read_count(@people) == 0 { none } else { admitted }
+}
+
+pub fn Entry.merged_with(self, other: Entry) -> Entry? {
+  Entry {
+    people: try add_counts(@people, other.people),
+    admissions: try add_counts(@admissions, other.admissions),
+  }
+}
+
+pub fn is_added(regions: [Region], index: Size, but: Size?) -> Bool {
+  require index < regions.size
+
+  not regions[index].is_total and but != index
+}
+
+// Adds up one band of every region but the totals and `but`. It's none if a count is missing or
+// bad.
+pub fn add_up(regions: [Region], row: Size, quantity: Quantity, but: Size? = none) -> Int? {
+  var sum = 0
+  for index, region in regions {
+    if is_added(regions, index, but) { sum += try region.entries[row].count(quantity) }
+  }
+
+  sum
+}
+
+// A sum is left blank while it's unknown, or if there's no region to add.
+pub fn all_the_others(regions: [Region], first: Size, row: Size) -> Entry {
+  if not has_others(regions, first) { return Entry {} }
+  Entry {
+    people: add_up(regions, row, :people, but: first)?.with_commas() else "",
+    admissions: add_up(regions, row, :admissions, but: first)?.with_commas() else "",
+  }
+}
+
+pub fn has_others(regions: [Region], first: Size) -> Bool {
+  for index in 0..regions.size {
+    if is_added(regions, index, first) { return true }
+  }
+
+  false
+}

@@ -1,0 +1,103 @@
+// How a sheet with many regions shows two of them.
+part of sheet
+
+pub const others_name = "All the others"
+
+pub fn Sheet.is_extract(self) -> Bool { not @regions.is_empty() }
+
+// This is none in an ordinary sheet, and for all the others.
+pub fn Sheet.region_on(self, side: Side) -> Size? {
+  if not @is_extract() { return none }
+  if side == :first { return @pair.first }
+  if @pair.second is :region(index) { index } else { none }
+}
+
+pub fn Sheet.shows_others(self) -> Bool { @is_extract() and @pair.second == :others }
+
+// Whether a column holds a sum, which can't be edited.
+pub fn Sheet.is_summed(self, column: Column) -> Bool {
+  @shows_others() and column is :second_people | :second_admissions
+}
+
+// The name to show for one of an extract's regions. A blank or a repeated one gets its number.
+pub fn Sheet.region_name(self, index: Size) -> Text {
+  name = unicode.trim(@regions[index].name)
+  if name.is_empty() { return "Region {index + 1}" }
+  is_repeated = @regions.count(region => unicode.trim(region.name) == name) > 1
+  if is_repeated { "{name} ({index + 1})" } else { name }
+}
+
+// Choosing the region that's on the other side swaps the two.
+pub fn Sheet.choose_first(edit self, first: Size) {
+  second = if @pair.second == :region(first) { Rival.region(@pair.first) } else { @pair.second }
+  @pair = Pair { first, second }
+  @show_pair()
+}
+
+// All the others can't be Region A, so there the swap gives it the first of them.
+pub fn Sheet.choose_second(edit self, second: Rival) {
+  first = match @pair.second {
+    _ if second != :region(@pair.first) => @pair.first
+    :region(index) => index
+    :others => if @pair.first == 0 { 1 } else { 0 }
+  }
+
+  // allow(slow-guard): there are at most 60 regions to check.
+  @pair = Pair { first, second }
+  @show_pair()
+}
+
+pub fn Sheet.mark_total(edit self, index: Size, is_total: Bool) {
+  @regions[index].is_total = is_total
+  @show_pair()
+}
+
+pub fn Row.entry(self, side: Side) -> Entry {
+  Entry { people: @cell(people_column(side)), admissions: @cell(admissions_column(side)) }
+}
+
+pub fn Row.with_entries(self, first: Entry, second: Entry) -> Row {
+  Row {
+    ..self,
+    first_people: first.people,
+    first_admissions: first.admissions,
+    second_people: second.people,
+    second_admissions: second.admissions,
+  }
+}
+
+// Fills in the two names and the rows' counts from the chosen regions.
+pub fn Sheet.show_pair(edit self) {
+  if not @is_extract() { return }
+  first = @regions[@pair.first]
+  rows = List.filled_by(@rows.size, row => {
+    second = match @pair.second {
+      :region(index) => @regions[index].entries[row]
+      :others => all_the_others(@regions, @pair.first, row)
+    }
+
+    @rows[row].with_entries(first.entries[row], second)
+  })
+
+  second_name: Text = if @pair.second is :region(index) {
+    @regions[index].name
+  } else {
+    others_name
+  }
+
+  self = Sheet { ..self, first_name: first.name, second_name, rows }
+}
+
+// Gives the shown regions whatever has been typed or pasted for them.
+pub fn Sheet.keep_pair(edit self) {
+  for side in Side.all {
+    index = @region_on(side) else continue
+    @regions[index] = Region {
+      ..@regions[index],
+      name: if side == :first { @first_name } else { @second_name },
+      entries: @rows.map(row => row.entry(side)),
+    }
+  }
+
+  @show_pair()
+}
