@@ -53,6 +53,9 @@ test "a row that repeats people is named, wherever it is and whatever the refere
   without = analyze(sheet_of(lines.map(line => line[..]), reference: reference))
   if do_ranges_meet and reference is :european | :world | :united_states {
     expect without is :blocked(:misfit(:splits_group(_)))
+  } else if reference == :all_regions {
+    // An ordinary sheet doesn't offer this one.
+    expect without is :blocked(:empty_reference)
   } else {
     expect without is :ready(_)
   }

@@ -4,6 +4,7 @@ import ./bands { Band, Study, Weight, max_count }
 import ./double_counts { is_counted_twice }
 import ./notation { have_one_reading }
 import ./numbers { read_amount, read_count }
+import ./regions { can_add, sum_of_first }
 import ./sheet { Reference, Row, Sheet }
 import ./standards { Standard, fits, people_in }
 
@@ -39,21 +40,25 @@ pub spec fn is_band_of(band: Band, sheet: Sheet, row: Int) -> Bool {
 
 pub spec fn are_weights_of(weights: [Weight], bands: [Band], sheet: Sheet) -> Bool {
   rows = sheet.rows_with_figures()
-  weights.size == rows.size and bands.size == rows.size and every i, row in rows {
-    weights[i] == weight_of(sheet.reference, bands[i], bands, sheet.rows[row])
-  }
+  weights.size == rows.size
+    and bands.size == rows.size
+    and every i, row in rows { weights[i] == weight_of(sheet, row, bands[i], bands) }
 }
 
-spec fn weight_of(reference: Reference, band: Band, bands: [Band], row: Row) -> Int? {
-  match reference {
+spec fn weight_of(sheet: Sheet, row: Int, band: Band, bands: [Band]) -> Int? {
+  require 0 <= row < sheet.rows.size
+
+  match sheet.reference {
     :average => band.first.people * bands.sum(other => other.second.people)
       + band.second.people * bands.sum(other => other.first.people)
     :pooled => band.first.people + band.second.people
     :first => band.first.people
     :second => band.second.people
     :european | :world | :united_states =>
-      people_in(try standard_of(reference), try read_ages(band.label))
-    :custom => read_amount(row.weight)?.units
+      people_in(try standard_of(sheet.reference), try read_ages(band.label))
+    :custom => read_amount(sheet.rows[row].weight)?.units
+    :all_regions if not can_add(sheet.regions, row, :people, none) => none
+    :all_regions => sum_of_first(sheet.regions.size, sheet.regions, row, :people, none)
   }
 }
 

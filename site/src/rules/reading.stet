@@ -7,6 +7,7 @@ import ./meaning {
 }
 import ./notation { Clash, find_clash }
 import ./numbers { read_amount, read_count }
+import ./regions { add_up }
 import ./sheet { Column, Row, Sheet, admissions_column, people_column }
 import ./standards { Misfit }
 
@@ -21,6 +22,7 @@ pub type Obstacle =
   | misfit(Misfit)
   | unclear_reference(Clash)
   | empty_reference
+  | people_missing
 
 pub fn read_study(sheet: Sheet) -> Study fails Obstacle {
   claim succeeds == has_study(sheet)
@@ -45,6 +47,11 @@ pub fn read_study(sheet: Sheet) -> Study fails Obstacle {
 
   if sheet.reference == :custom and find_clash(sheet.own_reference()) is some(clash) {
     fail Obstacle.unclear_reference(clash)
+  }
+
+  if sheet.reference == :all_regions
+      and used.any(row => add_up(sheet.regions, row, :people) is none) {
+    fail Obstacle.people_missing
   }
 
   weights = reference_weights(sheet, bands) catch misfit { fail Obstacle.misfit(misfit) }
@@ -142,6 +149,7 @@ fn reference_weights(sheet: Sheet, bands: [Band]) -> List<Weight> {
     :world => standards.regroup(standards.world, labels)
     :united_states => standards.regroup(standards.united_states, labels)
     :custom => sheet.used_rows().map(row => read_weight(sheet.rows[row]))
+    :all_regions => sheet.used_rows().map(row => people_of_all(sheet, row))
   }
 }
 
@@ -154,4 +162,8 @@ fn average_mix(bands: [Band]) -> List<Weight> {
 fn read_weight(row: Row) -> Weight {
   amount = read_amount(row.weight) else panic("the cells were checked")
   Weight(amount.units)
+}
+
+fn people_of_all(sheet: Sheet, row: Size) -> Weight {
+  Weight(add_up(sheet.regions, row, :people) else panic("the cells were checked"))
 }

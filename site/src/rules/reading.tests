@@ -1,5 +1,6 @@
-import ./helpers { band_of, sheet_of }
+import ./helpers { band_of, extract_of, four_regions, sheet_of }
 import ./sheet { Reference }
+import ./wording { advice }
 
 fn weights_for(reference: Reference) -> List<Weight> {
   read_study(
@@ -98,4 +99,43 @@ test "her own reference has the mix that she meant or isn't used, even after a m
       }
     }
   }
+}
+
+test "all regions together has the people of every region but the totals, whichever are shown" {
+  var sheet = four_regions(more: ["Total|n/a||1|1", "Far|500|n/a|20|"], reference: :all_regions)
+  sheet.mark_total(4, true)
+  sheet.choose_first(each(0, 1, 3))
+  expect read_study(sheet).weights == [50_500, 10_020]
+}
+
+fn advice_for(sheet: Sheet) -> List<Text> {
+  _ = read_study(sheet) catch obstacle { return advice(sheet, obstacle) }
+  []
+}
+
+test "a count that keeps a sum from being made is named by its region and band" {
+  var sheet = four_regions(more: ["Far|0|5|1.5|", "Hill||1|1|1"], reference: :all_regions)
+  typo = "Far people, 65+: enter a whole number of up to 12 digits, such as 12,500."
+  blank = "Hill people, 0-64: enter a number, or 0 for none."
+  expect advice_for(sheet) == [blank, typo]
+  sheet.reference = :average
+  expect advice_for(sheet) == []
+  sheet.choose_second(:others)
+  expect advice_for(sheet) == [
+    blank,
+    "Far admissions, 0-64: a band with no people can’t have admissions.",
+    typo,
+    "Far admissions, 65+: enter a number, or 0 for none.",
+  ]
+}
+
+test "all the others waits if its sum is too large, or if every other region is a total" {
+  var sheet = extract_of(["0+"], ["A|5|1", "B|999999999999|1", "C|1|1"], reference: :all_regions)
+  expect read_study(sheet).weights == [1_000_000_000_005]
+  sheet.choose_second(:others)
+  expect advice_for(sheet)
+    == ["All the others people, 0+: the sum has over 12 digits, which is too many."]
+  for index in 1..3 { sheet.mark_total(index, true) }
+  expect advice_for(sheet)
+    == ["Every other region is marked as a total, so there’s none to add up."]
 }

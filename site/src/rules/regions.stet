@@ -50,8 +50,12 @@ pub fn is_added(regions: [Region], index: Size, but: Size?) -> Bool {
 // Adds up one band of every region but the totals and `but`. It's none if a count is missing or
 // bad.
 pub fn add_up(regions: [Region], row: Size, quantity: Quantity, but: Size? = none) -> Int? {
+  claim is_sum_of(result, regions, row, quantity, but)
+
   var sum = 0
   for index, region in regions {
+    invariant sum == sum_of_first(index, regions, row, quantity, but)
+
     if is_added(regions, index, but) { sum += try region.entries[row].count(quantity) }
   }
 
@@ -73,4 +77,51 @@ pub fn has_others(regions: [Region], first: Size) -> Bool {
   }
 
   false
+}
+
+// The definitions below are for claims.
+
+// Each region that belongs in the sum is there once, and one that's unknown makes the sum unknown.
+pub spec fn is_sum_of(
+  sum: Int?,
+  regions: [Region],
+  row: Int,
+  quantity: Quantity,
+  but: Size?,
+) -> Bool {
+  total = sum else return not can_add(regions, row, quantity, but)
+  can_add(regions, row, quantity, but)
+    and total == sum_of_first(regions.size, regions, row, quantity, but)
+}
+
+pub spec fn can_add(regions: [Region], row: Int, quantity: Quantity, but: Size?) -> Bool {
+  every i, region in regions {
+    region.is_total or but == i or count_in(region, row, quantity) is not none
+  }
+}
+
+pub spec fn sum_of_first(
+  count: Int,
+  regions: [Region],
+  row: Int,
+  quantity: Quantity,
+  but: Size?,
+) -> Int {
+  if not (0 < count <= regions.size) { return 0 }
+  earlier = sum_of_first(count - 1, regions, row, quantity, but)
+  last = regions[count - 1]
+  if last.is_total or but == count - 1 {
+    earlier
+  } else {
+    earlier + (count_in(last, row, quantity) else 0)
+  }
+}
+
+pub spec fn count_in(region: Region, row: Int, quantity: Quantity) -> Count? {
+  entry = try region.entries.get(row)
+  match quantity {
+    :people => read_count(entry.people)
+    :admissions if read_count(entry.people) == 0 and read_count(entry.admissions) != 0 => none
+    :admissions => read_count(entry.admissions)
+  }
 }

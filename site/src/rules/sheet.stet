@@ -12,13 +12,23 @@ part sheet_regions
 // This leaves room for five-year bands from birth to 100 and over.
 pub const max_rows = 24
 
-pub type Reference = average | pooled | first | second | european | world | united_states | custom
+pub type Reference =
+  | average
+  | pooled
+  | first
+  | second
+  | european
+  | world
+  | united_states
+  | custom
+  | all_regions
+
 Reference is Json
 
 // Whether a reference's ages come from somewhere other than the two regions.
 pub table Reference.is_outside(self) -> Bool {
-  :average or :pooled or :first or :second         => false
-  :european or :world or :united_states or :custom => true
+  :average or :pooled or :first or :second                         => false
+  :european or :world or :united_states or :custom or :all_regions => true
 }
 
 // The columns, from left to right. `weight` is only used with a custom reference.
@@ -110,6 +120,11 @@ pub fn Sheet.label(self, row: Size) -> Text {
 fn or_else(typed: Str, fallback: Str) -> Text {
   trimmed = unicode.trim(typed)
   if trimmed.is_empty() { fallback } else { trimmed }
+}
+
+// The references to choose from.
+pub fn Sheet.references(self) -> List<Reference> {
+  Reference.all.filter(reference => reference != :all_regions or @is_extract())
 }
 
 pub fn Sheet.columns(self) -> List<Column> {

@@ -42,7 +42,6 @@ pub fn Sheet.choose_second(edit self, second: Rival) {
     :others => if @pair.first == 0 { 1 } else { 0 }
   }
 
-  // allow(slow-guard): there are at most 60 regions to check.
   @pair = Pair { first, second }
   @show_pair()
 }

@@ -44,7 +44,7 @@ fn verdict_on(comparison: Comparison, reference: Reference, own_ages_part: Fract
     comparison.split is some(split) and split.rate_part.value().top == 0
   }
 
-  // With a standard or the analyst's own reference, no headline gives age half of the gap or more
+  // With a reference from outside the two regions, no headline gives age half of the gap or more
   // when the regions' own ages account for less, or under half when they account for more.
   spec own_ages = own_ages_share(reference, own_ages_part, comparison.gap)
   claim if own_ages == :under_half { result is not :only_age | :mostly_age | :evenly_split }
@@ -101,7 +101,10 @@ pub spec fn is_headline_for(
 type OwnAges = under_half | over_half | no_objection
 
 spec fn own_ages_share(reference: Reference, own_ages_part: Fraction?, gap: Fraction) -> OwnAges {
-  if reference is not :european | :world | :united_states | :custom { return :no_objection }
+  if reference is not :european | :world | :united_states | :custom | :all_regions {
+    return :no_objection
+  }
+
   own = own_ages_part else return :no_objection
   half = times(ratio(1, 2), gap.value())
   if is_less(own.value(), half) { return :under_half }

@@ -1,4 +1,5 @@
-import ./helpers { analysis_of }
+import ./analysis { analyze }
+import ./helpers { analysis_of, extract_of, sheet_of }
 
 // South's rates are 50 and 200, for a raw rate of 80. With those rates, North's would be 140.
 fn against_south(young: Str, old: Str) -> Analysis {
@@ -58,7 +59,7 @@ test "her own reference can't make little, none or less than none of a gap that'
 }
 
 test "the own-ages part is given only with an outside reference" {
-  for reference in Reference.all {
+  for reference in sheet_of([""]).references() {
     analysis = analysis_of(["0–64|400|24|800|40|1", "65+|600|132|200|40|1"], reference: reference)
     expect explanation(analysis).contains("difference in ages accounts for +62.0 of the gap.")
       == (reference is :european | :world | :united_states | :custom)
@@ -118,10 +119,26 @@ test "every reference's headline follows from the textbook's sums" (
     "{label}|{band.people.0}|{band.admissions.0}|{band.people.1}|{band.admissions.1}|{band.weight}"
   })
 
-  for reference in Reference.all {
+  for reference in sheet_of([""]).references() {
     analysis = analysis_of([lines[0], lines[1]], reference: reference)
     weights = analysis.study.weights.map(weight => Int(weight))
     is_outside = reference is :european | :world | :united_states | :custom
     expect chosen_verdict(analysis).headline == expected_headline([young, old], weights, is_outside)
   }
+}
+
+test "all regions together has a standard's headlines" (young: SmallBand, old: SmallBand) {
+  sheet = extract_of(
+    ["0–64", "65+"],
+    [
+      "A|{young.people.0}|{young.admissions.0}|{old.people.0}|{old.admissions.0}",
+      "B|{young.people.1}|{young.admissions.1}|{old.people.1}|{old.admissions.1}",
+      "C|{young.weight.pow(3)}|0|{old.weight.pow(3)}|0",
+    ],
+    reference: :all_regions,
+  )
+  :ready(analysis) = analyze(sheet) else panic("the sheet is complete")
+  weights = [young, old].map(band => band.people.0 + band.people.1 + band.weight.pow(3))
+  expect chosen_verdict(analysis).headline == expected_headline([young, old], weights, true)
+  expect explanation(analysis).contains("difference in ages accounts for")
 }

@@ -1,7 +1,9 @@
 // Words for the references, and for what has to be mended before there's an answer.
 import ./notation { Clash }
 import ./reading { BadCell, Fault, Obstacle }
-import ./sheet { Reference, Sheet }
+import ./numbers { read_count }
+import ./regions { Quantity, has_others, is_added }
+import ./sheet { Reference, Sheet, others_name }
 import ./standards { Misfit }
 
 pub fn reference_name(sheet: Sheet, reference: Reference) -> Text {
@@ -9,11 +11,13 @@ pub fn reference_name(sheet: Sheet, reference: Reference) -> Text {
     :average => "Average of the two age mixes"
     :pooled => "Both regions added together"
     :first => "{sheet.name(:first)}’s population"
+    :second if sheet.name(:second) == others_name => "{others_name}’ population"
     :second => "{sheet.name(:second)}’s population"
     :european => "European Standard (2013)"
     :world => "WHO World Standard"
     :united_states => "US Standard (2000)"
     :custom => "Your own reference"
+    :all_regions => "All regions together"
   }
 }
 
@@ -23,21 +27,54 @@ pub table reference_hint(reference: Reference) -> Str {
   :first or :second                     => "That region keeps its raw rate, and the other is given its age mix."
   :european or :world or :united_states => "Fitted to your bands by the ages in their labels."
   :custom                               => "Fill in the Reference column with people, percentages or proportions."
+  :all_regions                          => "The people of every region that isn’t marked as a total."
 }
 
 pub fn advice(sheet: Sheet, obstacle: Obstacle) -> List<Text> {
   match obstacle {
     :no_figures => ["Enter each region’s people and admissions for at least one age band."]
-    :bad_cells(cells) => cells.map(cell => cell_advice(sheet, cell))
+    :bad_cells(_) if sheet.shows_others() and not has_others(sheet.regions, sheet.pair.first) => [
+      "Every other region is marked as a total, so there’s none to add up.",
+    ]
+    :bad_cells(cells) => cells.flat_map(cell => cell_advice(sheet, cell))
     :nobody_in(side) => ["{sheet.name(side)} has no people, so all of its rates are unknown."]
     :misfit(misfit) => [misfit_advice(misfit)]
     :unclear_reference(clash) => [clash_advice(clash)]
     :empty_reference => ["The reference needs people in at least one band."]
+    :people_missing => sheet.used_rows().flat_map(row => sum_advice(sheet, row, :people, none))
   }
 }
 
-fn cell_advice(sheet: Sheet, cell: BadCell) -> Text {
-  "{sheet.title(cell.column)}, {sheet.label(cell.row)}: {fault_advice(cell.fault)}"
+fn cell_advice(sheet: Sheet, cell: BadCell) -> List<Text> {
+  place = "{sheet.title(cell.column)}, {sheet.label(cell.row)}"
+  if not sheet.is_summed(cell.column) { return ["{place}: {fault_advice(cell.fault)}"] }
+  if cell.fault != :blank {
+    return ["{place}: the sum has over 12 digits, which is too many."]
+  }
+
+  quantity = if cell.column == :second_people { Quantity.people } else { Quantity.admissions }
+  sum_advice(sheet, cell.row, quantity, sheet.pair.first)
+}
+
+// Names each region whose count keeps one band from being added up.
+fn sum_advice(sheet: Sheet, row: Size, quantity: Quantity, but: Size?) -> List<Text> {
+  var lines = List<Text>()
+  label = sheet.label(row)
+  for index, region in sheet.regions {
+    entry = region.entries[row]
+    if not is_added(sheet.regions, index, but) or entry.count(quantity) is not none { continue }
+    typed = if quantity == :people { entry.people } else { entry.admissions }
+    fault = fault_advice(fault_of(typed))
+    lines.push("{sheet.region_name(index)} {quantity.name}, {label}: {fault}")
+  }
+
+  lines
+}
+
+// Why a count can't be added.
+fn fault_of(typed: Str) -> Fault {
+  if typed.is_blank() { return :blank }
+  if read_count(typed) is none { :not_a_count } else { :nobody_to_admit }
 }
 
 fn fault_advice(fault: Fault) -> Text {

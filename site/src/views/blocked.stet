@@ -7,22 +7,31 @@ const max_listed = 6
 
 pub view Blocked(obstacle: Obstacle) {
   live items = advice(workbook.current, obstacle)
+  live is_extract = workbook.current.is_extract()
 
   <section class="panel blocked" role="status">
     <h2>
       match obstacle {
         :no_figures => "Ready for your figures"
         :bad_cells(_) | :nobody_in(_) => "A little more is needed"
-        :misfit(_) | :unclear_reference(_) | :empty_reference => "This reference can’t be used yet"
+        :misfit(_)
+          | :unclear_reference(_)
+          | :empty_reference
+          | :people_missing => "This reference can’t be used yet"
       }
     </h2>
     <ul>
       for index, item in @items[..min(@items.size, max_listed)] key index { <li>{item}</li> }
       if @items.size > max_listed {
-        <li>"{@items.size - max_listed} more, marked in the table."</li>
+        <li>
+          "{@items.size - max_listed} more" if @is_extract { "." } else { ", marked in the table." }
+        </li>
       }
     </ul>
-    if obstacle is :misfit(_) | :unclear_reference(_) | :empty_reference {
+    if @is_extract and obstacle is :bad_cells(_) | :people_missing {
+      <p class="caption">"To mend a region’s counts, choose it as Region A or Region B."</p>
+    }
+    if obstacle is :misfit(_) | :unclear_reference(_) | :empty_reference | :people_missing {
       <div><button on.click={workbook.choose(:average)}>"Use the average age mix"</button></div>
     }
   </section>

@@ -1,7 +1,7 @@
 // Where the analyst names the regions, enters their figures and chooses a reference.
 import icons { Icon }
 import ../rules/bands { Side }
-import ../rules/sheet { Reference, max_rows }
+import ../rules/sheet { max_rows }
 import ../rules/wording { reference_hint, reference_name }
 import ../workbook
 import ./entry_table { EntryTable, insert_band }
@@ -52,7 +52,7 @@ view ReferenceField() {
       value={workbook.current.reference}
       on.change={workbook.choose(value)}
     >
-      for reference in Reference.all {
+      for reference in workbook.current.references() {
         <option value={reference.name}>{reference_name(workbook.current, reference)}</option>
       }
     </select>

@@ -65,8 +65,8 @@ view Method() {
     <Term name="Age part">
       "How much of the gap goes when both regions take on the reference’s ages. With a reference "
       "that’s unlike either region, there can be some even if their ages are the same. So with a "
-      "standard or your own reference, the finding also gives what their difference in ages "
-      "accounts for: the age part under the average of the two age mixes."
+      "standard, all regions together or your own reference, the finding also gives what their "
+      "difference in ages accounts for: the age part under the average of the two age mixes."
     </Term>
     <Term name="What this can’t tell you">
       "A higher rate may reflect illness, access to care or how admissions are recorded. Wide bands "
