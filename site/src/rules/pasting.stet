@@ -2,11 +2,62 @@
 import unicode
 import ./ages { read_ages }
 import ./numbers { read_amount, read_count }
+import ./regions { Entry }
 import ./sheet { Column, Row, Sheet, max_rows }
 
 pub table Refusal | message: Str {
   too_long        | "That would make more bands than the table holds. Group the ages more widely."
   too_wide        | "That has more columns than there’s room for, from this cell to the right."
+  relabels        | "That would change a band’s label, and the other regions’ counts are under it, so nothing was changed."
+  over_sum        | "“All the others” is a sum, which can’t be edited, so nothing was changed."
+}
+
+// Pastes into any sheet. In an extract, a table drops the regions that aren't shown, and any other
+// paste leaves them as they were, under the same labels.
+pub fn paste_into(
+  sheet: Sheet,
+  top: Size,
+  left: Column,
+  block: [List<Text>],
+  has_reference: Bool = false,
+) -> Sheet {
+  require top < sheet.rows.size
+
+  if not sheet.is_extract() {
+    return paste(sheet, top, left, block, has_reference: has_reference)
+  }
+
+  pasted = paste(sheet.pair_alone(), top, left, block, has_reference: has_reference)
+  if is_table(top, left, block) { return pasted }
+  if block.any(
+    cells => Column.all[Int(left)..Int(left) + cells.size].any(column => sheet.is_summed(column))
+  ) {
+    fail Refusal.over_sum
+  }
+
+  var rows = pasted.rows, regions = sheet.regions
+  for index, row in sheet.rows {
+    if rows[index].label == row.label or is_free_to_label(sheet, index) { continue }
+    if not is_same_band(row.label, rows[index].label) { fail Refusal.relabels }
+    rows[index].label = row.label
+  }
+
+  for edit region in regions {
+    region.entries.grow_by(rows.size - sheet.rows.size, Entry {})
+  }
+
+  var next = Sheet { ..sheet, rows, regions }
+  next.keep_pair()
+  next
+}
+
+// Such a row has no label, and no counts but those of the regions that are shown.
+fn is_free_to_label(sheet: Sheet, row: Size) -> Bool {
+  for index, region in sheet.regions {
+    if not sheet.pair.has(index) and not region.entries[row].is_blank() { return false }
+  }
+
+  sheet.rows[row].label.is_blank()
 }
 
 // Overwrites the cells that the block lies over, and adds rows as needed. A block that's a table of
@@ -19,7 +70,7 @@ pub fn paste(
   block: [List<Text>],
   has_reference: Bool = false,
 ) -> Sheet {
-  require top < sheet.rows.size
+  require top < sheet.rows.size and not sheet.is_extract()
 
   spec width = if has_reference or sheet.reference == :custom { 6 } else { 5 }
   claim succeeds

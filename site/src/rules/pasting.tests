@@ -1,4 +1,4 @@
-import ./helpers { row_of, sheet_of }
+import ./helpers { four_regions, region_of, row_of, sheet_of }
 import ./sheet { Reference }
 
 test "a paste changes only the cells under it, and adds the rows that it needs" {
@@ -151,4 +151,53 @@ test "a pasted reference isn't mixed with the old one, and a narrower paste move
     ("a|1|1|1|1", "b|2", "10 10 30"),
   )
   expect paste(before, 1, :label, block_of([first, second])).own_reference().join(" ") == expected
+}
+
+test "a table drops an extract's other regions, and keeps any reference that's still there" {
+  (before, after) =
+    each((Reference.all_regions, Reference.pooled), (Reference.world, Reference.world))
+  lines = ["a|1|2|3|4", "b|5|6|7|8", "c|9|9|9|9"]
+  expect paste_into(four_regions(reference: before), 0, :label, block_of(lines))
+    == sheet_of(lines, reference: after)
+}
+
+test "any other paste changes just the regions that are shown, and may add a band to all" {
+  var sheet = four_regions(reference: :all_regions)
+  sheet.choose_first(2)
+  pasted = paste_into(sheet, 1, :label, block_of(["65 and over|1|2|3|4", "Unknown|5|6|7|8"]))
+  expect pasted.rows.map(row => row.label) == ["0-64", "65+", "Unknown"]
+    and pasted.reference == :all_regions
+  expect pasted.regions
+    == [
+      "North|7000|420|3000|750||", "South|9000|720|3|4|7|8", "East|16000|800|1|2|5|6",
+      "West|18000|1260|2000|420||",
+    ].map(region_of)
+}
+
+test "a paste can't put the other regions' counts under another label" {
+  (top, lines) = each((0, "80+|1|1|1|1"), (1, "|1|1|1|1"), (0, "65+;0-64"), (0, "0-64;;x"))
+  expect paste_into(
+    four_regions(),
+    top,
+    :label,
+    block_of(lines.split(';').list()),
+  ) fails Refusal.relabels
+}
+
+test "a paste can fill a blank label, unless another region has counts there" {
+  var sheet = four_regions()
+  sheet.insert_row(2)
+  block = block_of(["Unknown|1|1|1|1"])
+  expect paste_into(sheet, 2, :label, block).rows[2] == row_of("Unknown|1|1|1|1")
+  sheet.set_cell(1, :label, "")
+  expect paste_into(sheet, 1, :label, block) fails Refusal.relabels
+}
+
+test "a paste can't reach all the others" {
+  var sheet = four_regions()
+  sheet.choose_second(:others)
+  expect paste_into(sheet, 0, :first_people, [["5", "1"]]).rows[0]
+    == row_of("0-64|5|1|43,000|2,780")
+  left = each(Column.first_admissions, Column.second_people)
+  expect paste_into(sheet, 0, left, [["5", "1"]]) fails Refusal.over_sum
 }

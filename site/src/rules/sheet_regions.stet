@@ -51,6 +51,17 @@ pub fn Sheet.mark_total(edit self, index: Size, is_total: Bool) {
   @show_pair()
 }
 
+// The two regions that are shown, as an ordinary sheet.
+pub fn Sheet.pair_alone(self) -> Sheet {
+  reference = if @reference == :all_regions { Reference.pooled } else { @reference }
+  Sheet { first_name: @first_name, second_name: @second_name, rows: @rows, reference }
+}
+
+// How many of an extract's regions are neither Region A nor Region B by themselves.
+pub fn Sheet.other_count(self) -> Int {
+  @regions.size - Side.all.count(side => @region_on(side) is not none)
+}
+
 pub fn Row.entry(self, side: Side) -> Entry {
   Entry { people: @cell(people_column(side)), admissions: @cell(admissions_column(side)) }
 }

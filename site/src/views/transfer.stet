@@ -2,7 +2,9 @@
 import extra/data_table/clipboard_text
 import widgets/toasts
 import ../rules/analysis { Analysis }
-import ../rules/pasting { check_headings, heads_reference, name_regions, paste, without_heading }
+import ../rules/pasting {
+  check_headings, heads_reference, name_regions, paste_into, without_heading,
+}
 import ../rules/report { write_report }
 import ../rules/sheet { Column, Sheet, max_rows }
 import ../rules/sheet_file { from_csv, to_csv }
@@ -20,7 +22,7 @@ pub fn paste_cells(event: TextEvent, row: Size, column: Column) {
   check_headings(column, copied) catch misplaced { return refuse(misplaced.message()) }
   block = without_heading(copied)
   has_reference = heads_reference(column, copied)
-  var pasted = paste(
+  var pasted = paste_into(
     workbook.current,
     row,
     column,
@@ -37,15 +39,20 @@ pub fn paste_cells(event: TextEvent, row: Size, column: Column) {
 
   removed = workbook.current.rows.size - pasted.rows.size
   below = pasted.used_rows().count(used => used >= row + block.size)
+  dropped = workbook.current.other_count() - pasted.other_count()
   workbook.open(pasted)
-  toasts.show(paste_notice(block.size, removed, below))
+  toasts.show(paste_notice(block.size, removed, below, dropped))
 }
 
-fn paste_notice(pasted: Int, removed: Int, below: Int) -> Text {
+fn paste_notice(pasted: Int, removed: Int, below: Int, dropped: Int) -> Text {
   start = "Pasted {pasted.with_noun("row", "rows")}"
-  if removed > 0 {
-    return "{start}, and removed {removed.with_noun("other row", "other rows")}."
+  var gone = List<Text>()
+  if removed > 0 { gone.push(removed.with_noun("other row", "other rows")) }
+  if dropped > 0 {
+    gone.push(dropped.with_noun("other region", "other regions"))
   }
+
+  if not gone.is_empty() { return "{start}, and removed {gone.join(" and ")}." }
 
   if below > 0 { "{start}, and kept {below.with_noun("row", "rows")} below." } else { "{start}." }
 }
