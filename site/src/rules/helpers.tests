@@ -64,3 +64,16 @@ pub fn four_regions(more: [Str] = [], reference: Reference = :average) -> Sheet 
   lines.extend(more)
   extract_of(["0-64", "65+"], lines, reference: reference)
 }
+
+// The same four regions, as the ticket's file has them.
+pub const extract_csv = """
+  Area code,Region,Age band,Admissions,Population
+  R1,North,0-64,420,7000
+  R2,South,0-64,720,9000
+  R3,East,0-64,800,16000
+  R4,West,0–64,1260,18000
+  R1,North,65+,750,3000
+  R2,South,65+,300,1000
+  R3,East,65+,800,4000
+  R4,West,65 and over,420,2000
+  """

@@ -160,7 +160,7 @@ fn is_same_band(a: Str, b: Str) -> Bool {
 }
 
 // A field can't show a line break, so it would hide one in a number that won't read.
-fn one_line(text: Str) -> Text { text.lines().join(" ").trim() }
+pub fn one_line(text: Str) -> Text { text.lines().join(" ").trim() }
 
 // This is strict, since a band that's mistaken for headings would be dropped.
 pub fn is_heading(cells: [Text]) -> Bool {

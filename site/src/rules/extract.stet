@@ -1,0 +1,178 @@
+// Reads an extract: a table with a line for each region and band.
+import csv
+import unicode
+import ./ages { AgeRange, read_ages }
+import ./pasting { one_line }
+import ./regions { Entry, Region, max_regions }
+import ./sheet { Row, Sheet, max_rows }
+import ./totals { find_totals }
+
+pub const max_extract_bytes = 1_048_576
+
+// A split by sex or year puts every other line at fault, so only the first few are named.
+const max_faults = 5
+
+pub data BadExtract { faults: List<Text> }
+
+pub fn BadExtract.message(self) -> Text { "That extract wasn’t opened. {@faults.join(" ")}" }
+
+table Field  | heading: Str {
+  region     | "Region"
+  band       | "Age band"
+  people     | "People"
+  admissions | "Admissions"
+}
+
+// Returns none if no line of the CSV text has an extract's headings.
+pub fn read_extract(text: Str) -> Sheet? {
+  separator = csv.guess_separator(text)
+  repaired = csv.repair(text.trim_prefix("\u{feff}"), separator)
+  var reader = csv.reader_with_blank_lines(repaired, separator), lines = List<List<Text>>()
+  loop {
+    has_line = reader.next() catch _ {
+      if not lines.any(cells => has_headings(cells)) { return none }
+      fail BadExtract { faults: ["Line {lines.size + 1} isn’t CSV. Check its quotation marks."] }
+    }
+
+    if not has_line { return extract_from(lines) }
+    lines.push(reader.row.map(cell => csv.unescape_formula(cell)))
+  }
+}
+
+// Lines are numbered as a spreadsheet has them, so any blank ones have to be there too.
+pub fn extract_from(lines: [List<Text>]) -> Sheet? {
+  top = try lines.find_where(cells => has_headings(cells))
+  columns = read_headings(lines[top])
+  var found = Found {}, faults = List<Text>()
+  for index, cells in lines {
+    if index == top or cells.all(cell => cell.is_blank()) { continue }
+    fault = found.add(index + 1, cells, columns) else continue
+    if faults.size == max_faults { fail BadExtract { faults: faults + ["There are more."] } }
+    faults.push(fault)
+  }
+
+  if not faults.is_empty() { fail BadExtract { faults } }
+  if found.regions.size < 2 {
+    fail BadExtract { faults: ["It needs at least two regions."] }
+  }
+
+  found.sheet()
+}
+
+fn field_headed(heading: Str) -> Field? {
+  match unicode.trim(one_line(heading)).lower_ascii() {
+    "region" | "area" => Field.region
+    "age" | "age band" | "age group" => Field.band
+    "people" | "population" => Field.people
+    "admissions" => Field.admissions
+    else => none
+  }
+}
+
+fn has_headings(cells: [Text]) -> Bool {
+  [Field.region, :band, :people, :admissions].all(
+    field => cells.any(cell => field_headed(cell) == field)
+  )
+}
+
+// What each column holds. Of "People" and "Population", either could be the wrong one.
+fn read_headings(headings: [Text]) -> List<Field?> {
+  columns = headings.map(heading => field_headed(heading))
+  for index, field in columns {
+    if field is not none and columns[..index].find(field) is some(earlier) {
+      both = "“{one_line(headings[earlier])}” and “{one_line(headings[index])}”"
+      fail BadExtract { faults: ["The columns {both} have the same job. Remove or rename one."] }
+    }
+  }
+
+  columns
+}
+
+fn text_in(cells: [Text], columns: [Field?], field: Field) -> Text {
+  column = columns.find(field) else return ""
+  one_line(cells.get(column) else "")
+}
+
+// Two names with the same key are one region, and two labels are one band.
+data Key { ages: AgeRange? = none, words: Text = "" }
+
+fn key_of(field: Field, name: Str) -> Key {
+  if field == :band and read_ages(name) is some(ages) { return Key { ages } }
+  Key { words: unicode.name_key(name) }
+}
+
+data Named { identity: Key, name: Text }
+
+// Returns the position of a name's first appearance.
+fn place(edit seen: List<Named>, identity: Key, name: Str) -> Size {
+  if seen.find_where(other => other.identity == identity) is some(index) { return index }
+  seen.push(Named { identity, name })
+  seen.size - 1
+}
+
+data Line { number: Int, entry: Entry }
+
+// What has been read so far. The lines are kept by their region and band.
+data Found {
+  regions: List<Named> = [],
+  bands: List<Named> = [],
+  lines: Map<(Size, Size), Line> = Map(),
+}
+
+// Returns what's wrong with the line, if anything is.
+fn Found.add(edit self, number: Int, cells: [Text], columns: [Field?]) -> Text? {
+  if cells.size > columns.size and cells[columns.size..].any(cell => not cell.is_blank()) {
+    return "Line {number} has more cells than there are headings."
+  }
+
+  (name, label) = (text_in(cells, columns, :region), text_in(cells, columns, :band))
+  (region_key, band_key) = (key_of(:region, name), key_of(:band, label))
+  if region_key == Key {} { return "Line {number} has no region." }
+  if band_key == Key {} { return "Line {number} has no age band." }
+
+  region = place(edit @regions, region_key, name)
+  band = place(edit @bands, band_key, label)
+  if region >= max_regions {
+    fail BadExtract { faults: ["It has more than {max_regions} regions."] }
+  }
+
+  if band >= max_rows {
+    fail BadExtract { faults: ["It has more than {max_rows} bands."] }
+  }
+
+  if @lines.get((region, band)) is some(earlier) {
+    return "Lines {earlier.number} and {number} are both for {@regions[region].name}, {@bands[band].name}."
+  }
+
+  entry = Entry {
+    people: text_in(cells, columns, :people),
+    admissions: text_in(cells, columns, :admissions),
+  }
+
+  @lines[(region, band)] = Line { number, entry }
+  none
+}
+
+fn Found.sheet(self) -> Sheet {
+  var regions = List.filled_by(@regions.size, region => Region {
+    name: @regions[region].name,
+    entries: List.filled_by(@bands.size, band => @lines.get((region, band))?.entry else Entry {}),
+  })
+
+  rows = @bands.map(band => Row { label: band.name })
+  if regions is [first, second] {
+    return Sheet {
+      first_name: first.name,
+      second_name: second.name,
+      rows: List.filled_by(
+        rows.size,
+        i => rows[i].with_entries(first.entries[i], second.entries[i]),
+      ),
+    }
+  }
+
+  for index, is_total in find_totals(regions) { regions[index].is_total = is_total }
+  var sheet = Sheet { rows, regions, reference: :all_regions }
+  sheet.show_pair()
+  sheet
+}
