@@ -49,6 +49,19 @@ test "a half-filled sheet outlasts a reload" {
   expect tab.value("Reference, 80+") == "1o"
 }
 
+test "a sheet that was saved before there were extracts still opens" {
+  tab = open_tab("/")
+  row = `{"label":"0+","first_people":"10","first_admissions":"1","second_people":"20","second_admissions":"1","weight":""}`
+  tab.store(
+    :local,
+    "sheet",
+    `{"first_name":"Bay","second_name":"Hill","rows":[` + row + `],"reference":"pooled"}`,
+  )
+  tab.reload()
+  expect tab.texts(css(".region h3, .parts h3")) == ["Bay", "Hill", "The gap of 50.0"]
+  expect tab.value("Reference population") == "pooled"
+}
+
 test "two tabs keep each other's work" {
   (first, second) = (open_tab("/"), open_tab("/"))
   first.type("Region A", "Bay")

@@ -2,6 +2,7 @@
 import extra/data_table/clipboard_text
 import widgets/toasts
 import ../rules/analysis { Analysis }
+import ../rules/extract { extract_from, max_extract_bytes, read_extract }
 import ../rules/pasting {
   check_headings, heads_reference, name_regions, paste_into, without_heading,
 }
@@ -9,8 +10,9 @@ import ../rules/report { write_report }
 import ../rules/sheet { Column, Sheet, max_rows }
 import ../rules/sheet_file { from_csv, to_csv }
 import ../workbook
+import ./toolbar { replace_sheet }
 
-// No sheet comes near this size, and a large file chosen by mistake would freeze the page.
+// No ordinary sheet comes near this size, and a large file chosen by mistake would freeze the page.
 const max_file_bytes = 100_000
 
 pub fn paste_cells(event: TextEvent, row: Size, column: Column) {
@@ -19,6 +21,21 @@ pub fn paste_cells(event: TextEvent, row: Size, column: Column) {
   // A single value is left for the field to take in the usual way.
   if copied.sum(cells => cells.size) <= 1 { return }
   event.prevent_default()
+  if row == 0 and column == :label {
+    // An extract may have been copied from a spreadsheet, or as the text of its file.
+    extract = (extract_from(copied) else read_extract(event.text)) catch bad {
+      return refuse(bad.message())
+    }
+
+    if extract is some(sheet) {
+      if event.text.size > max_extract_bytes {
+        return refuse("That extract wasn’t opened. It’s over 1 MB.")
+      }
+
+      return open_pasted(sheet)
+    }
+  }
+
   check_headings(column, copied) catch misplaced { return refuse(misplaced.message()) }
   block = without_heading(copied)
   has_reference = heads_reference(column, copied)
@@ -44,6 +61,12 @@ pub fn paste_cells(event: TextEvent, row: Size, column: Column) {
   toasts.show(paste_notice(block.size, removed, below, dropped))
 }
 
+action open_pasted(sheet: Sheet) {
+  queue if running
+
+  await replace_sheet(sheet)
+}
+
 fn paste_notice(pasted: Int, removed: Int, below: Int, dropped: Int) -> Text {
   start = "Pasted {pasted.with_noun("row", "rows")}"
   var gone = List<Text>()
@@ -59,8 +82,18 @@ fn paste_notice(pasted: Int, removed: Int, below: Int, dropped: Int) -> Text {
 
 // Returns none, and says why, if the file doesn't hold a sheet.
 pub fn read_file(file: File) -> Sheet? {
-  text = if Files.size(file) <= max_file_bytes { await Files.read_text(file) } else { none }
+  size = Files.size(file)
+  text = if size <= max_extract_bytes { await Files.read_text(file) } else { none }
   if text is some(contents) {
+    extract = read_extract(contents) catch bad {
+      refuse(bad.message())
+      return none
+    }
+
+    if extract is not none { return extract }
+  }
+
+  if size <= max_file_bytes and text is some(contents) {
     opened = from_csv(contents) catch misplaced {
       refuse(misplaced.message())
       return none
@@ -70,7 +103,8 @@ pub fn read_file(file: File) -> Sheet? {
   }
 
   advice = "That file wasn’t opened. It has to be a UTF-8 CSV with up to {max_rows} bands, and "
-    + "the table’s columns: ages, then each region’s people and admissions."
+    + "the table’s columns: ages, then each region’s people and admissions. Or it can be an "
+    + "extract of up to 1 MB, headed Region, Age, People and Admissions."
   refuse(advice)
   none
 }

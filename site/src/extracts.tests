@@ -1,0 +1,127 @@
+import test_tabs { BrowserTab, css, open_tab }
+import ./rules/helpers { extract_csv }
+
+with test_tabs
+
+fn open_file(tab: BrowserTab, csv: Str) {
+  tab.add_file("extract.csv", "text/csv", csv.bytes)
+  tab.type(css("input[type=file]"), "extract.csv")
+}
+
+fn open_extract(csv: Str = extract_csv) -> BrowserTab {
+  tab = open_tab("/")
+  open_file(tab, csv)
+  tab
+}
+
+fn without(numbers: [Int]) -> Text {
+  lines = extract_csv.lines()
+  List
+    .filled_by(lines.size, i => i)
+    .filter(i => not numbers.has(i + 1))
+    .map(i => lines[i])
+    .join("\n")
+}
+
+// The headline, the gap and its two parts, unless they're waiting.
+fn finding(tab: BrowserTab) -> Text {
+  tab.texts(css(".results:not([inert]) :is(.finding h2, .parts h3, .parts dd)")).join(" | ")
+}
+
+const as_opened = "The order reverses | The gap of 15.0 | +40.0 | −25.0"
+
+test "an extract is opened or pasted, and compares its first two regions under all of them" {
+  tab = open_tab("/")
+  match each("file", "cells", "text") {
+    "file" => open_file(tab, extract_csv)
+    "cells" => tab.paste("Age band, 0–14", extract_csv.replace(",", "\t"))
+    else => tab.paste("Age band, 0–14", extract_csv)
+  }
+
+  expect tab.count(css(".entries tbody tr")) == 2
+    and tab.texts(css(".region h3")) == ["North", "South"]
+  expect tab.value("Reference population") == "all_regions" and finding(tab) == as_opened
+  expect tab.texts(css(".references tr:last-child td"))
+    == ["All regions together", "+40.0", "−25.0", "The order reverses"]
+}
+
+test "a pasted extract only replaces her own figures once she agrees" {
+  tab = open_tab("/")
+  tab.type("Region A", "Bay")
+  tab.paste("Age band, 0–14", extract_csv)
+  tab.click("Cancel")
+  expect tab.texts(css(".region h3")) == ["Bay", "Millbrook"]
+  tab.paste("Age band, 0–14", extract_csv)
+  tab.click("Replace")
+  expect finding(tab) == as_opened
+}
+
+test "a missing line holds up just the results that rest on it" {
+  tab = open_extract(csv: without([9]))
+  expect tab.texts(css(".blocked h2, .blocked li"))
+    == ["This reference can’t be used yet", "West people, 65+: enter a number, or 0 for none."]
+  tab.click("Use the average age mix")
+  expect finding(tab) == "The order reverses | The gap of 15.0 | +41.0 | −26.0"
+  expect not tab.has_text(css(".references"), "All regions together")
+}
+
+test "a band that only other regions have isn't left out, under any reference" {
+  tab = open_extract(csv: without([6, 7]))
+  for name in tab.texts(css("select[aria-label='Reference population'] option")) {
+    tab.type("Reference population", name)
+    expect finding(tab) == "" and tab.has_text(css(".blocked"), "North people, 65+: enter")
+  }
+}
+
+test "an extract that's refused says why, and leaves nothing to undo" {
+  more = List.filled_by(57, i => "\nR,Region {i},65+,1,1").join("")
+  (csv, fault) = each(
+    ("{extract_csv}\nR1,North,65+,1,1", "Lines 6 and 10 are both for North, 65+."),
+    (without([3, 4, 5, 7, 8, 9]), "It needs at least two regions."),
+    (extract_csv + more, "It has more than 60 regions."),
+  )
+  tab = open_tab("/")
+  if each(true, false) {
+    open_file(tab, csv)
+  } else {
+    tab.paste("Age band, 0–14", csv.replace(",", "\t"))
+  }
+
+  expect tab.has_text(css(".toast[data-kind=error]"), "That extract wasn’t opened. {fault}")
+  expect tab.value("Region A") == "Seacliff" and tab.is_disabled("Undo")
+}
+
+test "an extract of 1 MB is opened, and a larger one isn't" {
+  set_time_limit(120s)
+  is_file = each(true, false)
+  tab = open_tab("/")
+  for size in [1_048_577, 1_048_576] {
+    expect tab.is_disabled("Undo")
+    csv = extract_csv.replace("R4,West,65", "{"x".repeat(size - extract_csv.size)}R4,West,65")
+    if is_file { open_file(tab, csv) } else { tab.paste("Age band, 0–14", csv) }
+    expect tab.has_text(css(".toast[data-kind=error]"), "1 MB")
+  }
+
+  expect finding(tab) == as_opened
+}
+
+test "an extract of two regions is an ordinary sheet" {
+  tab = open_extract(csv: without([4, 5, 8, 9]))
+  expect tab.value("Reference population") == "average" and tab.value("Region B") == "South"
+  expect finding(tab) == "The order reverses | The gap of 15.0 | +41.0 | −26.0"
+  expect not tab.has_text(css(".workspace"), "All regions together")
+}
+
+test "a pasted table drops the other regions, and one Undo brings them back for good" {
+  tab = open_extract()
+  tab.paste("Age band, 0-64", "80+\t1\t1\t1\t1")
+  expect tab.has_text(css(".toast[data-kind=error]"), "would change a band’s label")
+  expect finding(tab) == as_opened
+  tab.paste("Age band, 0-64", "0-64\t7000\t420\t9000\t720\n65+\t3000\t750\t1000\t300")
+  expect tab.is_visible("Pasted 2 rows, and removed 2 other regions.")
+  expect tab.value("Reference population") == "pooled" and tab.value("Region A") == "North"
+  tab.click("Undo")
+  expect finding(tab) == as_opened
+  tab.reload()
+  expect finding(tab) == as_opened and tab.value("Reference population") == "all_regions"
+}
