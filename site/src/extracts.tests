@@ -14,6 +14,14 @@ fn open_extract(csv: Str = extract_csv) -> BrowserTab {
   tab
 }
 
+const with_england = "{extract_csv}\nE,England,0-64,3200,50000\nE,England,65+,2270,10000"
+
+fn mark(tab: BrowserTab, name: Str) {
+  tab.type("Totals", name)
+  tab.click(css("[role=option]", text: name))
+  tab.press("escape")
+}
+
 fn without(numbers: [Int]) -> Text {
   lines = extract_csv.lines()
   List
@@ -124,4 +132,68 @@ test "a pasted table drops the other regions, and one Undo brings them back for 
   expect finding(tab) == as_opened
   tab.reload()
   expect finding(tab) == as_opened and tab.value("Reference population") == "all_regions"
+}
+
+test "Region B can be another region, or all the others added up" {
+  tab = open_extract()
+  tab.type("Region B", "East")
+  expect finding(tab) == "It depends on the reference | The gap of 37.0 | +20.3 | +16.7"
+  expect tab.has_text(css(".finding p"), "difference in ages accounts for +17.0 of the gap.")
+  tab.type("Region B", "All the others")
+  for (cell, sum) in [
+    ("people, 0-64", "43,000"), ("admissions, 0-64", "2,780"), ("people, 65+", "7,000"),
+    ("admissions, 65+", "1,520"),
+  ] {
+    expect tab.value("All the others {cell}") == sum
+  }
+
+  expect tab.count(css(".entries input[readonly]")) == 4 and tab.is_disabled("Name of Region B")
+  expect finding(tab) == "It’s mostly age mix | The gap of 31.0 | +29.4 | +1.6"
+  expect tab.texts(css(".warning-line"))
+    == ["The choice of reference matters here. The order reverses with: WHO World Standard."]
+  expect tab.is_visible("All the others’ population")
+  tab.reload()
+  expect tab.texts(css(".region h3")) == ["North", "All the others"]
+  tab.paste("Age band, 0-64", "a\t1\t1\t1\t1\nb\t2\t2\t2\t2")
+  expect tab.is_visible("Pasted 2 rows, and removed 3 other regions.")
+}
+
+test "what's typed stays with its region, as the pair is changed or swapped" {
+  tab = open_extract()
+  tab.type("North people, 65+", "3001")
+  tab.type("Name of Region A", "Top")
+  tab.type("Region A", "East")
+  tab.type("East people, 65+", "4001")
+  tab.type("Region B", "Top")
+  tab.type("Region A", "Top")
+  expect tab.value("Name of Region B") == "East"
+  expect tab.value("Top people, 65+") == "3001" and tab.value("East people, 65+") == "4001"
+  for _ in 0..6 { tab.click("Undo") }
+  expect finding(tab) == as_opened
+}
+
+test "a total is marked on opening, and is only added up once it's unmarked" {
+  tab = open_extract(csv: with_england)
+  expect tab.texts(css(".totals .chip")) == ["England ×"] and finding(tab) == as_opened
+  tab.type("Region B", "All the others")
+  expect tab.texts(css(".parts h3")) == ["The gap of 31.0"]
+  tab.click("Remove: England")
+  expect tab.texts(css(".parts h3, .parts dd")) == ["The gap of 28.2", "+27.3", "+0.9"]
+  mark(tab, "England")
+  tab.reload()
+  expect tab.texts(css(".parts h3")) == ["The gap of 31.0"]
+}
+
+test "another region's typo holds up all the others and a merge, and nothing else" {
+  tab = open_extract(csv: extract_csv.replace("over,420", "over,n/a"))
+  expect finding(tab) == as_opened
+  tab.click("Change band 65+")
+  expect tab.is_disabled("Merge with the band above")
+  tab.press("escape")
+  tab.type("Region B", "All the others")
+  expect finding(tab) == ""
+  expect tab.texts(css(".blocked li"))
+    == ["West admissions, 65+: enter a whole number of up to 12 digits, such as 12,500."]
+  tab.type("Region B", "West")
+  expect tab.value("West admissions, 65+") == "n/a"
 }

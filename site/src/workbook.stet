@@ -5,6 +5,7 @@ import ./rules/analysis { analyze }
 import ./rules/bands { Side }
 import ./rules/examples { Example }
 import ./rules/reading
+import ./rules/regions { Rival }
 import ./rules/sheet { Column, Reference, Sheet }
 
 type Field = name(Side) | cell(row: Size, column: Column)
@@ -19,6 +20,7 @@ var typing_in: Field? = none
 pub live outcome = analyze(@current)
 pub live bad_cells = reading.bad_cells(@current)
 live has_double_count = @bad_cells.any(bad => bad.fault is :counted_twice(_))
+pub live region_names = List.filled_by(@current.regions.size, index => @current.region_name(index))
 pub live can_undo = @history.can_undo()
 pub live can_redo = @history.can_redo()
 
@@ -33,6 +35,20 @@ pub fn rename(side: Side, name: Str) {
 }
 
 pub fn choose(reference: Reference) { change(sheet => sheet.reference = reference) }
+
+pub fn choose_first(region: Size) { change(sheet => sheet.choose_first(region)) }
+
+pub fn choose_second(rival: Rival) { change(sheet => sheet.choose_second(rival)) }
+
+pub fn mark_totals(totals: [Size]) {
+  change(sheet => {
+    for index in 0..sheet.regions.size {
+      if sheet.regions[index].is_total != totals.has(index) {
+        sheet.mark_total(index, totals.has(index))
+      }
+    }
+  })
+}
 
 pub fn insert_row(row: Size) { change(sheet => sheet.insert_row(row)) }
 

@@ -1,10 +1,10 @@
 // Where the analyst names the regions, enters their figures and chooses a reference.
 import icons { Icon }
-import ../rules/bands { Side }
 import ../rules/sheet { max_rows }
 import ../rules/wording { reference_hint, reference_name }
 import ../workbook
 import ./entry_table { EntryTable, insert_band }
+import ./region_fields { RegionFields }
 import ./toolbar { FileButtons, Toolbar }
 
 pub view Editor() {
@@ -15,33 +15,18 @@ pub view Editor() {
       <h2 id="editor-title">"Your figures"</h2>
       <Toolbar/>
     </header>
-    <div class="names">
-      <NameField side={:first} label="Region A" name={workbook.current.first_name}/>
-      <NameField side={:second} label="Region B" name={workbook.current.second_name}/>
-    </div>
+    <RegionFields/>
     <EntryTable/>
     <div class="row">
       <button class="small" disabled={@row_count == max_rows} on.click={insert_band(@row_count)}>
         <Icon name={icons.plus}/>
         if @row_count == max_rows { "{max_rows} bands at most" } else { "Add a band" }
       </button>
-      <small class="muted end">"You can paste cells from a spreadsheet."</small>
+      <small class="muted end">"You can paste cells, or an extract of many regions."</small>
     </div>
     <ReferenceField/>
     <FileButtons/>
   </section>
-}
-
-view NameField(side: Side, label: Str, name: Text) {
-  <label class="side-{side.name}">
-    {label}
-    <input
-      placeholder="Name"
-      autocomplete="off"
-      value={name}
-      on.input={workbook.rename(side, value)}
-    />
-  </label>
 }
 
 view ReferenceField() {

@@ -11,4 +11,5 @@ input { width: 4.5rem; min-width: 100%; max-width: none; padding-inline: 0.4rem 
 @supports (field-sizing: content) { input { width: auto; field-sizing: content } }
 @media (max-width: 30rem) { input { padding-inline: 0.2rem } }
 .count { text-align: end }
+input[readonly]:not(.missing) { border-color: transparent; background: var(--muted); box-shadow: none }
 .missing { border-color: var(--warning-mark); background: var(--warning-soft) }

@@ -61,6 +61,7 @@ view Cell(row: Size, column: Column) {
     class.missing={@fault == :blank}
     inputmode={if column == :label { "text" } else { "decimal" }}
     autocomplete="off"
+    readonly={workbook.current.is_summed(column)}
     value={entries.cell(column)}
     on.input={workbook.set_cell(row, column, value)}
     on.paste={paste_cells(event, row, column)}
