@@ -197,3 +197,21 @@ test "another region's typo holds up all the others and a merge, and nothing els
   tab.type("Region B", "West")
   expect tab.value("West admissions, 65+") == "n/a"
 }
+
+test "a download restores every count and mark, and her own reference" {
+  tab = open_extract(csv: with_england)
+  tab.click("Remove: England")
+  mark(tab, "East")
+  tab.type("Reference population", "Your own reference")
+  tab.paste("Reference, 0-64", "3\n1")
+  before = tab.stored(:local, "sheet")
+  tab.click("Download CSV")
+  tab.click("Start blank")
+  tab.click("Replace")
+  open_file(tab, tab.downloads()[0].text())
+  expect tab.texts(css(".totals .chip")) == ["East ×"]
+    and tab.value("Reference population") == "all_regions"
+  tab.type("Reference population", "Your own reference")
+  expect tab.value("Reference, 0-64") == "3" and tab.value("Reference, 65+") == "1"
+  expect before is not none and tab.stored(:local, "sheet") == before
+}

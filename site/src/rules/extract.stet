@@ -1,4 +1,4 @@
-// Reads an extract: a table with a line for each region and band.
+// Reads and writes an extract: a table with a line for each region and band.
 import csv
 import unicode
 import ./ages { AgeRange, read_ages }
@@ -16,11 +16,57 @@ pub data BadExtract { faults: List<Text> }
 
 pub fn BadExtract.message(self) -> Text { "That extract wasn’t opened. {@faults.join(" ")}" }
 
+// A download adds the last four. Its tags tell apart names and labels that are blank or repeated.
 table Field  | heading: Str {
   region     | "Region"
   band       | "Age band"
   people     | "People"
   admissions | "Admissions"
+  mark       | "Marked as a total"
+  weight     | "Your own reference"
+  region_tag | "Unnamed or repeated region"
+  band_tag   | "Unnamed or repeated band"
+}
+
+const essentials: List<Field> = [:region, :band, :people, :admissions]
+
+pub fn write_extract(sheet: Sheet) -> Text {
+  region_tags = tags_for(:region, sheet.regions.map(region => region.name))
+  band_tags = tags_for(:band, sheet.rows.map(row => row.label))
+  var lines = List<List<Text>>()
+  for index, region in sheet.regions {
+    for row, entry in region.entries {
+      lines.push(Field.all.map(field => match field {
+        :region => region.name
+        :band => sheet.rows[row].label
+        :people => entry.people
+        :admissions => entry.admissions
+        :mark => Text(if region.is_total { "yes" } else { "no" })
+        :weight => sheet.rows[row].weight
+        :region_tag => region_tags[index]
+        :band_tag => band_tags[row]
+      }))
+    }
+  }
+
+  fields = Field.all.filter(
+    field => essentials.has(field) or lines.any(cells => not cells[Int(field)].is_blank())
+  )
+
+  // Without `:words`, a spreadsheet would turn the label 5-9 into a date.
+  var writer = csv.Writer.for_people(',', columns: [:words, :words])
+  writer.write_row(fields.map(field => Text(field.heading)))
+  for cells in lines { writer.write_row(fields.map(field => cells[Int(field)])) }
+  writer.take_text()
+}
+
+fn tags_for(field: Field, names: [Text]) -> List<Text> {
+  keys = names.map(name => key_of(field, one_line(name), ""))
+  List.filled_by(keys.size, i => if keys[i] == Key {} or keys[..i].has(keys[i]) {
+    "{i + 1}"
+  } else {
+    ""
+  })
 }
 
 // Returns none if no line of the CSV text has an extract's headings.
@@ -61,18 +107,15 @@ pub fn extract_from(lines: [List<Text>]) -> Sheet? {
 
 fn field_headed(heading: Str) -> Field? {
   match unicode.trim(one_line(heading)).lower_ascii() {
-    "region" | "area" => Field.region
-    "age" | "age band" | "age group" => Field.band
-    "people" | "population" => Field.people
-    "admissions" => Field.admissions
-    else => none
+    "area" => Field.region
+    "age" | "age group" => Field.band
+    "population" => Field.people
+    words => Field.all.first_where(field => field.heading.equals_no_case_ascii(words))
   }
 }
 
 fn has_headings(cells: [Text]) -> Bool {
-  [Field.region, :band, :people, :admissions].all(
-    field => cells.any(cell => field_headed(cell) == field)
-  )
+  essentials.all(field => cells.any(cell => field_headed(cell) == field))
 }
 
 // What each column holds. Of "People" and "Population", either could be the wrong one.
@@ -94,14 +137,22 @@ fn text_in(cells: [Text], columns: [Field?], field: Field) -> Text {
 }
 
 // Two names with the same key are one region, and two labels are one band.
-data Key { ages: AgeRange? = none, words: Text = "" }
+data Key { ages: AgeRange? = none, words: Text = "", tag: Text = "" }
 
-fn key_of(field: Field, name: Str) -> Key {
-  if field == :band and read_ages(name) is some(ages) { return Key { ages } }
-  Key { words: unicode.name_key(name) }
+fn key_of(field: Field, name: Str, tag: Str) -> Key {
+  if field == :band and read_ages(name) is some(ages) { return Key { ages, tag } }
+  Key { words: unicode.name_key(name), tag }
 }
 
-data Named { identity: Key, name: Text }
+// `detail` is a region's mark or a band's reference figure, as the line `detail_line` first gave
+// it.
+data Named { identity: Key, name: Text, detail: Text = "", detail_line: Int = 0 }
+
+// Returns false if an earlier line gave another detail.
+fn Named.take_detail(edit self, detail: Str, number: Int) -> Bool {
+  if @detail.is_empty() { (@detail, @detail_line) = (detail, number) }
+  detail.is_empty() or detail == @detail
+}
 
 // Returns the position of a name's first appearance.
 fn place(edit seen: List<Named>, identity: Key, name: Str) -> Size {
@@ -126,7 +177,8 @@ fn Found.add(edit self, number: Int, cells: [Text], columns: [Field?]) -> Text? 
   }
 
   (name, label) = (text_in(cells, columns, :region), text_in(cells, columns, :band))
-  (region_key, band_key) = (key_of(:region, name), key_of(:band, label))
+  region_key = key_of(:region, name, text_in(cells, columns, :region_tag))
+  band_key = key_of(:band, label, text_in(cells, columns, :band_tag))
   if region_key == Key {} { return "Line {number} has no region." }
   if band_key == Key {} { return "Line {number} has no age band." }
 
@@ -150,6 +202,20 @@ fn Found.add(edit self, number: Int, cells: [Text], columns: [Field?]) -> Text? 
   }
 
   @lines[(region, band)] = Line { number, entry }
+
+  mark = text_in(cells, columns, :mark).lower_ascii()
+  if mark is not "yes" | "no" | "" {
+    return "Line {number} needs yes or no under “{Field.mark.heading}”."
+  }
+
+  if not @regions[region].take_detail(mark, number) {
+    return "Lines {@regions[region].detail_line} and {number} differ on whether {name} is a total."
+  }
+
+  if not @bands[band].take_detail(text_in(cells, columns, :weight), number) {
+    return "Lines {@bands[band].detail_line} and {number} differ on your own reference for {label}."
+  }
+
   none
 }
 
@@ -159,7 +225,7 @@ fn Found.sheet(self) -> Sheet {
     entries: List.filled_by(@bands.size, band => @lines.get((region, band))?.entry else Entry {}),
   })
 
-  rows = @bands.map(band => Row { label: band.name })
+  rows = @bands.map(band => Row { label: band.name, weight: band.detail })
   if regions is [first, second] {
     return Sheet {
       first_name: first.name,
@@ -171,7 +237,11 @@ fn Found.sheet(self) -> Sheet {
     }
   }
 
-  for index, is_total in find_totals(regions) { regions[index].is_total = is_total }
+  for index, is_total in find_totals(regions) {
+    mark = @regions[index].detail
+    regions[index].is_total = if mark.is_empty() { is_total } else { mark == "yes" }
+  }
+
   var sheet = Sheet { rows, regions, reference: :all_regions }
   sheet.show_pair()
   sheet

@@ -94,3 +94,56 @@ test "each count lands under its own region and band, in any order of lines and 
     region_of("R{region}|{entries.join("|")}")
   })
 }
+
+table Typed | text: Str {
+  blank     | ""
+  count     | "1,200"
+  ages      | "5-9"
+  respelled | "5 to 9"
+  total     | "Total"
+  capitals  | "TOTAL"
+  formula   | "=1+1"
+  marked    | "'-5"
+  words     | "\"n/a\"; ask"
+}
+
+type TypedRegions = List<(Typed, Bool, [(Typed, Typed); 3])> where 3 <= it.size <= 6
+
+test "every cell and mark reads back from a download, even with blank or repeated names" (
+  typed: TypedRegions,
+  bands: [(Typed, Typed); 3],
+) {
+  var sheet = Sheet {
+    rows: bands.map(((label, weight)) => Row { label: label.text, weight: weight.text }),
+    regions: typed.map(((name, is_total, cells)) => Region {
+      name: name.text,
+      is_total,
+      entries: cells.map(cell => Entry { people: cell.0.text, admissions: cell.1.text }),
+    }),
+    reference: :all_regions,
+  }
+
+  sheet.show_pair()
+  var shown = copy sheet
+  shown.choose_first(2)
+  shown.choose_second(:others)
+  expect read_extract(write_extract(shown)) == sheet
+}
+
+test "a download has only the columns that it needs, and can be added to by hand" {
+  text = write_extract(four_regions())
+  expect text.lines()[..2]
+    == ["Region,Age band,People,Admissions,Marked as a total", `"North","'0-64","7000","420","no"`]
+  expect read_extract("{text}Total,65+,1,1")?.regions.last()?.is_total == true
+}
+
+test "lines that disagree about a mark or a reference figure are named" {
+  (line, fault) = each(
+    ("A,65+,1,1,YES,2", ""),
+    ("A,65+,1,1,no,2", "Lines 2 and 4 differ on whether A is a total."),
+    ("C,0-64,1,1,no,2", "Lines 3 and 4 differ on your own reference for 0-64."),
+    ("C,65+,1,1,x,2", "Line 4 needs yes or no under “Marked as a total”."),
+  )
+  headings = "Region,Age,People,Admissions,Marked as a total,Your own reference"
+  expect faults_in("{headings}\nA,0-64,1,1,yes,\nB,0-64,1,1,,3\n{line}").join(" ") == fault
+}

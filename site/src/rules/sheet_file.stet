@@ -1,12 +1,19 @@
-// A sheet as a CSV file, whose columns are those of the table on the page.
+// A sheet as a CSV file, whose columns are those of the table on the page unless it's an extract.
 import csv
+import ./extract { write_extract }
 import ./pasting { check_headings, is_heading, name_regions, paste }
 import ./sheet { Column, Reference, Row, Sheet }
 
 // The heading over an analyst's own reference, while she has chosen another.
 const unused_reference = "Reference (not in use)"
 
+// Excel needs the byte-order mark to read the file as UTF-8.
 pub fn to_csv(sheet: Sheet) -> Text {
+  text = if sheet.is_extract() { write_extract(sheet) } else { write_table(sheet) }
+  "\u{feff}{text}"
+}
+
+fn write_table(sheet: Sheet) -> Text {
   var columns = sheet.columns()
   var headings = columns.map(column => sheet.title(column))
   if not columns.has(:weight) and sheet.own_reference().any(figure => not figure.is_blank()) {
@@ -18,9 +25,7 @@ pub fn to_csv(sheet: Sheet) -> Text {
   var writer = csv.Writer.for_people(',', columns: [:words])
   writer.write_row(headings)
   for row in sheet.rows { writer.write_row(columns.map(column => row.cell(column))) }
-
-  // Excel needs the byte-order mark to read the file as UTF-8.
-  "\u{feff}{writer.take_text()}"
+  writer.take_text()
 }
 
 // The headings are optional, and a sixth column is a custom reference. Returns none if the text
