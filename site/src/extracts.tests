@@ -1,4 +1,5 @@
 import test_tabs { BrowserTab, css, open_tab }
+import extra/data_table/clipboard_text
 import ./rules/helpers { extract_csv }
 
 with test_tabs
@@ -117,7 +118,7 @@ test "an extract of two regions is an ordinary sheet" {
   tab = open_extract(csv: without([4, 5, 8, 9]))
   expect tab.value("Reference population") == "average" and tab.value("Region B") == "South"
   expect finding(tab) == "The order reverses | The gap of 15.0 | +41.0 | −26.0"
-  expect not tab.has_text(css(".workspace"), "All regions together")
+  expect not tab.has_text(css(".workspace"), "All regions together") and standings(tab) == []
 }
 
 test "a pasted table drops the other regions, and one Undo brings them back for good" {
@@ -131,6 +132,7 @@ test "a pasted table drops the other regions, and one Undo brings them back for 
   tab.click("Undo")
   expect finding(tab) == as_opened
   tab.reload()
+  expect standings(tab) == first_standings
   expect finding(tab) == as_opened and tab.value("Reference population") == "all_regions"
 }
 
@@ -214,4 +216,116 @@ test "a download restores every count and mark, and her own reference" {
   tab.type("Reference population", "Your own reference")
   expect tab.value("Reference, 0-64") == "3" and tab.value("Reference, 65+") == "1"
   expect before is not none and tab.stored(:local, "sheet") == before
+}
+
+// Each line's name, raw and adjusted rates and ranks, and reversals.
+fn standings(tab: BrowserTab) -> List<Text> {
+  tab.texts(css(".results:not([inert]) .standings td")).chunks(6).map(cells => cells.join("|"))
+}
+
+const first_standings: List<Text> = [
+  "South|102.0|116.7|2|1|1 region",
+  "West|84.0|93.3|3|2|1 region",
+  "North|117.0|91.7|1|3|2 regions",
+  "East|80.0|75.0|4|4|none",
+]
+
+// Asks for the names on each line that has any.
+fn reversals(tab: BrowserTab) -> List<Text> {
+  expect tab.texts(css(".standings details p")) == []
+  for line in 1..=standings(tab).size {
+    summary = css(".standings tbody tr:nth-child({line}) summary")
+    if tab.count(summary) > 0 { tab.click(summary) }
+  }
+
+  tab.texts(css(".standings details p"))
+}
+
+test "the table says where each region stands, and the copy says the same" {
+  tab = open_extract()
+  expect standings(tab) == first_standings
+  expect reversals(tab) == ["North", "North", "South; West"]
+  tab.click("Copy table")
+  expect clipboard_text.read(tab.copied() else "").map(cells => cells.join("|")) == [
+    "Region|Raw rate per 1,000|Adjusted rate per 1,000|Raw rank|Adjusted rank|Why not ranked|Reversals|Order reverses with|Reference",
+    "South|102.0|116.7|2|1||1|North|All regions together",
+    "West|84.0|93.3|3|2||1|North|All regions together",
+    "North|117.0|91.7|1|3||2|South; West|All regions together",
+    "East|80.0|75.0|4|4||0||All regions together",
+  ]
+}
+
+test "the table follows the finding's weights, and not its pair" {
+  tab = open_extract()
+  tab.type("Region B", "East")
+  expect standings(tab) == first_standings
+  tab.type("Reference population", "North’s population")
+  expect standings(tab) == [
+    "South|102.0|146.0|2|1|1 region",
+    "North|117.0|117.0|1|2|1 region",
+    "West|84.0|112.0|3|3|none",
+    "East|80.0|95.0|4|4|none",
+  ]
+  expect reversals(tab) == ["North", "South"]
+  tab.type("Reference population", "Both regions added together")
+  expect tab.has_text(css(".standings hgroup"), "Both regions added together (North and East)")
+}
+
+test "ties share a rank and don't reverse, and a hair between two rates is no tie" {
+  tab = open_extract()
+  tab.type("Region B", "West")
+  tab.type("West admissions, 65+", "400")
+  expect standings(tab) == [
+    "South|102.0|116.7|2|1|1 region",
+    "North|117.0|91.7|1|2|1 region",
+    "West|83.0|91.7|3|2|none",
+    "East|80.0|75.0|4|4|none",
+  ]
+
+  // The finding needs a second decimal to show this one.
+  tab.type("West admissions, 0-64", "1261")
+  expect standings(tab)[1..3]
+    == ["West|83.05|91.71|3|2|1 region", "North|117.00|91.67|1|3|2 regions"]
+  tab.type("Region B", "South")
+  expect standings(tab)[1..3] == ["West|83.1|91.7|3|2|1 region", "North|117.0|91.7|1|3|2 regions"]
+}
+
+test "a region with an unknown adjusted rate isn't ranked, but a certain reversal is pointed out" {
+  tab = open_extract(csv: "{extract_csv}\nN,Newtown,0-64,660,6000\nN,Newtown,65+,0,0")
+  expect standings(tab)[2] == "North|117.0|88.8|1|3|3 regions"
+  expect standings(tab)[4]
+    == "Newtown Adjusted rate unknown: nobody in one of the bands|110.0|unknown|||1 region"
+  expect reversals(tab) == ["North", "North", "South; West; Newtown", "North"]
+}
+
+test "a total comes last, and moves nobody's rate or rank" {
+  tab = open_extract(csv: with_england)
+  expect standings(tab) == [
+    first_standings[0],
+    "West|84.0|93.3|3|2|2 regions",
+    first_standings[2],
+    first_standings[3],
+    "England Marked as a total|91.2|91.2|||1 region",
+  ]
+  expect reversals(tab) == ["North", "North; England", "South; West", "West"]
+}
+
+test "an incomplete region comes last, and neither ranking counts it" {
+  tab = open_extract(csv: extract_csv.replace("over,420", "over,n/a"))
+  expect standings(tab)[2..] == [
+    "East|80.0|75.0|3|3|none",
+    "West Incomplete: a count is missing or needs mending|unknown|unknown|||unknown",
+  ]
+}
+
+test "a merge acts on every region, and is one step to undo" {
+  tab = open_extract()
+  tab.click("Change band 65+")
+  tab.click("Merge with the band above")
+  expect standings(tab) == [
+    "North|117.0|117.0|1|1|none", "South|102.0|102.0|2|2|none", "West|84.0|84.0|3|3|none",
+    "East|80.0|80.0|4|4|none",
+  ]
+  tab.click("Undo")
+  expect standings(tab) == first_standings and finding(tab) == as_opened
 }

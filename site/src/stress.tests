@@ -1,6 +1,7 @@
 // These tests give the page figures and steps that nobody chose.
 import json
 import test_tabs { css, open_blank_tab, open_tab }
+import ./rules/helpers { extract_csv }
 import ./rules/sheet { Row, Sheet }
 
 with test_tabs
@@ -81,4 +82,36 @@ test "the largest table keeps its reference when it's pasted backward, and each 
     "“{names}” were counted as age bands, though their labels don’t read as ages. "
       + "Remove any that’s a total or a heading.",
   ]
+}
+
+test "the largest extract is ranked, typed in, downloaded and opened again" {
+  set_time_limit(120s)
+  tab = open_tab("/")
+
+  // Each region has one rate in every band, and two regions share each rate.
+  lines = List.filled_by(60 * 24, i => {
+    (region, band, thousands) = (i / 24, i % 24, 10_000_019 + i * 3_571)
+    "Area {region},{band},{thousands * 1000},{thousands * (region / 2 + 1)}"
+  })
+
+  tab.paste("Age band, 0–14", "Area,Age,People,Admissions\n{lines.join("\n")}")
+  tab.type("Region B", "All the others")
+  expect tab.texts(css(".standings td:nth-child(3)")) == List.filled_by(60, i => "{30 - i / 2}.0")
+  expect tab.texts(css(".standings td:nth-child(5)")) == List.filled_by(60, i => "{i / 2 * 2 + 1}")
+  tab.type("Area 0 admissions, 23", "999,999,999,999")
+  names = tab.texts(css(".standings td:nth-child(1)"))
+  expect names[..3] == ["Area 0", "Area 58", "Area 59"]
+
+  tab.click("Download CSV")
+  elsewhere = open_tab("/", browser: "laptop")
+  elsewhere.add_file("largest.csv", "text/csv", tab.downloads()[0].text().bytes)
+  elsewhere.type(css("input[type=file]"), "largest.csv")
+  expect elsewhere.texts(css(".standings td:nth-child(1)")) == names
+}
+
+test "random steps never break an extract" {
+  set_time_limit(120s)
+  tab = open_tab("/")
+  tab.paste("Age band, 0–14", extract_csv)
+  tab.run_random_steps(40)
 }

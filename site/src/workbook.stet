@@ -20,7 +20,7 @@ var typing_in: Field? = none
 pub live outcome = analyze(@current)
 pub live bad_cells = reading.bad_cells(@current)
 live has_double_count = @bad_cells.any(bad => bad.fault is :counted_twice(_))
-pub live region_names = List.filled_by(@current.regions.size, index => @current.region_name(index))
+pub live region_names = @current.region_names()
 pub live can_undo = @history.can_undo()
 pub live can_redo = @history.can_redo()
 

@@ -27,6 +27,10 @@ pub fn Sheet.region_name(self, index: Size) -> Text {
   if is_repeated { "{name} ({index + 1})" } else { name }
 }
 
+pub fn Sheet.region_names(self) -> List<Text> {
+  List.filled_by(@regions.size, index => @region_name(index))
+}
+
 // Choosing the region that's on the other side swaps the two.
 pub fn Sheet.choose_first(edit self, first: Size) {
   second = if @pair.second == :region(first) { Rival.region(@pair.first) } else { @pair.second }

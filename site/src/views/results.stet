@@ -5,6 +5,7 @@ import ./block_chart { BlockChart }
 import ./blocked { Blocked }
 import ./bridge_chart { BridgeChart }
 import ./reference_table { ReferenceTable }
+import ./standings_table { StandingsTable }
 import ./summary { Summary }
 import ./working { Working }
 
@@ -32,6 +33,7 @@ pub view Results() {
     if @shown is some(analysis) {
       <div class="results" inert={@is_stale}>
         <Summary analysis={analysis}/>
+        if analysis.sheet.is_extract() { <StandingsTable analysis={analysis}/> }
         <BlockChart analysis={analysis}/>
         <BridgeChart analysis={analysis}/>
         <ReferenceTable analysis={analysis}/>

@@ -9,6 +9,7 @@ import ../rules/pasting {
 import ../rules/report { write_report }
 import ../rules/sheet { Column, Sheet, max_rows }
 import ../rules/sheet_file { from_csv, to_csv }
+import ../rules/standing_lines { spreadsheet_rows }
 import ../workbook
 import ./toolbar { replace_sheet }
 
@@ -115,9 +116,15 @@ pub fn download() {
   Files.download(Files.from_bytes("admissions.csv", "text/csv", to_csv(workbook.current)))
 }
 
-pub fn copy_finding(analysis: Analysis) {
-  if await Clipboard.write(write_report(analysis)) {
-    toasts.show("Copied the finding.", kind: :success)
+pub fn copy_finding(analysis: Analysis) { await copy_text(write_report(analysis), "finding") }
+
+pub fn copy_table(analysis: Analysis) {
+  await copy_text(clipboard_text.write(spreadsheet_rows(analysis)), "table")
+}
+
+fn copy_text(text: Str, what: Str) {
+  if await Clipboard.write(text) {
+    toasts.show("Copied the {what}.", kind: :success)
   } else {
     toasts.show("This browser wouldn’t copy it.", kind: :error)
   }
