@@ -133,7 +133,7 @@ spec fn exact_adjusted(study: Study, side: Side) -> Ratio {
   weighted_sum(study, side, study.bands.size)
 }
 
-spec fn are_rates_of(found: Rates, study: Study, side: Side) -> Bool {
+pub spec fn are_rates_of(found: Rates, study: Study, side: Side) -> Bool {
   found.raw.value() == exact_raw_rate(study, side)
     and (found.adjusted is not none) == has_every_rate(study, side)
     and (if found.adjusted is some(rate) { rate.value() == exact_adjusted(study, side) })

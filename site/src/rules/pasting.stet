@@ -2,7 +2,7 @@
 import unicode
 import ./ages { read_ages }
 import ./numbers { read_amount, read_count }
-import ./regions { Entry }
+import ./regions { Entry, Region }
 import ./sheet { Column, Row, Sheet, max_rows }
 
 pub table Refusal | message: Str {
@@ -23,6 +23,19 @@ pub fn paste_into(
 ) -> Sheet {
   require top < sheet.rows.size
 
+  claim if succeeds { result.shows_its_pair() }
+  claim if succeeds and is_table(top, left, block) { not result.is_extract() }
+
+  // Any other paste leaves each count of a region that isn't shown, and the label that it's under.
+  claim if succeeds and not is_table(top, left, block) {
+    result.regions.size == sheet.regions.size and every i, region in sheet.regions {
+      sheet.pair.has(i) or every band, entry in result.regions[i].entries {
+        entry == (region.entries.get(band) else Entry {})
+          and (entry.is_blank() or result.rows[band].label == sheet.rows[band].label)
+      }
+    }
+  }
+
   if not sheet.is_extract() {
     return paste(sheet, top, left, block, has_reference: has_reference)
   }
@@ -35,20 +48,35 @@ pub fn paste_into(
     fail Refusal.over_sum
   }
 
-  var rows = pasted.rows, regions = sheet.regions
+  rows = under_old_labels(pasted.rows, sheet)
+  blanks = List.filled(rows.size - sheet.rows.size, Entry {})
+  regions = sheet.regions.map(region => Region { ..region, entries: region.entries + blanks })
+  var next = Sheet { ..sheet, rows, regions }
+  next.keep_pair()
+  next
+}
+
+// Another spelling of the same band gives way to the old one.
+fn under_old_labels(pasted: [Row], sheet: Sheet) -> List<Row> {
+  require pasted.size >= sheet.rows.size
+  claim if succeeds {
+    result.size == pasted.size and every index, row in sheet.rows {
+      is_free_to_label(sheet, index) or result[index].label == row.label
+    }
+  }
+
+  var rows: List<Row> = pasted
   for index, row in sheet.rows {
+    invariant rows.size == pasted.size and every i in 0..index {
+      is_free_to_label(sheet, i) or rows[i].label == sheet.rows[i].label
+    }
+
     if rows[index].label == row.label or is_free_to_label(sheet, index) { continue }
     if not is_same_band(row.label, rows[index].label) { fail Refusal.relabels }
     rows[index].label = row.label
   }
 
-  for edit region in regions {
-    region.entries.grow_by(rows.size - sheet.rows.size, Entry {})
-  }
-
-  var next = Sheet { ..sheet, rows, regions }
-  next.keep_pair()
-  next
+  rows
 }
 
 // Such a row has no label, and no counts but those of the regions that are shown.

@@ -64,6 +64,8 @@ pub fn add_up(regions: [Region], row: Size, quantity: Quantity, but: Size? = non
 
 // A sum is left blank while it's unknown, or if there's no region to add.
 pub fn all_the_others(regions: [Region], first: Size, row: Size) -> Entry {
+  claim is_all_the_others(result, regions, first, row)
+
   if not has_others(regions, first) { return Entry {} }
   Entry {
     people: add_up(regions, row, :people, but: first)?.with_commas() else "",
@@ -72,6 +74,8 @@ pub fn all_the_others(regions: [Region], first: Size, row: Size) -> Entry {
 }
 
 pub fn has_others(regions: [Region], first: Size) -> Bool {
+  claim result == any i, region in regions { i != first and not region.is_total }
+
   for index in 0..regions.size {
     if is_added(regions, index, first) { return true }
   }
@@ -124,4 +128,15 @@ pub spec fn count_in(region: Region, row: Int, quantity: Quantity) -> Count? {
     :admissions if read_count(entry.people) == 0 and read_count(entry.admissions) != 0 => none
     :admissions => read_count(entry.admissions)
   }
+}
+
+pub spec fn is_all_the_others(entry: Entry, regions: [Region], first: Size, row: Int) -> Bool {
+  entry.people == written_sum(regions, first, row, :people)
+    and entry.admissions == written_sum(regions, first, row, :admissions)
+}
+
+spec fn written_sum(regions: [Region], first: Size, row: Int, quantity: Quantity) -> [u8] {
+  if every i, region in regions { i == first or region.is_total } { return "" }
+  if not can_add(regions, row, quantity, first) { return "" }
+  decimal_with_commas(sum_of_first(regions.size, regions, row, quantity, first))
 }

@@ -5,7 +5,7 @@ import ./ages { merged_label }
 import ./bands { Side }
 import ./notation { find_clash }
 import ./numbers { add_amounts, add_counts }
-import ./regions { Entry, Pair, Region, Rival, all_the_others, max_regions }
+import ./regions { Entry, Pair, Region, Rival, all_the_others, is_all_the_others, max_regions }
 
 part sheet_regions
 
@@ -189,11 +189,35 @@ spec fn has_an_entry(regions: [Region], row: Int) -> Bool {
 pub spec fn Sheet.under(self, reference: Reference) -> Sheet { Sheet { ..self, reference } }
 
 pub fn Sheet.set_cell(edit self, row: Size, column: Column, text: Str) {
+  claim @shows_its_pair()
+  claim if old @shows_its_pair() {
+    every other: Column {
+      @is_summed(other)
+        or @rows[row].cell(other)
+          == if other == column { text } else { (old @rows)[row].cell(other) }
+    }
+  }
+
+  // Only that band can change, and only in a region that's shown.
+  claim if old @shows_its_pair() {
+    @regions.size == old @regions.size and every i, region in @regions {
+      every band, entry in region.entries {
+        (band == row and @pair.has(i)) or entry == (old @regions)[i].entries[band]
+      }
+    }
+  }
+
   @rows[row].cell(column) = text
   @keep_pair()
 }
 
 pub fn Sheet.rename(edit self, side: Side, name: Str) {
+  claim @shows_its_pair()
+  claim if old @shows_its_pair() {
+    @regions.size == old @regions.size
+      and every i, region in @regions { region.entries == (old @regions)[i].entries }
+  }
+
   match side {
     :first => @first_name = name
     :second => @second_name = name
@@ -203,6 +227,13 @@ pub fn Sheet.rename(edit self, side: Side, name: Str) {
 }
 
 pub fn Sheet.insert_row(edit self, row: Size) {
+  claim identical(self, old self)
+    or (@rows.without(row) == old @rows
+      and @regions.size == old @regions.size
+      and every i, region in @regions {
+        region.entries[row] == Entry {} and region.entries.without(row) == (old @regions)[i].entries
+      })
+
   if @rows.size == max_rows { return }
   var rows = @rows, regions = @regions
   rows.insert(row, Row {})
@@ -211,6 +242,12 @@ pub fn Sheet.insert_row(edit self, row: Size) {
 }
 
 pub fn Sheet.remove_row(edit self, row: Size) {
+  claim if old @rows.size > 1 {
+    @rows == (old @rows).without(row)
+      and @regions.size == old @regions.size
+      and every i, region in @regions { region.entries == (old @regions)[i].entries.without(row) }
+  }
+
   if @rows.size == 1 { return }
   var rows = @rows, regions = @regions
   _ = rows.remove(row)
@@ -225,15 +262,36 @@ pub fn Sheet.can_merge(self, upper: Int) -> Bool {
 
 // Makes one band of a row and the row below it.
 pub fn Sheet.merge(edit self, upper: Int) {
+  claim @rows.size == old @rows.size - if old @can_merge(upper) { 1 } else { 0 }
+
+  // Either nothing changes, or each region's two entries become its own sum of them.
+  claim identical(self, old self)
+    or (@shows_its_pair() and @regions.size == old @regions.size and every i, region in @regions {
+      before = (old @regions)[i].entries
+      before[upper].merged_with(before[upper + 1]) is some(sum)
+        and region.entries == before.with_item_at(upper, sum).without(upper + 1)
+    })
+
   merged = @merged_counts(upper) else return
   entries = @merged_entries(upper) else return
   @rows[upper] = Row { ..merged, weight: @merged_weight(upper) }
-  for index, entry in entries { @regions[index].entries[upper] = entry }
+  @regions = List.filled_by(@regions.size, index => {
+    var region = @regions[index]
+    region.entries[upper] = entries[index]
+    region
+  })
+
   @remove_row(upper + 1)
   @show_pair()
 }
 
 fn Sheet.merged_entries(self, index: Int) -> List<Entry>? {
+  claim if result is some(merged) {
+    merged.size == @regions.size and every i, region in @regions {
+      region.entries[index].merged_with(region.entries[index + 1]) == merged[i]
+    }
+  }
+
   var merged = List<Entry>()
   for region in @regions {
     merged.push(try region.entries[index].merged_with(region.entries[index + 1]))

@@ -33,6 +33,8 @@ pub fn Sheet.region_names(self) -> List<Text> {
 
 // Choosing the region that's on the other side swaps the two.
 pub fn Sheet.choose_first(edit self, first: Size) {
+  claim @shows_its_pair() and @regions == old @regions and @pair.first == first
+
   second = if @pair.second == :region(first) { Rival.region(@pair.first) } else { @pair.second }
   @pair = Pair { first, second }
   @show_pair()
@@ -40,6 +42,8 @@ pub fn Sheet.choose_first(edit self, first: Size) {
 
 // All the others can't be Region A, so there the swap gives it the first of them.
 pub fn Sheet.choose_second(edit self, second: Rival) {
+  claim @shows_its_pair() and @regions == old @regions and @pair.second == second
+
   first = match @pair.second {
     _ if second != :region(@pair.first) => @pair.first
     :region(index) => index
@@ -51,6 +55,9 @@ pub fn Sheet.choose_second(edit self, second: Rival) {
 }
 
 pub fn Sheet.mark_total(edit self, index: Size, is_total: Bool) {
+  claim @shows_its_pair()
+  claim @regions == (old @regions).with_item_at(index, Region { ..(old @regions)[index], is_total })
+
   @regions[index].is_total = is_total
   @show_pair()
 }
@@ -82,6 +89,9 @@ pub fn Row.with_entries(self, first: Entry, second: Entry) -> Row {
 
 // Fills in the two names and the rows' counts from the chosen regions.
 pub fn Sheet.show_pair(edit self) {
+  claim @shows_its_pair() and @regions == old @regions and @pair == old @pair
+  claim @has_bands_of(old self)
+
   if not @is_extract() { return }
   first = @regions[@pair.first]
   rows = List.filled_by(@rows.size, row => {
@@ -104,14 +114,48 @@ pub fn Sheet.show_pair(edit self) {
 
 // Gives the shown regions whatever has been typed or pasted for them.
 pub fn Sheet.keep_pair(edit self) {
-  for side in Side.all {
-    index = @region_on(side) else continue
-    @regions[index] = Region {
-      ..@regions[index],
-      name: if side == :first { @first_name } else { @second_name },
-      entries: @rows.map(row => row.entry(side)),
+  claim @shows_its_pair() and @pair == old @pair and @has_bands_of(old self)
+  claim @regions.size == old @regions.size
+  claim every i, region in @regions { is_kept(region, i, old self) }
+
+  if not @is_extract() { return }
+  @regions[@pair.first] = @typed_region(:first, @pair.first)
+  if @pair.second is :region(index) { @regions[index] = @typed_region(:second, index) }
+  @show_pair()
+}
+
+fn Sheet.typed_region(self, side: Side, index: Size) -> Region {
+  name = if side == :first { @first_name } else { @second_name }
+  Region { ..@regions[index], name, entries: @rows.map(row => row.entry(side)) }
+}
+
+// The definitions below are for claims.
+
+// Each count in the rows is the chosen region's for that band, or the sum of all the others'.
+pub spec fn Sheet.shows_its_pair(self) -> Bool {
+  @regions.is_empty() or every band, row in @rows {
+    first = Entry { people: row.first_people, admissions: row.first_admissions }
+    second = Entry { people: row.second_people, admissions: row.second_admissions }
+    first == @regions[@pair.first].entries[band] and match @pair.second {
+      :region(index) => second == @regions[index].entries[band]
+      :others => is_all_the_others(second, @regions, @pair.first, band)
     }
   }
+}
 
-  @show_pair()
+pub spec fn Sheet.has_bands_of(self, other: Sheet) -> Bool {
+  @rows.size == other.rows.size and every band, row in @rows {
+    row.label == other.rows[band].label and row.weight == other.rows[band].weight
+  }
+}
+
+// A region that was shown has the counts in its own two columns. Any other is as it was.
+spec fn is_kept(region: Region, index: Int, before: Sheet) -> Bool {
+  require 0 <= index < before.regions.size
+
+  if not before.pair.has(index) { return region == before.regions[index] }
+  side = if index == before.pair.first { Side.first } else { Side.second }
+  region.is_total == before.regions[index].is_total
+    and region.entries.size == before.rows.size
+    and every band, row in before.rows { region.entries[band] == row.entry(side) }
 }

@@ -5,7 +5,11 @@ import ./comparison { Rates }
 import ./fraction { Fraction }
 import ./levels { levels_of }
 import ./rates { lacks_rate, least_adjusted_rate, raw_rate }
-import ./regions { Region, max_regions }
+import ./regions { Region }
+import ./standing_meaning {
+  do_reverse, is_lower_adjusted, is_lower_raw, is_ranked, are_counts_of, has_adjusted_rate,
+  has_every_count, has_raw_rate, is_standing_in, least_of, raw_of, study_agrees,
+}
 
 // Why a region isn't ranked.
 pub type Exclusion = total | incomplete | unknown_rate
@@ -18,64 +22,102 @@ pub type Place = ranked(Ranks) | unranked(Exclusion)
 // count that's missing or bad, or with no people at all.
 pub data Standing { region: Size, rates: Rates?, place: Place, reversals: List<Size> }
 
-// `least` is the adjusted rate, or the least that it could be if it isn't known.
-data Measured { raw: Fraction, least: Fraction, is_known: Bool }
+// Which of a region's two rates are known, or why neither is.
+type Knowledge = incomplete | nobody | raw_only | both
+
+// `least` is the adjusted rate, or the least that it could be. With no rates, neither is looked at.
+data Measured {
+  knowledge: Knowledge,
+  raw: Fraction = Fraction(0, 1),
+  least: Fraction = Fraction(0, 1),
+}
 
 // A region's rates as levels, which are quick to compare.
-data Entrant { raw: Int, least: Int, has_rates: Bool, is_known: Bool, exclusion: Exclusion? }
+data Entrant { knowledge: Knowledge, is_total: Bool, raw: Int, least: Int }
 
 pub fn standings(analysis: Analysis) -> List<Standing> {
-  (regions, rows) = (analysis.sheet.regions, analysis.sheet.used_rows())
-  counts = regions.map(region => read_region(region, rows))
-  measured = counts.map(own => measure(try own, analysis.study.weights))
+  // Every region has one line, with its own rates, ranks and reversals.
+  claim result.size == analysis.sheet.regions.size
+  claim every i in 0..result.size {
+    any line in result { line.region == i }
+  }
 
-  // A region with no rates needs a level too, which is never looked at.
-  raw = levels_of(measured.map(own => own?.raw else Fraction(0, 1)))
-  least = levels_of(measured.map(own => own?.least else Fraction(0, 1)))
-  field = List.filled_by(regions.size, i => {
-    is_known = measured[i]?.is_known == true
-    Entrant {
-      raw: raw[i],
-      least: least[i],
-      has_rates: measured[i] is not none,
-      is_known,
-      exclusion: exclusion_of(regions[i].is_total, counts[i] is not none, is_known),
-    }
-  })
+  claim every line in result {
+    is_standing_in(
+      line,
+      analysis.sheet.regions,
+      analysis.sheet.rows_with_figures(),
+      analysis.study.weights,
+    )
+  }
 
-  found = List.filled_by(regions.size, i => Standing {
-    region: i,
-    rates: measured[i].map(own => Rates {
-      raw: own.raw,
-      adjusted: if own.is_known { own.least } else { none },
-    }),
-    place: place_of(field[i], field),
-    reversals: reversals_of(field[i], field),
-  })
+  claim every later in 0..result.size {
+    every earlier in 0..later { comes_before(result[earlier], result[later]) }
+  }
 
+  found =
+    in_extract_order(analysis.sheet.regions, analysis.sheet.used_rows(), analysis.study.weights)
   found.sorted_by(line => if line.place is :ranked(ranks) {
     ranks.adjusted
   } else {
-    max_regions + 1
+    Int.max_value()
   })
 }
 
-table exclusion_of(is_total: Bool, is_complete: Bool, is_known: Bool) -> Exclusion? {
-  true | _     | _     => Exclusion.total
-  _    | false | _     => Exclusion.incomplete
-  _    | _     | false => Exclusion.unknown_rate
-  _    | _     | _     => none
+fn in_extract_order(regions: [Region], rows: [Size], weights: [Weight]) -> List<Standing> {
+  proved require rows.size == weights.size
+  claim result.size == regions.size
+  claim every i, line in result {
+    line.region == i and is_standing_in(line, regions, rows, weights)
+  }
+
+  measured = regions.map(region => measure(region, rows, weights))
+  raw = levels_of(measured.map(own => own.raw))
+  least = levels_of(measured.map(own => own.least))
+  field = List.filled_by(regions.size, i => Entrant {
+    raw: raw[i],
+    least: least[i],
+    knowledge: measured[i].knowledge,
+    is_total: regions[i].is_total,
+  })
+
+  prove are_entrants_for(field, regions, rows, weights)
+  prove every i in 0..regions.size { has_same_standing(i, field, regions, rows, weights) } by {
+    levels_decide_alike(i, field, regions, rows, weights)
+  }
+
+  List.filled_by(regions.size, i => Standing {
+    region: i,
+    rates: measured[i].rates(),
+    place: place_of(field[i], field),
+    reversals: reversals_of(field[i], field),
+  })
 }
 
+fn Measured.rates(self) -> Rates? {
+  match @knowledge {
+    :incomplete | :nobody => none
+    :raw_only => Rates { raw: @raw, adjusted: none }
+    :both => Rates { raw: @raw, adjusted: @least }
+  }
+}
+
+fn Entrant.is_ranked(self) -> Bool { @knowledge == :both and not @is_total }
+
 fn place_of(own: Entrant, field: [Entrant]) -> Place {
-  if own.exclusion is some(why) { return :unranked(why) }
+  if own.is_total { return :unranked(:total) }
+  if own.knowledge == :incomplete { return :unranked(:incomplete) }
+  if own.knowledge != :both { return :unranked(:unknown_rate) }
   :ranked(Ranks {
-    raw: 1 + field.count(other => other.exclusion is none and other.raw > own.raw),
-    adjusted: 1 + field.count(other => other.exclusion is none and other.least > own.least),
+    raw: 1 + field.count(other => other.is_ranked() and other.raw > own.raw),
+    adjusted: 1 + field.count(other => other.is_ranked() and other.least > own.least),
   })
 }
 
 fn reversals_of(own: Entrant, field: [Entrant]) -> List<Size> {
+  claim result == range_list(0, field.size)
+    .filter(i => is_overtaken(own, field[i]) or is_overtaken(field[i], own))
+
   var found = List<Size>()
   for index, other in field {
     if is_overtaken(own, other) or is_overtaken(other, own) { found.push(index) }
@@ -85,30 +127,124 @@ fn reversals_of(own: Entrant, field: [Entrant]) -> List<Size> {
 }
 
 fn is_overtaken(own: Entrant, other: Entrant) -> Bool {
-  own.is_known and other.has_rates and other.raw < own.raw and own.least < other.least
-}
-
-fn read_region(region: Region, rows: [Size]) -> List<Counts>? {
-  var found = List<Counts>()
-  for row in rows {
-    entry = region.entries[row]
-    found.push(Counts {
-      people: try entry.count(:people),
-      admissions: try entry.count(:admissions),
-    })
-  }
-
-  found
+  own.knowledge == :both
+    and other.knowledge is :raw_only | :both
+    and other.raw < own.raw
+    and own.least < other.least
 }
 
 // The region is put on both sides of a study, so that its rates come from the finding's own code.
-fn measure(counts: [Counts], weights: [Weight]) -> Measured? {
-  if counts.all(band => band.people == 0) { return none }
-  study = Study { bands: counts.map(own => Band { label: "", first: own, second: own }), weights }
-  var is_known = true
-  for i in 0..counts.size {
-    if lacks_rate(study, :first, i) { is_known = false }
+fn measure(region: Region, rows: [Size], weights: [Weight]) -> Measured {
+  proved require rows.size == weights.size
+  claim (result.knowledge != :incomplete) == has_every_count(region, rows)
+  claim (result.knowledge is :raw_only | :both) == has_raw_rate(region, rows)
+  claim (result.knowledge == :both) == has_adjusted_rate(region, rows, weights)
+  claim if has_raw_rate(region, rows) {
+    result.raw.value() == raw_of(region, rows)
+      and result.least.value() == least_of(region, rows, weights, rows.size)
   }
 
-  Measured { raw: raw_rate(study, :first), least: least_adjusted_rate(study, :first), is_known }
+  bands = read_bands(region, rows) else return Measured { knowledge: :incomplete }
+  if bands.all(band => band.first.people == 0) { return Measured { knowledge: :nobody } }
+  study = Study { bands, weights }
+  proof study_agrees(study, :first, region, rows)
+  var knowledge = Knowledge.both
+  for i in 0..bands.size {
+    if lacks_rate(study, :first, i) { knowledge = :raw_only }
+  }
+
+  Measured { knowledge, raw: raw_rate(study, :first), least: least_adjusted_rate(study, :first) }
+}
+
+fn read_bands(region: Region, rows: [Size]) -> List<Band>? {
+  claim (result is not none) == has_every_count(region, rows)
+  claim if result is some(bands) { are_counts_of(bands, :first, region, rows) }
+
+  var bands = List<Band>()
+  for index, row in rows {
+    invariant are_counts_of(bands, :first, region, rows[..index])
+
+    entry = region.entries[row]
+    counts = Counts { people: try entry.count(:people), admissions: try entry.count(:admissions) }
+    bands.push(Band { label: "", first: counts, second: counts })
+  }
+
+  bands
+}
+
+// The definitions below are for claims.
+
+spec fn comes_before(a: Standing, b: Standing) -> Bool {
+  match (a.place, b.place) {
+    (:ranked(x), :ranked(y)) =>
+      x.adjusted < y.adjusted or (x.adjusted == y.adjusted and a.region < b.region)
+    (:ranked(_), :unranked(_)) => true
+    (:unranked(_), :ranked(_)) => false
+    (:unranked(_), :unranked(_)) => a.region < b.region
+  }
+}
+
+spec fn are_entrants_for(
+  field: [Entrant],
+  regions: [Region],
+  rows: [Int],
+  weights: [Weight],
+) -> Bool {
+  field.size == regions.size
+    and (every i, own in field {
+      (own.knowledge is :raw_only | :both) == has_raw_rate(regions[i], rows)
+        and (own.knowledge == :both) == has_adjusted_rate(regions[i], rows, weights)
+        and own.is_total == regions[i].is_total
+    })
+    and every i, own in field {
+      every j, other in field {
+        if own.knowledge is :raw_only | :both and other.knowledge is :raw_only | :both {
+          (own.raw < other.raw) == is_lower_raw(regions[i], regions[j], rows)
+            and (own.least < other.least)
+              == is_lower_adjusted(regions[i], regions[j], rows, weights)
+        }
+      }
+    }
+}
+
+spec fn has_same_standing(
+  index: Int,
+  field: [Entrant],
+  regions: [Region],
+  rows: [Int],
+  weights: [Weight],
+) -> Bool {
+  require 0 <= index < field.size and field.size == regions.size
+
+  (own, region) = (field[index], regions[index])
+  range_list(0, field.size).filter(i => is_overtaken(own, field[i]) or is_overtaken(field[i], own))
+      == range_list(0, regions.size).filter(i => do_reverse(region, regions[i], rows, weights))
+    and (if own.is_ranked() {
+      field.count(other => other.is_ranked() and other.raw > own.raw) == regions.count(
+        other => is_ranked(other, rows, weights) and is_lower_raw(region, other, rows)
+      )
+        and field.count(other => other.is_ranked() and other.least > own.least) == regions.count(
+          other => is_ranked(other, rows, weights)
+            and is_lower_adjusted(region, other, rows, weights)
+        )
+    })
+}
+
+proof fn levels_decide_alike(
+  index: Int,
+  field: [Entrant],
+  regions: [Region],
+  rows: [Int],
+  weights: [Weight],
+) {
+  require are_entrants_for(field, regions, rows, weights) and 0 <= index < field.size
+  claim has_same_standing(index, field, regions, rows, weights)
+
+  (own, region) = (field[index], regions[index])
+  prove every i, other in field {
+    (is_overtaken(own, other) or is_overtaken(other, own))
+      == do_reverse(region, regions[i], rows, weights)
+  }
+
+  prove every i, other in field { other.is_ranked() == is_ranked(regions[i], rows, weights) }
 }
