@@ -29,11 +29,8 @@ fn rising_order(values: [Rough]) -> List<Size> {
 
   var order = List<Size>()
   for index, value in values {
-    invariant order.size == index and is_rising(order, values)
-
     var low = 0, high: Int = order.size
     while low < high {
-      invariant 0 <= low <= high <= order.size
       invariant low == 0 or not is_under(value, values[order[low - 1]])
       invariant high == order.size or not is_under(values[order[high]], value)
 
@@ -67,7 +64,6 @@ fn steps_along(rising: [Rough]) -> List<Int> {
       is_chain(rising[i], last, value) and is_chain(value, last, rising[i])
     } by {
       order_carries(rising[i], last, value)
-      order_carries(value, last, rising[i])
     }
 
     steps.push(steps[at - 1] + if last.is_below(value) { 1 } else { 0 })

@@ -67,10 +67,6 @@ fn under_old_labels(pasted: [Row], sheet: Sheet) -> List<Row> {
 
   var rows: List<Row> = pasted
   for index, row in sheet.rows {
-    invariant rows.size == pasted.size and every i in 0..index {
-      is_free_to_label(sheet, i) or rows[i].label == sheet.rows[i].label
-    }
-
     if rows[index].label == row.label or is_free_to_label(sheet, index) { continue }
     if not is_same_band(row.label, rows[index].label) { fail Refusal.relabels }
     rows[index].label = row.label

@@ -54,6 +54,7 @@ pub fn add_up(regions: [Region], row: Size, quantity: Quantity, but: Size? = non
 
   var sum = 0
   for index, region in regions {
+    // Each region so far has been added once, or passed over.
     invariant sum == sum_of_first(index, regions, row, quantity, but)
 
     if is_added(regions, index, but) { sum += try region.entries[row].count(quantity) }

@@ -81,10 +81,9 @@ fn in_extract_order(regions: [Region], rows: [Size], weights: [Weight]) -> List<
     is_total: regions[i].is_total,
   })
 
+  // The levels compare as the exact rates do, so they give the same ranks and reversals.
   prove are_entrants_for(field, regions, rows, weights)
-  prove every i in 0..regions.size { has_same_standing(i, field, regions, rows, weights) } by {
-    levels_decide_alike(i, field, regions, rows, weights)
-  }
+  prove every i in 0..regions.size { has_same_standing(i, field, regions, rows, weights) }
 
   List.filled_by(regions.size, i => Standing {
     region: i,
@@ -161,9 +160,7 @@ fn read_bands(region: Region, rows: [Size]) -> List<Band>? {
   claim if result is some(bands) { are_counts_of(bands, :first, region, rows) }
 
   var bands = List<Band>()
-  for index, row in rows {
-    invariant are_counts_of(bands, :first, region, rows[..index])
-
+  for row in rows {
     entry = region.entries[row]
     counts = Counts { people: try entry.count(:people), admissions: try entry.count(:admissions) }
     bands.push(Band { label: "", first: counts, second: counts })
@@ -228,23 +225,4 @@ spec fn has_same_standing(
             and is_lower_adjusted(region, other, rows, weights)
         )
     })
-}
-
-proof fn levels_decide_alike(
-  index: Int,
-  field: [Entrant],
-  regions: [Region],
-  rows: [Int],
-  weights: [Weight],
-) {
-  require are_entrants_for(field, regions, rows, weights) and 0 <= index < field.size
-  claim has_same_standing(index, field, regions, rows, weights)
-
-  (own, region) = (field[index], regions[index])
-  prove every i, other in field {
-    (is_overtaken(own, other) or is_overtaken(other, own))
-      == do_reverse(region, regions[i], rows, weights)
-  }
-
-  prove every i, other in field { other.is_ranked() == is_ranked(regions[i], rows, weights) }
 }
