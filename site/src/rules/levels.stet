@@ -34,7 +34,8 @@ fn rising_order(values: [Rough]) -> List<Size> {
       invariant low == 0 or not is_under(value, values[order[low - 1]])
       invariant high == order.size or not is_under(values[order[high]], value)
 
-      middle = (low + high) / 2
+      // Ties are the slow comparisons, and trying the end first settles a run of them at once.
+      middle = if high == order.size { high - 1 } else { (low + high) / 2 }
       if value.is_below(values[order[middle]]) { high = middle } else { low = middle + 1 }
     }
 
