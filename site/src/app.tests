@@ -166,6 +166,12 @@ test "regions of the same ages owe nothing to age, and a reversal is still the h
     "ages accounts for 0.0 of the gap. The rest of the age part, +11.4,",
   )
   tab.type("Reference population", "US Standard (2000)")
+  expect tab.texts(css(".finding h2, .parts dd"))
+    == ["No clear gap after adjustment", "+8.4", "+0.6"]
+
+  // A hundred times the counts puts that rate part outside its margin.
+  larger = "0-64,7500000,540000,15000000,1200000\n65+,2500000,900000,5000000,1500000"
+  tab.paste("Age band, 0-64", larger.replace(",", "\t"))
   expect tab.texts(css(".finding h2, .parts dd")) == ["It depends on the reference", "+8.4", "+0.6"]
 }
 

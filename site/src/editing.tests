@@ -22,7 +22,7 @@ test "an analyst enters her own figures from a blank sheet" {
   tab.type("Region B people, 80+", "6000")
   tab.type("Region B admissions, 80+", "1260")
   expect tab.texts(css(".region dd")) == ["80.0", "110.0", "150.0", "120.0"]
-  expect tab.texts(css(".finding h2")) == ["It’s mostly age mix"]
+  expect tab.texts(css(".finding h2")) == ["No clear gap after adjustment"]
 }
 
 test "a mistake is marked, and the old answer is veiled until it's mended" {
@@ -58,7 +58,8 @@ test "ranges may just meet, and a band that's the sum of the others is kept by i
   tab.click("Start blank")
   lines = "0-15,100,5,200,12\n15-45,300,25,400,38\n45+,400,30,600,50"
   tab.paste("Age band, 0–14", lines.replace(",", "\t"))
-  expect tab.texts(css(".finding h2, .parts dd")) == ["Age mix hides a wider gap", "−1.4", "+9.8"]
+  expect tab.texts(css(".finding h2, .parts dd"))
+    == ["No clear gap after adjustment", "−1.4", "+9.8"]
   tab.type("Age band, 45+", "Older")
   expect tab.texts(css(".blocked li")) == [
     "Age band, Older: this row is the sum of the others, so everyone would be counted twice. "

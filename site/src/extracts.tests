@@ -150,7 +150,7 @@ test "Region B can be another region, or all the others added up" {
   }
 
   expect tab.count(css(".entries input[readonly]")) == 4 and tab.is_disabled("Name of Region B")
-  expect finding(tab) == "It’s mostly age mix | The gap of 31.0 | +29.4 | +1.6"
+  expect finding(tab) == "No clear gap after adjustment | The gap of 31.0 | +29.4 | +1.6"
   expect tab.texts(css(".warning-line"))
     == ["The choice of reference matters here. The order reverses with: WHO World Standard."]
   expect tab.is_visible("All the others’ population")

@@ -343,7 +343,8 @@ test "a rounded total is named beside the headline and in the copy, and so is th
   tab = open_tab("/")
   tab.click("Add a band")
   tab.paste("Age band, Band 6", "All persons\t200000\t31065\t500000\t62650")
-  expect tab.texts(css(".finding h2, .parts dd")) == ["It’s mostly age mix", "+28.9", "+1.1"]
+  expect tab.texts(css(".finding h2, .parts dd"))
+    == ["No clear gap after adjustment", "+28.9", "+1.1"]
   caution = "“All persons” was counted as an age band, though its label doesn’t read as ages. "
     + "If it’s a total or a heading, remove it."
   warning = "The choice of reference matters here. The order reverses with: Seacliff’s population."

@@ -2,7 +2,12 @@
 import ./analysis { Analysis }
 import ./bands { Band, Study }
 import ./figures { Places }
+import ./fraction { Fraction }
 import ./rates { reference_share }
+
+pub fn is_within_margin(rate_part: Fraction, study: Study) -> Bool {
+  rate_part.abs().to_float() <= margin_of_error(study)
+}
 
 // Half the width of a 95% interval, per person, taking admissions as independent Poisson counts.
 // A count that's low by luck would shrink its own margin, so the margin is at least what it would
@@ -42,6 +47,6 @@ pub fn chance_note(analysis: Analysis) -> Text? {
   margin = margin_of_error(analysis.study)
   note = "Chance could move the rate part by about ±{margin_text(margin, analysis.places)} (95%)"
   if rate_part.sign() == 0 { return "{note}." }
-  if rate_part.abs().to_float() <= margin { return "{note}, so it may be only noise." }
+  if analysis.comparison.may_be_noise { return "{note}, so it may be only noise." }
   "{note}, so it’s unlikely to be only noise."
 }

@@ -1,5 +1,6 @@
 // Splits the gap between two regions' raw rates, and finds whether adjusting reverses their order.
 import ./bands { Side, Study }
+import ./chance { is_within_margin }
 import ./fraction { Fraction, Ratio, are_equal, is_less, minus, plus }
 import ./rates { exact_raw_rate, has_every_rate, weighted_sum }
 
@@ -9,6 +10,7 @@ pub data Split { age_part: Fraction, rate_part: Fraction }
 
 // `higher` is the region with the higher raw rate, or the first in a tie. The gap and its parts are
 // measured from the other region up to that one. There's no split if an adjusted rate is unknown.
+// `may_be_noise` is about the rate part, and both the headline and the note on chance go by it.
 pub type Comparison {
   pub readonly first: Rates,
   pub readonly second: Rates,
@@ -16,6 +18,7 @@ pub type Comparison {
   pub readonly gap: Fraction,
   pub readonly split: Split?,
   pub readonly is_reversed: Bool,
+  pub readonly may_be_noise: Bool,
 }
   // The age part and the rate part add up exactly to the raw gap.
   claim if @split is some(split) {
@@ -26,6 +29,8 @@ pub type Comparison {
   claim if @split is some(split) {
     @is_reversed == (@gap.value().top > 0 and split.rate_part.value().top < 0)
   }
+  // A rate part that's zero or unknown is never called noise.
+  claim if @may_be_noise { @split is some(split) and split.rate_part.value().top != 0 }
 
 pub fn Comparison.rates(self, side: Side) -> Rates {
   match side {
@@ -56,14 +61,11 @@ pub fn compare(study: Study) -> Comparison {
   least_low = low.adjusted else rates.least_adjusted_rate(study, higher.other())
   is_reversed =
     low.raw.is_below(high.raw) and high.adjusted is some(adjusted) and adjusted.is_below(least_low)
-  Comparison {
-    first,
-    second,
-    higher,
-    gap: high.raw.sub(low.raw),
-    split: split_gap(high, low),
-    is_reversed,
-  }
+  split = split_gap(high, low)
+  may_be_noise = split is some(parts)
+    and parts.rate_part.sign() != 0
+    and is_within_margin(parts.rate_part, study)
+  Comparison { first, second, higher, gap: high.raw.sub(low.raw), split, is_reversed, may_be_noise }
 }
 
 fn rates_of(study: Study, side: Side) -> Rates {
@@ -114,6 +116,11 @@ pub spec fn is_comparison_of(found: Comparison, study: Study) -> Bool {
       split.rate_part.value() == exact_rate_part(study, found.higher)
     })
     and found.is_reversed == does_order_reverse(study)
+    and found.may_be_noise == is_noisy(found.split?.rate_part, study)
+}
+
+pub spec fn is_noisy(rate_part: Fraction?, study: Study) -> Bool {
+  rate_part is some(part) and part.value().top != 0 and is_within_margin(part, study)
 }
 
 pub spec fn does_order_reverse(study: Study) -> Bool {

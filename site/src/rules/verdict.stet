@@ -8,6 +8,7 @@ import ./sheet { Reference }
 
 pub table Verdict | headline: Str {
   reversed        | "The order reverses"
+  no_clear_gap    | "No clear gap after adjustment"
   only_age        | "It’s all age mix"
   mostly_age      | "It’s mostly age mix"
   evenly_split    | "Half age mix, half higher rates"
@@ -58,6 +59,7 @@ fn verdict_on(comparison: Comparison, reference: Reference, own_ages_part: Fract
   }
 
   if comparison.is_reversed { return :reversed }
+  if comparison.may_be_noise { return :no_clear_gap }
   split = comparison.split else return :unknown
   (age, rate) = (split.age_part, split.rate_part)
   proof parts_against_whole(age.value(), rate.value(), comparison.gap.value())
@@ -114,6 +116,7 @@ spec fn own_ages_share(reference: Reference, own_ages_part: Fraction?, gap: Frac
 // What each headline asserts. This goes by the words, since those are what the analyst reads.
 spec fn is_true_headline(headline: Str, comparison: Comparison, own_ages: OwnAges) -> Bool {
   if comparison.is_reversed { return headline == "The order reverses" }
+  if comparison.may_be_noise { return headline == "No clear gap after adjustment" }
   split = comparison.split else return headline == "This gap can’t be split yet"
   (gap, age, rate) = (comparison.gap.value(), split.age_part.value(), split.rate_part.value())
   if gap.top == 0 {
