@@ -53,6 +53,22 @@ test "a band that overlaps another holds up the results, until its figures are c
   expect tab.texts(css(".results:not([inert]) .finding h2")) == ["The order reverses"]
 }
 
+test "a notice is headed by a double count just while it names one" {
+  tab = open_tab("/")
+  tab.click("Start blank")
+  lines = "0-64,800,64,1000,60\n65+,200,54,200,48\nAll ages,1000,118,1200,108"
+  tab.paste("Age band, 0–14", lines.replace(",", "\t"))
+  twice = "Age band, All ages: remove this row, or everyone would be counted twice."
+  blank = "Region B admissions, 65+: enter a number, or 0 for none."
+  expect tab.texts(css(".blocked h2, .blocked li")) == ["Some people are counted twice", twice]
+  tab.type("Region B admissions, 65+", "")
+  expect tab.texts(css(".blocked h2, .blocked li"))
+    == ["Some people are counted twice", twice, blank]
+  tab.click("Change band All ages")
+  tab.click("Remove")
+  expect tab.texts(css(".blocked h2, .blocked li")) == ["A little more is needed", blank]
+}
+
 test "ranges may just meet, and a band that's the sum of the others is kept by its ages" {
   tab = open_tab("/")
   tab.click("Start blank")

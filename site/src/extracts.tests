@@ -200,6 +200,21 @@ test "another region's typo holds up all the others and a merge, and nothing els
   expect tab.value("West admissions, 65+") == "n/a"
 }
 
+test "an extract's All ages heads the notice, unless the notice has no row to name" {
+  tab = open_extract(csv: "{extract_csv}\nR1,North,All ages,1170,10000")
+  expect tab.texts(css(".blocked h2, .blocked li"))[..2] == [
+    "Some people are counted twice",
+    "Age band, All ages: remove this row, or everyone would be counted twice.",
+  ]
+  tab.type("Region B", "All the others")
+  expect tab.texts(css(".blocked h2")) == ["Some people are counted twice"]
+  for name in ["South", "East", "West"] { mark(tab, name) }
+  expect tab.texts(css(".blocked h2, .blocked li")) == [
+    "A little more is needed",
+    "Every other region is marked as a total, so there’s none to add up.",
+  ]
+}
+
 test "a download restores every count and mark, and her own reference" {
   tab = open_extract(csv: with_england)
   tab.click("Remove: England")

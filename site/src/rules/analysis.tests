@@ -2,7 +2,7 @@
 import sim
 import ./helpers { sheet_of }
 import ./sheet { Reference }
-import ./wording { advice }
+import ./wording { advice, notice_heading }
 
 type Drawn = (u8, u8, u8, u8)
 type DrawnBands = List<Drawn> where 2 <= it.size <= 12
@@ -62,7 +62,9 @@ test "a row that repeats people is named, wherever it is and whatever the refere
 
   lines[row] = "{extra}|1"
   doubled = sheet_of(lines.map(line => line[..]), reference: reference)
-  said = if analyze(doubled) is :blocked(obstacle) { advice(doubled, obstacle) } else { [] }
+  :blocked(obstacle) = analyze(doubled) else panic("a row is counted twice")
+  said = advice(doubled, obstacle)
+  expect notice_heading(doubled, obstacle) == "Some people are counted twice"
   expect not said.is_empty()
   expect said.all(line => line.contains(doubled.label(row)) and line.contains("counted twice"))
 }

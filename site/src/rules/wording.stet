@@ -30,10 +30,24 @@ pub table reference_hint(reference: Reference) -> Str {
   :all_regions                          => "The people of every region that isn’t marked as a total."
 }
 
+pub fn notice_heading(sheet: Sheet, obstacle: Obstacle) -> Str {
+  match obstacle {
+    :no_figures => "Ready for your figures"
+    :bad_cells(cells) if names_double_count(sheet, cells) => "Some people are counted twice"
+    :bad_cells(_) | :nobody_in(_) => "A little more is needed"
+    :misfit(_) | :unclear_reference(_) | :empty_reference | :people_missing =>
+      "This reference can’t be used yet"
+  }
+}
+
+fn names_double_count(sheet: Sheet, cells: [BadCell]) -> Bool {
+  not lacks_others(sheet) and cells.any(cell => cell.fault is :counted_twice(_))
+}
+
 pub fn advice(sheet: Sheet, obstacle: Obstacle) -> List<Text> {
   match obstacle {
     :no_figures => ["Enter each region’s people and admissions for at least one age band."]
-    :bad_cells(_) if sheet.shows_others() and not has_others(sheet.regions, sheet.pair.first) => [
+    :bad_cells(_) if lacks_others(sheet) => [
       "Every other region is marked as a total, so there’s none to add up.",
     ]
     :bad_cells(cells) => cells.flat_map(cell => cell_advice(sheet, cell))
@@ -43,6 +57,11 @@ pub fn advice(sheet: Sheet, obstacle: Obstacle) -> List<Text> {
     :empty_reference => ["The reference needs people in at least one band."]
     :people_missing => sheet.used_rows().flat_map(row => sum_advice(sheet, row, :people, none))
   }
+}
+
+// With nothing to add up for All the others, the notice says only that, and names no row.
+fn lacks_others(sheet: Sheet) -> Bool {
+  sheet.shows_others() and not has_others(sheet.regions, sheet.pair.first)
 }
 
 fn cell_advice(sheet: Sheet, cell: BadCell) -> List<Text> {

@@ -1,6 +1,6 @@
 // What's shown in place of the results while the sheet has none.
 import ../rules/reading { Obstacle }
-import ../rules/wording { advice }
+import ../rules/wording { advice, notice_heading }
 import ../workbook
 
 const max_listed = 6
@@ -10,16 +10,7 @@ pub view Blocked(obstacle: Obstacle) {
   live is_extract = workbook.current.is_extract()
 
   <section class="panel blocked" role="status">
-    <h2>
-      match obstacle {
-        :no_figures => "Ready for your figures"
-        :bad_cells(_) | :nobody_in(_) => "A little more is needed"
-        :misfit(_)
-          | :unclear_reference(_)
-          | :empty_reference
-          | :people_missing => "This reference can’t be used yet"
-      }
-    </h2>
+    <h2>{notice_heading(workbook.current, obstacle)}</h2>
     <ul>
       for index, item in @items[..min(@items.size, max_listed)] key index { <li>{item}</li> }
       if @items.size > max_listed {
