@@ -1,5 +1,5 @@
 // These tests measure the charts in a real browser, and read them against their own axes.
-import test_tabs { BrowserTab, css, open_tab }
+import test_tabs { BoundingBox, BrowserTab, becomes_true, css, open_tab }
 
 with test_tabs
 
@@ -43,8 +43,11 @@ test "a block's width is its share of people, and its height is its rate" {
   expect (dashed_line(tab, "first"), dashed_line(tab, "second")) == (155, 125)
   expect tab.texts(css(".side-first .value")) == ["60.0", "70.0", "110.0", "230.0", "420.0"]
   expect tab.texts(css(".side-first .ages")) == ["0–14", "15–44", "45–64", "65–79", "80+"]
-  expect tab.attribute(css(".side-second .band", showing: "80+"), "data-tip")
+  expect tab.attribute(css(".side-second .band[aria-label^='80+']"), "data-tip")
     == "80+: 3.0% of people, rate 490.0"
+  tab.hover(css(".side-second .ages", text: "80+"))
+  expect becomes_true(2s, () => tab.is_visible("80+: 3.0% of people, rate 490.0"))
+  expect tab.count(css(".labels path")) == 0
 }
 
 test "with the same age mix, the widths change and the heights don't" {
@@ -68,8 +71,10 @@ test "with the same age mix, the widths change and the heights don't" {
 test "a band with no people is drawn as unknown, and one with no admissions as zero" {
   tab = open_still_tab()
   tab.click("An empty band")
+  expect tab.texts(css(".side-second .ages")).last() == "65–79"
   tab.click("Same age mix")
   expect tab.is_visible("No people, so the rate is unknown: 80+")
+  expect tab.texts(css(".side-second .ages")).last() == "80+"
   expect tab.texts(css(".side-second .value")).last() == "unknown"
   expect shapes(tab, "second", ".unknown .block").map(shape => shape.3) == [500]
   expect tab.count(css(".side-second .level")) == 0
@@ -77,6 +82,77 @@ test "a band with no people is drawn as unknown, and one with no admissions as z
   tab.type("Newtown people, 80+", "10")
   expect tab.texts(css(".side-second .value")).last() == "0.0"
   expect tab.count(css(".band.unknown, .unknown-note")) == 0
+}
+
+fn middle(box: BoundingBox) -> F64 { box.x + box.width / 2.0 }
+
+// Each block's label can be read, overlaps no other, and is under its block or joined to it.
+fn expect_labels(tab: BrowserTab, labels: [Text]) {
+  for side in ["first", "second"] {
+    expect tab.texts(css(".side-{side} .ages")) == labels
+    bands = tab.bounding_boxes(css(".side-{side} .band"))
+    lines = tab.bounding_boxes(css(".side-{side} .labels path"))
+    for i, label in tab.bounding_boxes(css(".side-{side} .ages")) {
+      expect min(label.width, label.height) >= 9.0
+      (from, to) = (middle(bands[i]), middle(label))
+      if lines.is_empty() {
+        expect (from - to).abs() <= bands[i].width / 2.0 + 0.5
+      } else {
+        expect (lines[i].x - min(from, to)).abs() < 1.5
+        expect (lines[i].x + lines[i].width - max(from, to)).abs() < 1.5
+      }
+    }
+  }
+
+  boxes = tab.bounding_boxes(css(".ages, .value, .gridline span, figcaption"))
+  for i, box in boxes { expect not boxes[..i].any(other => box.overlaps(other)) }
+  expect not tab.overflows_horizontally(css("html"))
+}
+
+fn five_year_labels(count: Size) -> List<Text> { List.filled_by(count, i => "{i * 5}-{i * 5 + 4}") }
+
+fn paste_people(tab: BrowserTab, labels: [Text], people: [Int]) {
+  lines = List.filled_by(labels.size, i => {
+    "{labels[i]}\t{people[i]}\t{200 + i * 10}\t{people[i]}\t{190 + i * 11}"
+  })
+
+  tab.paste("Age band, 0–14", lines.join("\n"))
+}
+
+test "five-year bands are labeled up to 90+, in each view of the blocks" {
+  set_time_limit(120s)
+  tab = open_still_tab()
+  labels: List<Text> = five_year_labels(18) + ["90+"]
+  paste_people(tab, labels, List.filled(15, 4000) + [1800, 1200, 800, 500])
+  for width in [1400, 390] {
+    tab.resize(width, 900)
+    for stage in ["As they are", "Same age mix", "What remains"] {
+      tab.click(stage)
+      expect_labels(tab, labels)
+    }
+  }
+}
+
+test "the largest sheet is labeled, wherever its only wide block is" {
+  set_time_limit(120s)
+  wide = each(0, 11, 23)
+  tab = open_still_tab()
+  labels = five_year_labels(24)
+  paste_people(tab, labels, List.filled_by(24, i => if i == wide { 999_999_999_999 } else { 1000 }))
+  for width in [1400, 1100, 360] {
+    tab.resize(width, 900)
+    expect_labels(tab, labels)
+  }
+}
+
+test "a label in words isn't cut short, under a narrow block or a middling one" {
+  tab = open_still_tab()
+  tab.resize(1400, 900)
+  labels: List<Text> = ["Aged 0 to 64 years", "Aged 65 to 89 years", "Aged 90 and over"]
+  paste_people(tab, labels, [8400, 1500, 100])
+  expect_labels(tab, labels)
+  boxes = tab.bounding_boxes(css(".side-first .ages"))
+  expect boxes[1].height > boxes[0].height * 1.9 and boxes[2].height > 70.0
 }
 
 // Where each bar of the bridge begins and ends, read against two of its ticks.

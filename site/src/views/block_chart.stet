@@ -1,6 +1,7 @@
 // The block chart, which goes in three stages from the raw rates to the gap that remains.
 import widgets/tabs
 import ../charts/axis { Axis, on_scale }
+import ../charts/band_labels { slots_for }
 import ../charts/blocks { Block, excess_area, lay_out, rate_axis }
 import ../rules/analysis { Analysis }
 import ../rules/bands { Side }
@@ -51,6 +52,11 @@ pub view BlockChart(analysis: Analysis) {
 
 view Plot(analysis: Analysis, side: Side, stage: Stage, scale: Axis) {
   live laid_out = lay_out(analysis.study, side, if stage == :raw { :own } else { :reference })
+  live whose = if stage == :raw { "people" } else { "the reference" }
+  live descriptions = @laid_out.map(block => {
+    "{block.label}: {percent(block.share)} of {@whose}, rate {analysis.rate(block.rate)}"
+  })
+
   live unknown = @laid_out.filter(block => block.rate is none).map(block => block.label)
   live area = match stage {
     :raw => some(analysis.comparison.rates(side).raw)
@@ -69,22 +75,26 @@ view Plot(analysis: Analysis, side: Side, stage: Stage, scale: Axis) {
         </div>
       }
       for block in @laid_out {
-        <BandBlock analysis={analysis} block={block} stage={stage} scale={scale}/>
+        <BandBlock
+          analysis={analysis}
+          block={block}
+          description={@descriptions[block.index]}
+          stage={stage}
+          scale={scale}
+        />
       }
       if stage != :remainder and @area is some(rate) {
         <div class="level" style.bottom="{scale.position(on_scale(rate))}%"></div>
       }
     </div>
+    <BandLabels blocks={@laid_out} descriptions={@descriptions}/>
     if not @unknown.is_empty() {
       <p class="unknown-note">"No people, so the rate is unknown: {@unknown.join(", ")}"</p>
     }
   </figure>
 }
 
-view BandBlock(analysis: Analysis, block: Block, stage: Stage, scale: Axis) {
-  live whose = if stage == :raw { "people" } else { "the reference" }
-  live description =
-    "{block.label}: {percent(block.share)} of {@whose}, rate {analysis.rate(block.rate)}"
+view BandBlock(analysis: Analysis, block: Block, description: Str, stage: Stage, scale: Axis) {
   live height = block.height(scale)
   live excess = block.excess_height(scale)
 
@@ -92,8 +102,8 @@ view BandBlock(analysis: Analysis, block: Block, stage: Stage, scale: Axis) {
     class="band"
     class.unknown={block.rate is none}
     role="img"
-    aria-label={@description}
-    data-tip={@description}
+    aria-label={description}
+    data-tip={description}
     style.left="{block.left}%"
     style.width="{block.width}%"
   >
@@ -108,6 +118,28 @@ view BandBlock(analysis: Analysis, block: Block, stage: Stage, scale: Axis) {
         {analysis.change(block.lead)}
       }
     </span>
-    <span class="ages">{block.label}</span>
+  </div>
+}
+
+// A screen reader has each label already, from its block.
+view BandLabels(blocks: [Block], descriptions: [Text]) {
+  live slots = slots_for(blocks)
+
+  <div class="labels" aria-hidden="true">
+    if @slots.any(slot => not slot.is_under(blocks[slot.index])) {
+      <svg viewBox="0 0 100 1" preserveAspectRatio="none">
+        for slot in @slots {
+          block = blocks[slot.index]
+          <path d="M {block.left + block.width / 2.0} 0 L {slot.middle()} 1"/>
+        }
+      </svg>
+    }
+    <div class="slots">
+      for slot in @slots {
+        <div class="slot" style.width="{slot.width()}%">
+          <span class="ages" data-tip={descriptions[slot.index]}>{blocks[slot.index].label}</span>
+        </div>
+      }
+    </div>
   </div>
 }
