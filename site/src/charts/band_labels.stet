@@ -16,9 +16,22 @@ pub data Slot { key index: Size, left: Int, right: Int }
 pub fn slots_for(blocks: [Block]) -> List<Slot> {
   require blocks.size <= max_rows
 
+  // Each block that has a share gets a slot, in order.
+  claim result.map(slot => slot.index)
+    == blocks.filter(block => block.share.value().top > 0).map(block => block.index)
+
+  // None is under a 25th of the plot or runs off it, and each begins where the one before it ends.
+  claim every slot in result { 0 <= slot.left and slot.left + 400 <= slot.right <= 10_000 }
+  claim every i, slot in result {
+    slot.left == if i == 0 { 0 } else { result[i - 1].right }
+  }
+
   drawn = blocks.filter(block => block.share.sign() > 0)
   var slots = List<Slot>(), left = 0
   for i, block in drawn {
+    invariant slots.size == i and 0 <= left <= plot_width - (drawn.size - i) * least_width
+    invariant left == if i == 0 { 0 } else { slots[i - 1].right }
+
     edge = ((block.left + block.width) * 100.0).round().to_int() else panic("it's on the plot")
     room_for_the_rest = (drawn.size - 1 - i) * least_width
     right = min(max(edge, left + least_width), plot_width - room_for_the_rest)

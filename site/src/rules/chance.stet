@@ -43,6 +43,13 @@ fn margin_text(margin: F64, rate_places: Places) -> Text {
 }
 
 pub fn chance_note(analysis: Analysis) -> Text? {
+  // The note and the headline never disagree about noise.
+  claim if analysis.comparison.may_be_noise {
+    result is some(text) and text.ends_with(", so it may be only noise.")
+  } else if result is some(text) {
+    text.ends_with(", so it’s unlikely to be only noise.") or text.ends_with(" (95%).")
+  }
+
   rate_part = (try analysis.comparison.split).rate_part
   margin = margin_of_error(analysis.study)
   note = "Chance could move the rate part by about ±{margin_text(margin, analysis.places)} (95%)"

@@ -7,8 +7,9 @@ import ./rates { has_every_rate, rate_in, weighted_sum }
 // A region that's no worse in any band never gets the worse adjusted rate, whatever the age mixes.
 pub proof fn age_alone_never_counts_against(study: Study, side: Side) {
   require is_no_worse_in_any_band(study, side)
-  claim if compare(study).rates(side).adjusted is some(own)
-      and compare(study).rates(side.other()).adjusted is some(other) {
+  claim if compare(study) returns found
+      and found.rates(side).adjusted is some(own)
+      and found.rates(side.other()).adjusted is some(other) {
     not is_less(other.value(), own.value())
   }
 

@@ -1,7 +1,7 @@
 // The answer to the analyst's question, in words.
 import ./alternatives { Alternative }
 import ./analysis { Analysis }
-import ./comparison { Comparison, does_order_reverse }
+import ./comparison { Comparison, does_order_reverse, is_noisy }
 import ./figures { adds_up_as_shown }
 import ./fraction { Fraction, Ratio, are_equal, is_less, plus, ratio, times }
 import ./sheet { Reference }
@@ -27,6 +27,11 @@ pub fn chosen_verdict(analysis: Analysis) -> Verdict {
   // A reversal in the sheet's own figures is always the headline.
   claim (result.headline == "The order reverses") == does_order_reverse(analysis.study)
 
+  // Short of that, there's no clear gap just when the rate part is within this reference's margin.
+  claim (result.headline == "No clear gap after adjustment")
+    == (is_noisy(analysis.comparison.split?.rate_part, analysis.study)
+      and not does_order_reverse(analysis.study))
+
   verdict_on(analysis.comparison, analysis.sheet.reference, analysis.own_ages_part())
 }
 
@@ -44,6 +49,12 @@ fn verdict_on(comparison: Comparison, reference: Reference, own_ages_part: Fract
   claim if result is :only_age | :no_gap {
     comparison.split is some(split) and split.rate_part.value().top == 0
   }
+
+  // No headline puts any of a gap down to higher rates while they may be only noise.
+  claim if comparison.may_be_noise { result is :no_clear_gap | :reversed }
+
+  // Nor is a gap waved away if it's beyond chance, or unknown.
+  claim if result == :no_clear_gap { comparison.may_be_noise and comparison.split is not none }
 
   // With a reference from outside the two regions, no headline gives age half of the gap or more
   // when the regions' own ages account for less, or under half when they account for more.
