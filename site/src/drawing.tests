@@ -1,5 +1,5 @@
 // These tests measure the charts in a real browser, and read them against their own axes.
-import test_tabs { BoundingBox, BrowserTab, becomes_true, css, open_tab }
+import test_tabs { BoundingBox, BrowserTab, becomes_true, css, open_tab, role }
 
 with test_tabs
 
@@ -46,7 +46,8 @@ test "a block's width is its share of people, and its height is its rate" {
   expect tab.attribute(css(".side-second .band[aria-label^='80+']"), "data-tip")
     == "80+: 3.0% of people, rate 490.0"
   tab.hover(css(".side-second .ages", text: "80+"))
-  expect becomes_true(2s, () => tab.is_visible("80+: 3.0% of people, rate 490.0"))
+  expect becomes_true(2s, () => tab.is_visible(role(:tooltip)))
+  expect tab.texts(role(:tooltip)) == ["80+: 3.0% of people, rate 490.0"]
   expect tab.count(css(".labels path")) == 0
 }
 
