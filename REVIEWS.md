@@ -95,3 +95,99 @@ These follow README.md, or fall in a gap that it names, but could hurt a user. T
 9. **Should a rate part that equals its margin always count as noise?** The ticket says "at most".
    The one band 0+, 11000, 337, 11000, 288 is exactly on its margin, and is "unlikely to be only
    noise". With 10,000 people in each region it's exactly on it too, and "may be only noise".
+
+## 2027-01-08, a second look, of f4a3270
+
+This looked where the review above didn't, again on the page itself, in Chromium, and with its real
+clipboard. The page hasn't changed, so bugs 1 and 2 are still open. The numbers carry on from there.
+
+- **No fault found:** 400 random steps of opening, pasting, typing, merging, marking and undoing,
+  after each of which both that tab and a second one matched a freshly loaded page. A tab that was
+  frozen, or left and gone back to, while another changed the figures. A download pasted back as
+  cells. Blanks in a pasted column, and a paste of 100,000 lines. The print layout of 60 regions.
+  Both charts for a rare cause, and for rates that nearly tie.
+- **Two bugs,** both in pasting. Each gives a wrong finding, and no notice says what's wrong.
+
+The tables to paste are shown with commas. Put tabs in their place.
+
+### Bug 3: a paste that replaces every figure can put each region's under the other's name
+
+Start from North and South, with 0-64, 7000, 420, 9000, 720 and 65+, 3000, 750, 1000, 300. There are
+two ways to see it.
+
+**With a title, or an empty row, above the headings.** Paste this into the first label. The results
+wait on a band called Age, which is the line of headings, so remove it.
+
+    Admissions in 2026,,,,
+    Age,South people,South admissions,North people,North admissions
+    0-64,9000,900,7000,420
+    65+,1000,400,3000,750
+
+**Without the labels.** Or paste this into North's people at 0-64. The headings are dropped, and
+the notice is only "Pasted 2 rows."
+
+    South people,South admissions,North people,North admissions,Reference
+    9000,900,7000,420,80
+    1000,400,3000,750,20
+
+**Right:** "South has 13.0 more admissions per 1,000 people than North", and 62.0 more after
+adjustment, as it is without the title, or with the labels. README.md says that headings such as
+"North people" name the regions "in a paste that replaces every figure", and both of these do. That
+sets them apart from question 2.
+
+**Seen:** "North has 13.0 more admissions per 1,000 people than South", and 62.0 more after
+adjustment. The finding blames the wrong region. Opened as a file, the first table loses its names
+too, and has Region A and Region B.
+
+### Bug 4: ditto marks in a pasted extract can drop a whole region
+
+Paste this into the first label. Each `"` is a cell with just a ditto mark in it. The text was put
+on the clipboard as it's shown, since there was no spreadsheet here to copy it from.
+
+    Region,Age,People,Admissions,Notes
+    North,0-64,7000,420,
+    North,65+,3000,750,estimated
+    South,0-64,9000,720,
+    South,65+,1000,300,"
+    East,0-64,16000,800,
+    East,65+,4000,800,"
+    West,0-64,18000,1260,
+    West,65+,2000,420,
+
+**Right:** it opens with four regions, since README.md says that "other columns are ignored", or
+else it's refused. North against All the others is then "No clear gap after adjustment", with a gap
+of 31.0 and a rate part of +1.6. That's what the page gives if West's last line has a ditto mark
+too.
+
+**Seen:** it opens with no notice, and East is gone. North's adjusted rate is 88.5 instead of 91.7.
+Against All the others, it's "The order reverses", with a gap of 27.0 and a rate part of −9.8 that's
+"unlikely to be only noise".
+
+### More for the owner to decide
+
+The worst are first. "The four regions" are bug 4's, without the Notes column.
+
+10. **Should a column of rate ratios be refused when it's pasted without the labels?** On bug 3's
+    starting sheet, choose your own reference. Paste the same counts into the first count, with a
+    fifth column headed "Rate ratio" that has 0.75 and 0.83. The ratios become the reference, and
+    North's adjusted rate is 159.8. With the labels, README.md has that paste refused.
+11. **Should a subtotal be compared with All the others?** To the four regions, add "Total North
+    and South", with 16000, 1140 and 4000, 1050, and make it Region A. All the others still has
+    North and South in it, so the gap is 18.3. Against East and West alone it's 27.5.
+12. **Should "Order reverses with" say "none" when that's unknown?** Add Isles, with 1000, 90 and
+    0, 0. Its line says "none", and the copy has 0. But Isles against East is "This gap can't be
+    split yet", and a low rate at 65+ would reverse them.
+13. **Should a rare cause get more decimals?** 0-64, 2000000, 60, 3000000, 40 and 65+, 900000, 900,
+    600000, 200 shows a rate part of +0.2, with a margin of ±0.022. It's really 0.172, which is
+    outside that range. Both regions' rates at 0-64 are "<0.1", though one is over twice the other.
+14. **Should the charts show in a high-contrast theme?** With forced colors, as Chromium emulates
+    them, no block and no bar of the bridge can be seen. The figures and gridlines still show.
+15. **Should keys in the Totals box change the figures?** Mend a count, type in that box, and press
+    Ctrl+Z. The count goes back, and what was typed stays. And one Backspace too many there unmarks
+    a total, which is then added into All the others.
+16. **Should "Both regions added together" be offered with a total?** The page says that a total is
+    never added into a sum. For North against England, that reference adds the two, so it has
+    North's people twice.
+17. **Should a footnote in two cells refuse an extract?** A last line of "Source: NHS,2026" opens
+    as a region and a band. The results wait on that region, which can't be removed, and an exact
+    total such as England is left unmarked.
