@@ -191,3 +191,10 @@ The worst are first. "The four regions" are bug 4's, without the Notes column.
 17. **Should a footnote in two cells refuse an extract?** A last line of "Source: NHS,2026" opens
     as a region and a band. The results wait on that region, which can't be removed, and an exact
     total such as England is left unmarked.
+
+### A test that sometimes fails
+
+The gate failed in one of two runs, at site/src/drawing.tests:49, which waits for a tooltip. The
+page isn't at fault. The test's `hover` has to scroll to the label, and a scroll that comes after
+the pointer cancels a tooltip, so the two seem to race. On a busy machine, that hover failed in 7 of
+30 tries. After `tab.resize(1280, 1400)`, which has the label in view, it failed in none of 30.
