@@ -45,6 +45,9 @@ test "a block's width is its share of people, and its height is its rate" {
   expect tab.texts(css(".side-first .ages")) == ["0–14", "15–44", "45–64", "65–79", "80+"]
   expect tab.attribute(css(".side-second .band[aria-label^='80+']"), "data-tip")
     == "80+: 3.0% of people, rate 490.0"
+
+  // A scroll cancels a tooltip, so the label has to be in view before the pointer gets there.
+  tab.resize(1280, 1400)
   tab.hover(css(".side-second .ages", text: "80+"))
   expect becomes_true(2s, () => tab.is_visible(role(:tooltip)))
   expect tab.texts(role(:tooltip)) == ["80+: 3.0% of people, rate 490.0"]
