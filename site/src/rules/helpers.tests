@@ -77,3 +77,6 @@ pub const extract_csv = """
   R3,East,65+,800,4000
   R4,West,65 and over,420,2000
   """
+
+// The first two of them, as an ordinary sheet.
+pub fn small_sheet() -> Sheet { sheet_of(["0-64|7000|420|9000|720", "65+|3000|750|1000|300"]) }
