@@ -201,23 +201,6 @@ pub fn without_heading(block: [List<Text>]) -> [List<Text>] {
   if block.size > 1 and is_heading(block[0]) { block[1..] } else { block }
 }
 
-// Takes any names that the headings give. Words over both regions, such as "Number of", aren't one.
-pub fn name_regions(edit sheet: Sheet, headings: [Text]) {
-  require headings.size >= 5
-
-  (first, second) = (region_name(headings[1]), region_name(headings[3]))
-  if first == second { return }
-  if not first.is_empty() { sheet.rename(:first, first) }
-  if not second.is_empty() { sheet.rename(:second, second) }
-}
-
-// "North people" and "North Population" give "North", and a bare "People" gives no name.
-fn region_name(heading: Str) -> Text {
-  line = one_line(heading)
-  (name, some(word)) = line.cut_last(' ') else return ""
-  if word.lower_ascii() is "people" | "population" { name } else { "" }
-}
-
 type Measure = people | admissions | reference
 
 pub type MisplacedHeading { heading: Text, falls_on: Measure }

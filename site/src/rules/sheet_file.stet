@@ -1,7 +1,8 @@
 // A sheet as a CSV file, whose columns are those of the table on the page unless it's an extract.
 import csv
 import ./extract { write_extract }
-import ./pasting { check_headings, is_heading, name_regions, paste }
+import ./naming { name_regions }
+import ./pasting { check_headings, is_heading, paste }
 import ./sheet { Column, Reference, Row, Sheet }
 
 // The heading over an analyst's own reference, while she has chosen another.

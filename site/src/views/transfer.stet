@@ -3,9 +3,8 @@ import extra/data_table/clipboard_text
 import widgets/toasts
 import ../rules/analysis { Analysis }
 import ../rules/extract { extract_from, max_extract_bytes, read_extract }
-import ../rules/pasting {
-  check_headings, heads_reference, name_regions, paste_into, without_heading,
-}
+import ../rules/naming { Pasted, paste_copied }
+import ../rules/pasting { MisplacedHeading, Refusal }
 import ../rules/report { write_report }
 import ../rules/sheet { Column, Sheet, max_rows }
 import ../rules/sheet_file { from_csv, to_csv }
@@ -37,29 +36,18 @@ pub fn paste_cells(event: TextEvent, row: Size, column: Column) {
     }
   }
 
-  check_headings(column, copied) catch misplaced { return refuse(misplaced.message()) }
-  block = without_heading(copied)
-  has_reference = heads_reference(column, copied)
-  var pasted = paste_into(
-    workbook.current,
-    row,
-    column,
-    block,
-    has_reference: has_reference,
-  ) catch refusal {
-    return toasts.show(refusal.message, kind: :error)
+  Pasted { sheet, row_count } = paste_copied(workbook.current, row, column, copied) catch fault {
+    return match fault {
+      MisplacedHeading(misplaced) => refuse(misplaced.message())
+      Refusal(refusal) => toasts.show(refusal.message, kind: :error)
+    }
   }
 
-  // Any figures that are kept still belong to the regions that they were entered for.
-  has_headings = column == :label and block.size < copied.size
-  keeps_figures = pasted.used_rows().any(used => not (row <= used < row + block.size))
-  if has_headings and not keeps_figures { name_regions(edit pasted, copied[0]) }
-
-  removed = workbook.current.rows.size - pasted.rows.size
-  below = pasted.used_rows().count(used => used >= row + block.size)
-  dropped = workbook.current.other_count() - pasted.other_count()
-  workbook.open(pasted)
-  toasts.show(paste_notice(block.size, removed, below, dropped))
+  removed = workbook.current.rows.size - sheet.rows.size
+  below = sheet.used_rows().count(used => used >= row + row_count)
+  dropped = workbook.current.other_count() - sheet.other_count()
+  workbook.open(sheet)
+  toasts.show(paste_notice(row_count, removed, below, dropped))
 }
 
 action open_pasted(sheet: Sheet) {
