@@ -50,7 +50,7 @@ test "a paste that keeps some figures is refused if a heading falls on another r
   expect_refusal(tab, "“South people” falls on North’s column")
 
   headings = "Age,North people,North admissions,South people,South admissions"
-  paste_table(tab, "Age band, 65+", "{headings}\n65+,1000,400,3000,750")
+  paste_table(tab, "Age band, 65+", "{headings}\n65+,3000,750,1000,400")
   expect tab.texts(css(".finding h2")) == ["The order reverses"]
   expect tab.texts(css(".finding p"))[0].starts_with(
     "North has 5.0 more admissions per 1,000 people than South. "

@@ -1,4 +1,4 @@
-import ./helpers { four_regions, small_sheet }
+import ./helpers { four_regions, row_of, sheet_of, small_sheet }
 import ./sheet_file { from_csv }
 
 // North and South are shown. East is only in the extract, and Hill is on neither sheet.
@@ -138,4 +138,96 @@ test "a file has its headings' regions, and is refused if they contradict each o
   expect not is_crossed and sheet.first_name == first.words and sheet.second_name == second.words
   expect sheet.rows.size == drawn.row_count and (sheet.reference == :custom) == drawn.has_reference
   expect_counts(sheet, drawn)
+}
+
+fn rows_taken(block: [List<Text>]) -> Size {
+  paste_copied(small_sheet(), 0, :label, block).row_count
+}
+
+test "a band isn't dropped as headings, even with words in its cells" {
+  cells: List<Text> = each(
+    ["0–14", "none", "missing", "none", "missing"],
+    ["Children", "missing", "missing", "missing", "missing"],
+    ["Children", "1200", "suppressed", "1100", "25"],
+    ["Children", "1.2mn", "35k", "1.1mn", "25k"],
+  )
+  expect rows_taken([cells, ["x"]]) == 2
+}
+
+test "headings are dropped above even one row" {
+  headings: List<Text> = ["Age", "Pop", "Adm", "Pop", "Adm"]
+  expect rows_taken([headings, ["x"]]) == 1
+  expect rows_taken([headings]) == 1
+}
+
+fn paste_lines(sheet: Sheet, left: Column, lines: [Str]) -> Sheet {
+  paste_copied(
+    sheet,
+    0,
+    left,
+    lines.map(line => line.split('|').list().map(cell => Text(cell))),
+  ).sheet
+}
+
+const south_first = "South people|South admissions|North people|North admissions"
+
+test "a band above the headings is kept, even if it's mistyped" {
+  band = each("Children|5|1|6|2", "Children|5.000|||", "0-14|5k|n/a|6k|n/a")
+  pasted =
+    paste_lines(small_sheet(), :label, ["Title", band, "", "Age|{south_first}", "65+|1|2|3|4"])
+  expect pasted.first_name == "South" and pasted.rows[..2] == [row_of(band), row_of("65+|1|2|3|4")]
+}
+
+test "a count in words isn't dropped as a heading" {
+  (left, lines) = each(
+    (Column.first_people, "7,000 people|420 admissions;3000|750"),
+    (Column.first_people, "7000|420;no people|no admissions;3000|750"),
+    (Column.first_admissions, "no admissions;750"),
+  )
+  block = lines.split(';').list()
+  expect paste_lines(small_sheet(), left, block).rows.map(row => row.cell(left))
+    == block.map(line => Text(line.cut('|').0))
+}
+
+test "a blank or a short line keeps old counts, so its paste can't swap the names" {
+  lines = [south_first, "1|2|3|4", each("", "5|6|7")]
+  expect paste_lines(small_sheet(), :first_people, lines) fails CrossedHeading { .. }
+}
+
+test "one region's columns can't rename it, even if the other has no figures" {
+  lines = ["South people|South admissions", "1|2"]
+  expect paste_lines(sheet_of(["0+|5|1||"]), :first_people, lines) fails CrossedHeading { .. }
+}
+
+test "a second line of headings can't swap the regions back" {
+  lines = [
+    "Age|{south_first}",
+    "0-64|1|2|3|4",
+    "2026|North people|Spells|South people|Spells",
+    "65+|5|6|7|8",
+  ]
+  expect paste_lines(small_sheet(), :label, lines) fails CrossedHeading {
+    heading: "North people",
+    falls_on: "South",
+  }
+
+  expect from_csv(lines.join("\n").replace("|", ",")) fails CrossedHeading { .. }
+}
+
+test "a heading names a region only by a last word for people or admissions" {
+  (heading, is_named) = each(
+    ("South Population", true),
+    (" south\u{a0}people\u{a0}", true),
+    ("South\npeople", true),
+    ("People in South", false),
+    ("Southpeople", false),
+    ("Deep South people", false),
+  )
+  lines = ["Age|{heading}|Admissions|People|Admissions", "0-64|1|2|3|4"]
+  if is_named {
+    expect paste_lines(small_sheet(), :label, lines) fails CrossedHeading { .. }
+  } else {
+    expect paste_lines(small_sheet(), :label, lines)
+      == sheet_of(["0-64|1|2|3|4", "65+|3000|750|1000|300"])
+  }
 }

@@ -163,7 +163,7 @@ fn old_figure(rows: [Row], label: Str) -> Text {
 }
 
 // Whether a paste is a table of its own: two or more whole rows, put in at the first label.
-fn is_table(top: Size, left: Column, block: [List<Text>]) -> Bool {
+pub fn is_table(top: Size, left: Column, block: [List<Text>]) -> Bool {
   top == 0 and block.count(cells => is_whole(left, cells) and has_figures(cells)) >= 2
 }
 
@@ -196,10 +196,6 @@ pub fn is_heading(cells: [Text]) -> Bool {
 
 // A mistyped figure, such as "1.2k" or "n/a", may have a letter or two.
 fn has_words(text: Str) -> Bool { text.char_list().count(unicode.is_letter) > 2 }
-
-pub fn without_heading(block: [List<Text>]) -> [List<Text>] {
-  if block.size > 1 and is_heading(block[0]) { block[1..] } else { block }
-}
 
 type Measure = people | admissions | reference
 

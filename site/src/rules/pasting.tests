@@ -15,22 +15,6 @@ expect not is_heading(["Children", "1.200", "3.5", "1.100", "2.5"])
 expect not is_heading(["Children", "n/a", "n/a", "n/a", "n/a"])
 expect not is_heading(["n/a"])
 
-test "a band isn't dropped as headings, even with words in its cells" {
-  cells: List<Text> = each(
-    ["0–14", "none", "missing", "none", "missing"],
-    ["Children", "missing", "missing", "missing", "missing"],
-    ["Children", "1200", "suppressed", "1100", "25"],
-    ["Children", "1.2mn", "35k", "1.1mn", "25k"],
-  )
-  expect without_heading([cells, ["x"]]).size == 2
-}
-
-test "headings are dropped above even one row" {
-  headings: List<Text> = ["Age", "Pop", "Adm", "Pop", "Adm"]
-  expect without_heading([headings, ["x"]]).size == 1
-  expect without_heading([headings]).size == 1
-}
-
 type Few = Int where 0 <= it <= 3
 type Widths = List<Few> where it.size <= 5
 

@@ -1,8 +1,8 @@
 // A sheet as a CSV file, whose columns are those of the table on the page unless it's an extract.
 import csv
 import ./extract { write_extract }
-import ./naming { name_regions }
-import ./pasting { check_headings, is_heading, paste }
+import ./naming { check_names, headings_first, name_regions }
+import ./pasting { check_headings, paste }
 import ./sheet { Column, Reference, Row, Sheet }
 
 // The heading over an analyst's own reference, while she has chosen another.
@@ -34,15 +34,20 @@ fn write_table(sheet: Sheet) -> Text {
 pub fn from_csv(text: Str) -> Sheet? {
   separator = csv.guess_separator(text)
   escaped = csv.rows(csv.repair(text, separator), separator) catch _ { return none }
-  lines = escaped.map(cells => cells.map(cell => csv.unescape_formula(cell)))
+  written = escaped.map(cells => cells.map(cell => csv.unescape_formula(cell)))
+  blank = Sheet { rows: [Row {}] }
+  from_headings = headings_first(blank, :label, written)
+  has_headings = from_headings is not none
+  lines = from_headings else written
   top = try lines.first()
   if top.size < 5 { return none }
   check_headings(:label, lines)
 
   reference = if top.size == Column.all.size { Reference.custom } else { Reference.average }
-  var sheet = Sheet { rows: [Row {}], reference }
-  if is_heading(top) { name_regions(edit sheet, top) }
-  rows = lines[if is_heading(top) { 1 } else { 0 }..]
+  var sheet = Sheet { ..blank, reference }
+  if has_headings { name_regions(edit sheet, :label, top) }
+  rows = lines[if has_headings { 1 } else { 0 }..]
   filled = paste(sheet, 0, :label, rows) catch _ { return none }
+  check_names(blank, filled, :label, written)
   if top.last() == unused_reference { Sheet { ..filled, reference: :average } } else { filled }
 }

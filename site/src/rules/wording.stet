@@ -11,8 +11,7 @@ pub fn reference_name(sheet: Sheet, reference: Reference) -> Text {
     :average => "Average of the two age mixes"
     :pooled => "Both regions added together"
     :first => "{sheet.name(:first)}’s population"
-    :second if sheet.name(:second) == others_name => "{others_name}’ population"
-    :second => "{sheet.name(:second)}’s population"
+    :second => "{possessive(sheet.name(:second))} population"
     :european => "European Standard (2013)"
     :world => "WHO World Standard"
     :united_states => "US Standard (2000)"
@@ -129,3 +128,5 @@ fn clash_advice(clash: Clash) -> Text {
       + "Write thousands without a point, or give decimals a fourth digit."
   }
 }
+
+pub fn possessive(name: Str) -> Text { if name == others_name { "{name}’" } else { "{name}’s" } }

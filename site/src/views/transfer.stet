@@ -3,7 +3,7 @@ import extra/data_table/clipboard_text
 import widgets/toasts
 import ../rules/analysis { Analysis }
 import ../rules/extract { extract_from, max_extract_bytes, read_extract }
-import ../rules/naming { Pasted, paste_copied }
+import ../rules/naming { CrossedHeading, Pasted, paste_copied }
 import ../rules/pasting { MisplacedHeading, Refusal }
 import ../rules/report { write_report }
 import ../rules/sheet { Column, Sheet, max_rows }
@@ -39,6 +39,7 @@ pub fn paste_cells(event: TextEvent, row: Size, column: Column) {
   Pasted { sheet, row_count } = paste_copied(workbook.current, row, column, copied) catch fault {
     return match fault {
       MisplacedHeading(misplaced) => refuse(misplaced.message())
+      CrossedHeading(crossed) => refuse(crossed.message())
       Refusal(refusal) => toasts.show(refusal.message, kind: :error)
     }
   }
@@ -83,8 +84,12 @@ pub fn read_file(file: File) -> Sheet? {
   }
 
   if size <= max_file_bytes and text is some(contents) {
-    opened = from_csv(contents) catch misplaced {
-      refuse(misplaced.message())
+    opened = from_csv(contents) catch fault {
+      match fault {
+        MisplacedHeading(misplaced) => refuse(misplaced.message())
+        CrossedHeading(crossed) => refuse(crossed.message())
+      }
+
       return none
     }
 
