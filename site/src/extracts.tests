@@ -1,6 +1,7 @@
 import test_tabs { BrowserTab, css, open_tab }
 import extra/data_table/clipboard_text
 import ./rules/helpers { extract_csv }
+import ./steps { expect_refusal }
 
 with test_tabs
 
@@ -343,4 +344,23 @@ test "a merge acts on every region, and is one step to undo" {
   ]
   tab.click("Undo")
   expect standings(tab) == first_standings and finding(tab) == as_opened
+}
+
+test "an unquoted 1,050 refuses the extract, even though its line ends in a blank cell" {
+  csv = """
+    Region,Age,People,Admissions,Notes
+    North,0-64,7000,420,
+    North,65+,3000,1,050,
+    South,0-64,9000,720,
+    South,65+,1000,300,
+    """
+  is_file = each(true, false)
+  tab = open_tab("/")
+  if is_file { open_file(tab, csv) } else { tab.paste("Age band, 0–14", csv) }
+  expect_refusal(tab, "Line 3 has more cells than there are headings.")
+
+  quoted = csv.replace("1,050", `"1,050"`)
+  if is_file { open_file(tab, quoted) } else { tab.paste("Age band, 0–14", quoted) }
+  expect finding(tab) == "The order reverses | The gap of 45.0 | +51.0 | −6.0"
+  expect tab.has_text(css(".finding p"), "North has 45.0 more")
 }
