@@ -95,6 +95,35 @@ test "each count lands under its own region and band, in any order of lines and 
   })
 }
 
+type LineIndex = Int where 0 <= it < 8
+type Notes = List<Bool> where it.size <= 3
+
+test "a stray separator in any cell refuses the extract, and its line is named" (
+  line: LineIndex,
+  column: Few,
+  notes: Notes,
+  turn: Size,
+) {
+  var lines = extract_csv.lines().map(text => text.split(',').list()[1..].map(cell => Text(cell)))
+  separator = each(",", ";", "\t")
+  lines[line + 1][column] += separator + each("050", "")
+  for is_filled in notes {
+    for index, edit cells in lines {
+      cells.push(if is_filled or index == 0 { "Note" } else { "" })
+    }
+  }
+
+  start = turn % lines[0].size
+  text = lines.map(cells => (cells[start..] + cells[..start]).join(separator)).join("\n")
+  expect faults_in(text) == ["Line {line + 2} has more cells than there are headings."]
+}
+
+test "a wholly blank line is skipped, however many cells it has" {
+  blank = each("", ",", ",,,,", ", ,,,,,,,")
+  expect read_extract(extract_csv.replace("\n", "\n{blank}\n"))
+    == four_regions(reference: :all_regions)
+}
+
 table Typed | text: Str {
   blank     | ""
   count     | "1,200"
