@@ -172,7 +172,8 @@ data Found {
 
 // Returns what's wrong with the line, if anything is.
 fn Found.add(edit self, number: Int, cells: [Text], columns: [Field?]) -> Text? {
-  if cells.size > columns.size and cells[columns.size..].any(cell => not cell.is_blank()) {
+  // Even a blank cell too many may have been pushed there, by the comma in an unquoted 1,050.
+  if cells.size > columns.size {
     return "Line {number} has more cells than there are headings."
   }
 

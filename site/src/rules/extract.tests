@@ -13,7 +13,7 @@ test "an extract is read whatever its separator, line endings or byte-order mark
 test "two regions make an ordinary sheet, under any of the headings' names" {
   headings =
     each("AREA,age,people,ADMISSIONS,Total", " Region ,Age Group,Population,Admissions,Reference")
-  expect read_extract("\n{headings}\nNorth,0+,\"1,000\",2,9\n,,,,\nSouth,0+,3,4,9,\n")
+  expect read_extract("\n{headings}\nNorth,0+,\"1,000\",2,9\n,,,,\nSouth,0+,3,4,9\n")
     == sheet_of(["0+|1,000|2|3|4"])
 }
 
@@ -33,6 +33,7 @@ test "a line that's repeated, or has no region or band, is named" {
     ("R5, ,65+,1,1\nR5,Far,,1,1", "Line 10 has no region. Line 11 has no age band."),
     ("Source: a census", "Line 10 has no region."),
     ("R5,Far,65+,420,7,000", "Line 10 has more cells than there are headings."),
+    ("R5,Far,65+,420,7000,", "Line 10 has more cells than there are headings."),
     ("R5,\"Far,65+,1,1", "Line 10 isn’t CSV. Check its quotation marks."),
   )
   expect faults_in("{extract_csv}\n{extra}").join(" ") == faults
