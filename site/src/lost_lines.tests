@@ -1,6 +1,8 @@
 // These tests bring in tables whose quotation marks could swallow a line.
+import json
 import test_tabs { BrowserTab, css }
-import ./rules/helpers { sheet_of, small_sheet }
+import ./rules/helpers { four_regions, sheet_of, small_sheet }
+import ./rules/sheet { Sheet }
 import ./steps { choose_file, expect_refusal, open_with }
 
 with test_tabs
@@ -17,14 +19,14 @@ fn bring_in(tab: BrowserTab, route: Route, lines: [Text]) {
 
 const ditto = `"`
 
-const four_regions: List<Text> = [
+const region_lines: List<Text> = [
   "North|0-64|7000|420", "North|65+|3000|750", "South|0-64|9000|720", "South|65+|1000|300",
   "East|0-64|16000|800", "East|65+|4000|800", "West|0-64|18000|1260", "West|65+|2000|420",
 ]
 
 fn with_notes(notes: [Str]) -> List<Text> {
   ["Region|Age|People|Admissions|Notes"]
-    + List.filled_by(four_regions.size, i => "{four_regions[i]}|{notes[i]}")
+    + List.filled_by(region_lines.size, i => "{region_lines[i]}|{notes[i]}")
 }
 
 fn expect_line_named(tab: BrowserTab, number: Int) {
@@ -76,4 +78,38 @@ test "a first line with one count, and words in its other cells, isn't dropped a
   tab = open_with(sheet_of(["0-64", "65+"], reference: :custom))
   tab.paste("North people, 0-64", "7000\tsuppressed\tmissing\tmissing\tmissing\n3000\t750\t1\t1\t1")
   expect tab.value("North people, 0-64") == "7000" and tab.value("North people, 65+") == "3000"
+}
+
+table Note  | text: Str       | is_stray: Bool {
+  blank     | ""              | false
+  words     | "late"          | false
+  separator | `"late|low"`    | false
+  two_lines | "\"late\nlow\"" | false
+  mark      | `"`             | true
+  opening   | `"late`         | true
+  closing   | `late"`         | true
+}
+
+test "whatever its notes, each line's counts are on the sheet, or else nothing has changed" (
+  notes: [Note; 4],
+  route: Route,
+  is_extract: Bool,
+) {
+  set_time_limit(120s)
+  if route == :text and not is_extract { return }
+  texts = notes.map(note => note.text)
+  tab = open_with(small_sheet())
+  bring_in(tab, route, if is_extract { with_notes(texts + texts) } else { with_reference(texts) })
+  if tab.count(css(".toast[data-kind=error]")) > 0 {
+    expect notes.any(note => note.is_stray) and tab.is_disabled("Undo")
+    return
+  }
+
+  sheet = json.decode<Sheet>(tab.stored(:local, "sheet") else panic("it was saved"))
+  if is_extract {
+    expect sheet.regions == four_regions().regions
+  } else {
+    expect sheet.rows.map(row => "{row.label} {row.second_admissions}")
+      == ["0-14 210", "15-44 300", "45-64 210", "65+ 300"]
+  }
 }
