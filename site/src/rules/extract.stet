@@ -2,6 +2,7 @@
 import csv
 import unicode
 import ./ages { AgeRange, read_ages }
+import ./lines { Split, check_quotes, split_csv }
 import ./pasting { one_line }
 import ./regions { Entry, Region, max_regions }
 import ./sheet { Row, Sheet, max_rows }
@@ -71,18 +72,14 @@ fn tags_for(field: Field, names: [Text]) -> List<Text> {
 
 // Returns none if no line of the CSV text has an extract's headings.
 pub fn read_extract(text: Str) -> Sheet? {
-  separator = csv.guess_separator(text)
-  repaired = csv.repair(text.trim_prefix("\u{feff}"), separator)
-  var reader = csv.reader_with_blank_lines(repaired, separator), lines = List<List<Text>>()
-  loop {
-    has_line = reader.next() catch _ {
-      if not lines.any(cells => has_headings(cells)) { return none }
-      fail BadExtract { faults: ["Line {lines.size + 1} isn’t CSV. Check its quotation marks."] }
-    }
-
-    if not has_line { return extract_from(lines) }
-    lines.push(reader.row.map(cell => csv.unescape_formula(cell)))
+  Split { lines, separator, is_complete } = split_csv(text)
+  if not lines.any(cells => has_headings(cells)) { return none }
+  check_quotes(lines, separator) catch run_on { fail BadExtract { faults: [run_on.message()] } }
+  if not is_complete {
+    fail BadExtract { faults: ["Line {lines.size + 1} isn’t CSV. Check its quotation marks."] }
   }
+
+  extract_from(lines)
 }
 
 // Lines are numbered as a spreadsheet has them, so any blank ones have to be there too.

@@ -61,7 +61,7 @@ fn find_headings(sheet: Sheet, left: Column, block: [List<Text>]) -> Size? {
   if block.find_where(cells => names_both(left, cells)) is some(at) { return at }
   above = block[..block.find_where(cells => is_band(left, cells)) else block.size]
   if above.find_last_where(cells => names_either(sheet, left, cells)) is some(at) { return at }
-  if is_heading(try block.first()) { 0 } else { none }
+  if is_heading(try above.first()) { 0 } else { none }
 }
 
 fn is_band(left: Column, cells: [Text]) -> Bool {

@@ -1,6 +1,7 @@
 // A sheet as a CSV file, whose columns are those of the table on the page unless it's an extract.
 import csv
 import ./extract { write_extract }
+import ./lines { check_quotes, split_csv }
 import ./naming { check_names, headings_first, name_regions }
 import ./pasting { check_headings, paste }
 import ./sheet { Column, Reference, Row, Sheet }
@@ -30,11 +31,12 @@ fn write_table(sheet: Sheet) -> Text {
 }
 
 // The headings are optional, and a sixth column is a custom reference. Returns none if the text
-// isn't a sheet, and fails if a heading doesn't suit its column.
+// isn't a sheet, and fails if a heading doesn't suit its column, or a quoted cell runs on.
 pub fn from_csv(text: Str) -> Sheet? {
-  separator = csv.guess_separator(text)
-  escaped = csv.rows(csv.repair(text, separator), separator) catch _ { return none }
-  written = escaped.map(cells => cells.map(cell => csv.unescape_formula(cell)))
+  split = split_csv(text)
+  check_quotes(split.lines, split.separator)
+  if not split.is_complete { return none }
+  written = split.lines.filter(cells => cells != [""])
   blank = Sheet { rows: [Row {}] }
   from_headings = headings_first(blank, :label, written)
   has_headings = from_headings is not none

@@ -3,6 +3,7 @@ import extra/data_table/clipboard_text
 import widgets/toasts
 import ../rules/analysis { Analysis }
 import ../rules/extract { extract_from, max_extract_bytes, read_extract }
+import ../rules/lines { RunOnCell, check_quotes }
 import ../rules/naming { CrossedHeading, Pasted, paste_copied }
 import ../rules/pasting { MisplacedHeading, Refusal }
 import ../rules/report { write_report }
@@ -17,6 +18,10 @@ const max_file_bytes = 100_000
 
 pub fn paste_cells(event: TextEvent, row: Size, column: Column) {
   copied = clipboard_text.read(event.text)
+  check_quotes(copied, '\t') catch run_on {
+    event.prevent_default()
+    return refuse(run_on.message())
+  }
 
   // A single value is left for the field to take in the usual way.
   if copied.sum(cells => cells.size) <= 1 { return }
@@ -88,6 +93,7 @@ pub fn read_file(file: File) -> Sheet? {
       match fault {
         MisplacedHeading(misplaced) => refuse(misplaced.message())
         CrossedHeading(crossed) => refuse(crossed.message())
+        RunOnCell(run_on) => refuse(run_on.message())
       }
 
       return none
