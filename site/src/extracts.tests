@@ -364,3 +364,22 @@ test "an unquoted 1,050 refuses the extract, even though its line ends in a blan
   expect finding(tab) == "The order reverses | The gap of 45.0 | +51.0 | −6.0"
   expect tab.has_text(css(".finding p"), "North has 45.0 more")
 }
+
+test "an exact total is marked even if a band has admissions and no people" {
+  unknown = ["North,Unknown,3", "South,Unknown,1", "East,Unknown,0", "West,Unknown,2"]
+  csv = with_england + unknown.map(line => "\nR,{line},0").join("")
+  tab = open_extract(csv: "{csv}\nE,England,Unknown,6,0")
+  expect tab.texts(css(".totals .chip")) == ["England ×"] and finding(tab) == ""
+  expect tab.has_text(css(".blocked"), "Unknown: a band with no people can’t have admissions.")
+  tab.click("Change band Unknown")
+  tab.click("Remove")
+  tab.type("Region B", "All the others")
+  expect tab.value("All the others people, 0-64") == "43,000"
+  expect tab.texts(css(".parts h3")) == ["The gap of 31.0"]
+  expect tab.texts(css(".standings td:is(:nth-child(1), :nth-child(5))"))
+    == ["South", "1", "West", "2", "North", "3", "East", "4", "England Marked as a total", ""]
+
+  open_file(tab, "{csv}\nE,England,Unknown,7,0")
+  tab.click("Replace")
+  expect tab.count(css(".totals .chip")) == 0
+}
