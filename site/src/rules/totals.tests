@@ -30,3 +30,27 @@ test "a sum takes two other regions and a band with counts" {
   expect find_totals(["A|1|1", "B|1|1", "Total|2|2"].map(region_of)) == [false, false, true]
   expect find_totals(["A||", "B||", "C||"].map(region_of)) == [false, false, false]
 }
+
+// Small counts often give a band with admissions and no people.
+type Small = Int where 0 <= it <= 2
+type Parts = List<[Small; 4]> where 2 <= it.size <= 5
+type Cell = Int where 0 <= it < 4
+
+fn region_with(name: Str, counts: [Int]) -> Region {
+  region_of("{name}|{counts.map(count => "{count}").join("|")}")
+}
+
+test "a region is marked exactly when each of its counts is the sum of the others', whatever they are" (
+  parts: Parts,
+  at: Size,
+  cell_out_by_one: Cell?,
+  has_subtotal: Bool,
+) {
+  var regions = parts.map(part => region_with("Part", part.map(count => Int(count))))
+  var sums = List.filled_by(4, cell => parts.sum(part => Int(part[cell])))
+  if cell_out_by_one is some(cell) { sums[cell] += 1 }
+  if has_subtotal { regions.push(region_with("Subtotal", [9, 9, 9, 9])) }
+  index = at % (regions.size + 1)
+  regions.insert(index, region_with("England", sums))
+  expect find_totals(regions)[index] == (cell_out_by_one is none)
+}
