@@ -1,5 +1,7 @@
 // Finds the regions of an extract whose people are in its other regions too.
-import ./regions { Quantity, Region, add_up }
+import ./bands { Count }
+import ./numbers { read_count }
+import ./regions { Entry, Quantity, Region, is_added }
 
 // A total is named as one, or is the sum of the others. So that one total doesn't hide another,
 // that sum is tried both with and without those that are named.
@@ -25,10 +27,21 @@ fn is_sum_of_others(regions: [Region], index: Size) -> Bool {
   for row, entry in entries {
     if regions.all(region => region.entries[row].is_blank()) { continue }
     for quantity in Quantity.all {
-      own = entry.count(quantity) else return false
-      if add_up(regions, row, quantity, but: index) != own { return false }
+      var left: Int = as_written(entry, quantity) else return false
+      for other, region in regions {
+        if not is_added(regions, other, index) { continue }
+        left -= as_written(region.entries[row], quantity) else return false
+      }
+
+      if left != 0 { return false }
     }
   }
 
   true
+}
+
+// Admissions of unknown age have no people. They can't make a rate, but a total still includes
+// them.
+fn as_written(entry: Entry, quantity: Quantity) -> Count? {
+  read_count(if quantity == :people { entry.people } else { entry.admissions })
 }
