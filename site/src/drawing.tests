@@ -1,5 +1,6 @@
 // These tests measure the charts in a real browser, and read them against their own axes.
 import test_tabs { BoundingBox, BrowserTab, becomes_true, css, open_tab, role }
+import ./steps { paste_table }
 
 with test_tabs
 
@@ -157,6 +158,32 @@ test "a label in words isn't cut short, under a narrow block or a middling one" 
   expect_labels(tab, labels)
   boxes = tab.bounding_boxes(css(".side-first .ages"))
   expect boxes[1].height > boxes[0].height * 1.9 and boxes[2].height > 70.0
+}
+
+test "a band with 0.2% of the people has a block of its full height, and one with nobody has none" {
+  set_time_limit(120s)
+  tab = open_still_tab()
+  rows = "0-64,50000,3000,50000,3000\n65-89,9900,2970,9900,2970\n90+,100,60,100,90"
+  paste_table(tab, "Age band, 0–14", rows)
+  for width in [390, 1400] {
+    tab.resize(width, 900)
+    for stage in ["What remains", "Same age mix", "As they are"] {
+      tab.click(stage)
+      for (side, rate) in [("first", 600), ("second", 900)] {
+        block = tab.bounding_box(css(".side-{side} [aria-label^='90+: 0.2% of'] .block"))
+        top = tab.bounding_box(css(".side-{side} .gridline", text: "1,000"))
+        floor = tab.bounding_box(css(".side-{side} .gridline", text: "0"))
+        expect block.width >= 2.0 and nearest(block.height * 100.0 / (floor.y - top.y)) == rate / 10
+      }
+    }
+  }
+
+  tab.paste("Seacliff people, 90+", "0\t0")
+  expect drawn_widths(tab, "first").size == 2 and drawn_widths(tab, "second").size == 3
+}
+
+fn drawn_widths(tab: BrowserTab, side: Str) -> List<F64> {
+  tab.bounding_boxes(css(".side-{side} .block")).map(box => box.width).filter(width => width > 0.0)
 }
 
 // Where each bar of the bridge begins and ends, read against two of its ticks.
