@@ -1,4 +1,5 @@
 // These tests measure the charts in a real browser, and read them against their own axes.
+import random
 import test_tabs { BoundingBox, BrowserTab, becomes_true, css, open_tab, role }
 import ./steps { paste_table }
 
@@ -184,6 +185,48 @@ test "a band with 0.2% of the people has a block of its full height, and one wit
 
 fn drawn_widths(tab: BrowserTab, side: Str) -> List<F64> {
   tab.bounding_boxes(css(".side-{side} .block")).map(box => box.width).filter(width => width > 0.0)
+}
+
+// The blocks fill the plot in order. An edge is only out of place beside a block of 2 pixels, and
+// by no more than such blocks lacked.
+fn expect_blocks(tab: BrowserTab, side: Str, people: [Int]) {
+  plot = tab.bounding_box(css(".side-{side} .plot"))
+  boxes = tab.bounding_boxes(css(".side-{side} .block")).filter(box => box.width > 0.0)
+  exact =
+    people.filter(count => count > 0).map(count => F64(count) * plot.width / F64(people.sum()))
+  expect boxes.size == exact.size
+  lacking = exact.sum(width => max(2.05 - width, 0.0))
+  for i, box in boxes {
+    right = box.x + box.width
+    next = boxes.get(i + 1)
+    expect box.width >= 2.0 and box.x >= plot.x
+    expect (right - (next?.x else (plot.x + plot.width))).abs() < 0.05
+    moved = (right - plot.x - exact[..=i].sum()).abs()
+    expect moved < 0.05 or (min(box.width, next?.width else 9.0) < 2.05 and moved < lacking + 0.05)
+  }
+}
+
+test "whatever the shares, each block is 2 pixels wide or more, and the rest stay where they are" {
+  set_time_limit(120s)
+  tab = open_still_tab()
+  var rng = random.new(each(1, 2, 3))
+  var label: Text = "0–14"
+  for count in [2, 3, 6, 12, 24] {
+    var people = List.filled_by(count, _ => [0, 1, 1, 300, 700, 20_000][rng.below(6)])
+    people[rng.below(count)] = 100_000
+    lines = List.filled_by(count, i => "{i},{people[i]},{people[i] / 2},{people[count - 1 - i]},0")
+    paste_table(tab, "Age band, {label}", lines.join("\n"))
+    label = "0"
+    for width in [390, 1400] {
+      tab.resize(width, 900)
+      tab.click("As they are")
+      expect_blocks(tab, "first", people)
+      for stage in ["Same age mix", "What remains"] {
+        tab.click(stage)
+        expect_blocks(tab, "first", List.filled_by(count, i => people[i] + people[count - 1 - i]))
+      }
+    }
+  }
 }
 
 // Where each bar of the bridge begins and ends, read against two of its ticks.
