@@ -9,11 +9,14 @@ b { color: var(--tone) }
 .plot, .labels { margin-inline: 2.2rem 0.25rem; font-size: 0.7rem; line-height: 1 }
 .plot { position: relative; height: 16rem; margin-top: 2.3rem }
 .plot * { position: absolute }
+.ruler { inset-inline: 0 }
 .gridline { inset-inline: 0; border-top: 1px solid var(--border) }
 .gridline span { right: calc(100% + 0.4rem); translate: 0 -50%; color: var(--muted-foreground); white-space: nowrap }
 .level { inset-inline: 0; margin-bottom: -1px; border-top: 2px dashed var(--foreground); pointer-events: none }
 
 .band { inset-block: 0; container-type: inline-size }
+/* This covers the times when the plot's measured width is out of date, as it is on paper. */
+.band.has-share { min-width: 2px }
 .band:hover { background: color-mix(in srgb, var(--tone) 8%, transparent) }
 .block, .excess { inset-inline: 0; background: var(--tone); box-shadow: inset -1px 0 var(--card) }
 .block { bottom: 0; background: color-mix(in srgb, var(--tone) 76%, var(--card)) }
@@ -40,6 +43,10 @@ b { color: var(--tone) }
 }
 @container (width < 0.7rem) { .band:has(+ .band) .value { visibility: hidden } }
 @container (width < 0.3rem) { .value { visibility: hidden } }
+
+/* Neither a neighbor's rate nor the line between blocks may cover a narrow one. */
+@container (width < 0.7rem) { .block, .excess { z-index: 2 } }
+@container (width < 3px) { .block, .excess { box-shadow: none } }
 
 @media (prefers-reduced-motion: no-preference) {
   .band, .block, .excess, .value, .level, .slot, .labels path {

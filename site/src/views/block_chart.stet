@@ -1,8 +1,9 @@
 // The block chart, which goes in three stages from the raw rates to the gap that remains.
+import browser
 import widgets/tabs
 import ../charts/axis { Axis, on_scale }
-import ../charts/band_labels { slots_for }
 import ../charts/blocks { Block, excess_area, lay_out, rate_axis }
+import ../charts/room { label_slots, may_be_too_narrow, widened }
 import ../rules/analysis { Analysis }
 import ../rules/bands { Side }
 import ../rules/figures { percent }
@@ -51,7 +52,9 @@ pub view BlockChart(analysis: Analysis) {
 }
 
 view Plot(analysis: Analysis, side: Side, stage: Stage, scale: Axis) {
-  live laid_out = lay_out(analysis.study, side, if stage == :raw { :own } else { :reference })
+  var pixels: F64? = none
+  live exact = lay_out(analysis.study, side, if stage == :raw { :own } else { :reference })
+  live laid_out = if @pixels is some(pixels) { widened(@exact, pixels) } else { @exact }
   live whose = if stage == :raw { "people" } else { "the reference" }
   live descriptions = @laid_out.map(block => {
     "{block.label}: {percent(block.share)} of {@whose}, rate {analysis.rate(block.rate)}"
@@ -64,11 +67,19 @@ view Plot(analysis: Analysis, side: Side, stage: Stage, scale: Axis) {
     :remainder => excess_area(analysis.study, side)
   }
 
+  fn measure(ruler: HTMLElement) {
+    ResizeObserver(_ => @pixels = ruler.get_bounding_client_rect().width).observe(ruler)
+  }
+
   <figure class="side-{side.name}">
     <figcaption>
       <b>{analysis.name(side)}</b> " · {stage.measure} {analysis.rate(@area)}"
     </figcaption>
     <div class="plot">
+      // Most sheets need no measuring, and so their tests need no real browser.
+      if @exact.any(may_be_too_narrow) {
+        <div class="ruler" on.mount={measure(element)}></div>
+      }
       for tick in scale.ticks() {
         <div class="gridline" aria-hidden="true" style.bottom="{tick.position}%">
           <span>{tick.label}</span>
@@ -101,6 +112,7 @@ view BandBlock(analysis: Analysis, block: Block, description: Str, stage: Stage,
   <div
     class="band"
     class.unknown={block.rate is none}
+    class.has-share={block.share.sign() > 0}
     role="img"
     aria-label={description}
     data-tip={description}
@@ -123,7 +135,7 @@ view BandBlock(analysis: Analysis, block: Block, description: Str, stage: Stage,
 
 // A screen reader has each label already, from its block.
 view BandLabels(blocks: [Block], descriptions: [Text]) {
-  live slots = slots_for(blocks)
+  live slots = label_slots(blocks)
 
   <div class="labels" aria-hidden="true">
     if @slots.any(slot => not slot.is_under(blocks[slot.index])) {
