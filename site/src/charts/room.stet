@@ -29,7 +29,9 @@ pub fn widened(blocks: [Block], pixels: F64) -> List<Block> {
   // Only where a block is drawn can change, and not its label, share or rate.
   claim result.size == blocks.size
   claim every i, block in result {
-    block.label == blocks[i].label and block.share == blocks[i].share and block.rate == blocks[i].rate
+    block.label == blocks[i].label
+      and block.share == blocks[i].share
+      and block.rate == blocks[i].rate
   }
 
   least = in_millionths(least_pixels * 100.0 / max(pixels, least_plot_pixels))
@@ -48,7 +50,10 @@ pub fn label_slots(blocks: [Block]) -> List<Slot> {
     == blocks.filter(block => block.share.value().top > 0).map(block => block.index)
 
   // None is under a 25th of the plot or runs off it, and each begins where the one before it ends.
-  claim every slot in result { 0 <= slot.left and slot.left + 40_000 <= slot.right <= 1_000_000 }
+  claim every slot in result {
+    0 <= slot.left and slot.left + 40_000 <= slot.right <= 1_000_000
+  }
+
   claim every i, slot in result {
     slot.left == if i == 0 { 0 } else { result[i - 1].right }
   }
@@ -63,13 +68,18 @@ fn share_out(blocks: [Block], least: Int) -> List<Slot> {
 
   spec shared = blocks.filter(block => block.share.value().top > 0)
   claim result.map(slot => slot.index) == shared.map(block => block.index)
-  claim every slot in result { 0 <= slot.left and slot.left + least <= slot.right <= plot_width }
+  claim every slot in result {
+    0 <= slot.left and slot.left + least <= slot.right <= plot_width
+  }
+
   claim every i, slot in result {
     slot.left == if i == 0 { 0 } else { result[i - 1].right }
   }
 
   // An edge only moves right if its slot has no room to spare, or left if no later slot has.
-  claim every i, slot in result { moved_only_as_needed(slot, shared[i], shared.size - 1 - i, least) }
+  claim every i, slot in result {
+    moved_only_as_needed(slot, shared[i], shared.size - 1 - i, least)
+  }
 
   drawn = blocks.filter(block => block.share.sign() > 0)
   var slots = List<Slot>(), left = 0

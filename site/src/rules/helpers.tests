@@ -79,4 +79,6 @@ pub const extract_csv = """
   """
 
 // The first two of them, as an ordinary sheet.
-pub fn small_sheet() -> Sheet { sheet_of(["0-64|7000|420|9000|720", "65+|3000|750|1000|300"]) }
+pub fn small_sheet() -> Sheet {
+  sheet_of(["0-64|7000|420|9000|720", "65+|3000|750|1000|300"])
+}

@@ -129,4 +129,6 @@ fn clash_advice(clash: Clash) -> Text {
   }
 }
 
-pub fn possessive(name: Str) -> Text { if name == others_name { "{name}’" } else { "{name}’s" } }
+pub fn possessive(name: Str) -> Text {
+  if name == others_name { "{name}’" } else { "{name}’s" }
+}
