@@ -1,4 +1,6 @@
 import test_tabs { css, open_tab }
+import ./rules/helpers { sheet_of }
+import ./steps { open_with }
 
 with test_tabs
 
@@ -23,6 +25,19 @@ test "an analyst enters her own figures from a blank sheet" {
   tab.type("Region B admissions, 80+", "1260")
   expect tab.texts(css(".region dd")) == ["80.0", "110.0", "150.0", "120.0"]
   expect tab.texts(css(".finding h2")) == ["No clear gap after adjustment"]
+}
+
+test "a notice lists the first six faults, and counts the rest" {
+  tab = open_with(sheet_of(["0-14|1", "15-64|1", "65+|1"]))
+  expect tab.texts(css(".blocked li")) == [
+    "North admissions, 0-14: enter a number, or 0 for none.",
+    "South people, 0-14: enter a number, or 0 for none.",
+    "South admissions, 0-14: enter a number, or 0 for none.",
+    "North admissions, 15-64: enter a number, or 0 for none.",
+    "South people, 15-64: enter a number, or 0 for none.",
+    "South admissions, 15-64: enter a number, or 0 for none.",
+    "3 more, marked in the table.",
+  ]
 }
 
 test "a mistake is marked, and the old answer is veiled until it's mended" {

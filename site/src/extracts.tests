@@ -1,7 +1,7 @@
 import test_tabs { BrowserTab, css, open_tab }
 import extra/data_table/clipboard_text
 import ./rules/helpers { extract_csv }
-import ./steps { expect_refusal }
+import ./steps { expect_refusal, paste_table }
 
 with test_tabs
 
@@ -201,6 +201,37 @@ test "another region's typo holds up all the others and a merge, and nothing els
   expect tab.value("West admissions, 65+") == "n/a"
 }
 
+const plain_csv = """
+  Region,Age,People,Admissions
+  North,0-64,7000,420
+  North,65+,3000,750
+  South,0-64,9000,720
+  South,65+,1000,300
+  East,0-64,16000,800
+  East,65+,4000,800
+  West,0-64,18000,1260
+  West,65+,2000,420
+  """
+
+test "a paste that reaches all the others is refused" {
+  tab = open_extract(csv: plain_csv)
+  tab.type("Region B", "All the others")
+  paste_table(tab, "North admissions, 0-64", "5,1")
+  expect tab.is_visible("“All the others” is a sum, which can’t be edited, so nothing was changed.")
+  expect tab.texts(css(".parts h3")) == ["The gap of 31.0"]
+}
+
+test "each count that holds up all the others is named, with what's wrong and how to mend it" {
+  tab = open_extract(csv: plain_csv.replace("16000", "0").replace("2000,420", "2000,"))
+  tab.type("Region B", "All the others")
+  expect tab.texts(css(".blocked :is(h2, li, p)")) == [
+    "A little more is needed",
+    "East admissions, 0-64: a band with no people can’t have admissions.",
+    "West admissions, 65+: enter a number, or 0 for none.",
+    "To mend a region’s counts, choose it as Region A or Region B.",
+  ]
+}
+
 test "an extract's All ages heads the notice, unless the notice has no row to name" {
   tab = open_extract(csv: "{extract_csv}\nR1,North,All ages,1170,10000")
   expect tab.texts(css(".blocked h2, .blocked li"))[..2] == [
@@ -312,6 +343,16 @@ test "a region with an unknown adjusted rate isn't ranked, but a certain reversa
   expect standings(tab)[4]
     == "Newtown Adjusted rate unknown: nobody in one of the bands|110.0|unknown|||1 region"
   expect reversals(tab) == ["North", "North", "South; West; Newtown", "North"]
+}
+
+test "a region with nobody in it comes last, and its reversals are unknown and not none" {
+  tab = open_extract(csv: "{plain_csv}\nVoid,0-64,0,0\nVoid,65+,0,0")
+  expect standings(tab)
+    == first_standings
+      + ["Void Adjusted rate unknown: nobody in one of the bands|unknown|unknown|||unknown"]
+  tab.click("Copy table")
+  expect clipboard_text.read(tab.copied() else "").map(cells => "{cells[0]} {cells[6]}")
+    == ["Region Reversals", "South 1", "West 1", "North 2", "East 0", "Void unknown"]
 }
 
 test "a total comes last, and moves nobody's rate or rank" {
