@@ -1,4 +1,5 @@
-import test_tabs { BrowserTab, css, open_tab }
+import test_tabs { css, open_tab }
+import ./steps { paste_table, start_from_table }
 
 with test_tabs
 
@@ -101,16 +102,11 @@ test "a reversal that's certain despite an unknown rate is pointed out" {
   expect tab.texts(css(".region dd")) == ["155.3", "91.4", "96.1", "unknown"]
 }
 
-fn open_with(lines: Str, reference: Str) -> BrowserTab {
-  tab = open_tab("/")
-  tab.click("Start blank")
-  tab.paste("Age band, 0–14", lines.replace(",", "\t"))
-  tab.type("Reference population", reference)
-  tab
-}
-
 test "a younger region's excess isn't put down to age" {
-  tab = open_with("0-64,76000,6080,150000,12000\n65+,24000,8640,50000,15000", "WHO World Standard")
+  tab = start_from_table(
+    "0-64,76000,6080,150000,12000\n65+,24000,8640,50000,15000",
+    reference: "WHO World Standard",
+  )
   expect tab.texts(css(".parts h3, .parts dd")) == ["The gap of 12.2", "+7.3", "+4.9"]
   expect tab.texts(css(".finding h2")) == ["It depends on the reference"]
   finding = "Region A has 12.2 more admissions per 1,000 people than Region B. "
@@ -125,7 +121,10 @@ test "a younger region's excess isn't put down to age" {
 }
 
 test "a gap that's mostly the regions' ages isn't put down to their rates" {
-  tab = open_with("0-64,7000,560,8000,480\n65+,3000,750,2000,600", "WHO World Standard")
+  tab = start_from_table(
+    "0-64,7000,560,8000,480\n65+,3000,750,2000,600",
+    reference: "WHO World Standard",
+  )
   expect tab.texts(css(".finding h2, .parts dd"))
     == ["It depends on the reference", "+8.8", "+14.2"]
   expect tab.has_text(css(".finding p"), "ages accounts for +20.5 of the gap.")
@@ -139,7 +138,10 @@ test "a gap that's mostly the regions' ages isn't put down to their rates" {
 }
 
 test "an own-ages part of exactly half leaves the headline, and a larger one doesn't" {
-  tab = open_with("0-64,7000,490,8000,400\n65+,3000,630,2000,420", "WHO World Standard")
+  tab = start_from_table(
+    "0-64,7000,490,8000,400\n65+,3000,630,2000,420",
+    reference: "WHO World Standard",
+  )
   expect tab.texts(css(".finding h2, .parts dd")) == ["It’s mostly higher rates", "+11.6", "+18.4"]
   tab.type("Reference population", "Your own reference")
   tab.paste("Age band, 0-64", "0-64\t7000\t630\t8000\t480\t19\n65+\t3000\t690\t2000\t600\t1")
@@ -150,7 +152,10 @@ test "an own-ages part of exactly half leaves the headline, and a larger one doe
 
 test "each line in the table of references has its own headline, whichever is chosen" {
   chosen = each("WHO World Standard", "Average of the two age mixes")
-  tab = open_with("0-64,76000,6080,150000,12000\n65+,24000,8640,50000,15000", chosen)
+  tab = start_from_table(
+    "0-64,76000,6080,150000,12000\n65+,24000,8640,50000,15000",
+    reference: chosen,
+  )
   expect tab.texts(css(".references td:nth-child(4)")) == [
     "Age mix hides a wider gap", "Age mix hides a wider gap", "Age mix hides a wider gap",
     "Age mix hides a wider gap", "It’s mostly higher rates", "It depends on the reference",
@@ -159,7 +164,10 @@ test "each line in the table of references has its own headline, whichever is ch
 }
 
 test "regions of the same ages owe nothing to age, and a reversal is still the headline" {
-  tab = open_with("0-64,75000,5400,150000,12000\n65+,25000,9000,50000,15000", "WHO World Standard")
+  tab = start_from_table(
+    "0-64,75000,5400,150000,12000\n65+,25000,9000,50000,15000",
+    reference: "WHO World Standard",
+  )
   expect tab.texts(css(".finding h2, .parts dd")) == ["The order reverses", "+11.4", "−2.4"]
   expect tab.has_text(
     css(".finding p"),
@@ -171,7 +179,7 @@ test "regions of the same ages owe nothing to age, and a reversal is still the h
 
   // A hundred times the counts puts that rate part outside its margin.
   larger = "0-64,7500000,540000,15000000,1200000\n65+,2500000,900000,5000000,1500000"
-  tab.paste("Age band, 0-64", larger.replace(",", "\t"))
+  paste_table(tab, "Age band, 0-64", larger)
   expect tab.texts(css(".finding h2, .parts dd")) == ["It depends on the reference", "+8.4", "+0.6"]
 }
 
@@ -184,7 +192,10 @@ test "a region that's just older has nothing put down to the reference" {
 }
 
 test "a slight reversal is shown with enough decimals to see it" {
-  tab = open_with("0-64,400,20,800000,40016\n65+,600,120,200000,40000", "Region A’s population")
+  tab = start_from_table(
+    "0-64,400,20,800000,40016\n65+,600,120,200000,40000",
+    reference: "Region A’s population",
+  )
   expect tab.texts(css(".finding h2, .parts dd")) == ["The order reverses", "+59.99", "−0.01"]
   expect tab.texts(css(".region dd")) == ["140.00", "140.00", "80.02", "140.01"]
   expect tab.texts(css(".amount")) == ["80.02", "+59.99", "−0.01", "140.00"]
@@ -192,9 +203,9 @@ test "a slight reversal is shown with enough decimals to see it" {
 }
 
 test "an empty band in each region is never shown as a zero" {
-  tab = open_with(
+  tab = start_from_table(
     "0-14,0,0,100,5\n15-64,100,10,100,8\n65+,100,30,0,0",
-    "Both regions added together",
+    reference: "Both regions added together",
   )
   expect tab.texts(css(".empty-bands p")) == [
     "Region A has nobody in 0-14, so its rate there is unknown, not zero. "
@@ -210,7 +221,7 @@ test "an empty band in each region is never shown as a zero" {
 }
 
 test "a region or a reference with nobody in it is named" {
-  tab = open_with("0+,10,1,0,0", "Your own reference")
+  tab = start_from_table("0+,10,1,0,0", reference: "Your own reference")
   tab.type("Reference, 0+", "0")
   expect tab.texts(css(".blocked li"))
     == ["Region B has no people, so all of its rates are unknown."]

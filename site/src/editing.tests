@@ -1,6 +1,6 @@
 import test_tabs { css, open_tab }
 import ./rules/helpers { sheet_of }
-import ./steps { open_with }
+import ./steps { open_with, start_from_table }
 
 with test_tabs
 
@@ -69,10 +69,7 @@ test "a band that overlaps another holds up the results, until its figures are c
 }
 
 test "a notice is headed by a double count just while it names one" {
-  tab = open_tab("/")
-  tab.click("Start blank")
-  lines = "0-64,800,64,1000,60\n65+,200,54,200,48\nAll ages,1000,118,1200,108"
-  tab.paste("Age band, 0–14", lines.replace(",", "\t"))
+  tab = start_from_table("0-64,800,64,1000,60\n65+,200,54,200,48\nAll ages,1000,118,1200,108")
   twice = "Age band, All ages: remove this row, or everyone would be counted twice."
   blank = "Region B admissions, 65+: enter a number, or 0 for none."
   expect tab.texts(css(".blocked h2, .blocked li")) == ["Some people are counted twice", twice]
@@ -85,10 +82,7 @@ test "a notice is headed by a double count just while it names one" {
 }
 
 test "ranges may just meet, and a band that's the sum of the others is kept by its ages" {
-  tab = open_tab("/")
-  tab.click("Start blank")
-  lines = "0-15,100,5,200,12\n15-45,300,25,400,38\n45+,400,30,600,50"
-  tab.paste("Age band, 0–14", lines.replace(",", "\t"))
+  tab = start_from_table("0-15,100,5,200,12\n15-45,300,25,400,38\n45+,400,30,600,50")
   expect tab.texts(css(".finding h2, .parts dd"))
     == ["No clear gap after adjustment", "−1.4", "+9.8"]
   tab.type("Age band, 45+", "Older")
@@ -148,9 +142,7 @@ test "Enter and the arrows move along a column" {
 test "a row that's counted twice can't be hidden by a merge" {
   // Each of these merges would leave the same people in two places, and no way to tell.
   (extra, band) = each(("80+,5,2,8,3", "80+"), ("All,40,4,60,6", "All"), ("All,40,4,60,6", "65+"))
-  tab = open_tab("/")
-  tab.click("Start blank")
-  tab.paste("Age band, 0–14", "0–64,10,1,20,2\n65+,30,3,40,4\n{extra}\nx\ny".replace(",", "\t"))
+  tab = start_from_table("0–64,10,1,20,2\n65+,30,3,40,4\n{extra}\nx\ny")
   expect tab.has_text(css(".blocked li"), "counted twice")
   tab.click("Change band {band}")
   expect tab.is_disabled("Merge with the band above")
@@ -174,9 +166,7 @@ test "a subtotal labeled “65 or over” holds up the results, as 65+ does" {
 }
 
 test "an overlap is still seen after ranges that just meet are merged" {
-  tab = open_tab("/")
-  tab.click("Start blank")
-  tab.paste("Age band, 0–14", "0–15,10,1,20,2\n15–45,30,3,40,4\n45+,5,2,8,3".replace(",", "\t"))
+  tab = start_from_table("0–15,10,1,20,2\n15–45,30,3,40,4\n45+,5,2,8,3")
   tab.click("Change band 0–15")
   tab.click("Merge with the band below")
   tab.click("Add a band")

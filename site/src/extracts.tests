@@ -1,18 +1,13 @@
 import test_tabs { BrowserTab, css, open_tab }
 import extra/data_table/clipboard_text
 import ./rules/helpers { extract_csv }
-import ./steps { expect_refusal, paste_table }
+import ./steps { Route, bring_in, choose_file, expect_refusal, paste_table }
 
 with test_tabs
 
-fn open_file(tab: BrowserTab, csv: Str) {
-  tab.add_file("extract.csv", "text/csv", csv.bytes)
-  tab.type(css("input[type=file]"), "extract.csv")
-}
-
 fn open_extract(csv: Str = extract_csv) -> BrowserTab {
   tab = open_tab("/")
-  open_file(tab, csv)
+  choose_file(tab, csv)
   tab
 }
 
@@ -42,12 +37,7 @@ const as_opened = "The order reverses | The gap of 15.0 | +40.0 | −25.0"
 
 test "an extract is opened or pasted, and compares its first two regions under all of them" {
   tab = open_tab("/")
-  match each("file", "cells", "text") {
-    "file" => open_file(tab, extract_csv)
-    "cells" => tab.paste("Age band, 0–14", extract_csv.replace(",", "\t"))
-    else => tab.paste("Age band, 0–14", extract_csv)
-  }
-
+  bring_in(tab, each(Route.file, Route.cells, Route.text), extract_csv)
   expect tab.count(css(".entries tbody tr")) == 2
     and tab.texts(css(".region h3")) == ["North", "South"]
   expect tab.value("Reference population") == "all_regions" and finding(tab) == as_opened
@@ -91,24 +81,19 @@ test "an extract that's refused says why, and leaves nothing to undo" {
     (extract_csv + more, "It has more than 60 regions."),
   )
   tab = open_tab("/")
-  if each(true, false) {
-    open_file(tab, csv)
-  } else {
-    tab.paste("Age band, 0–14", csv.replace(",", "\t"))
-  }
-
+  bring_in(tab, each(Route.file, Route.cells), csv)
   expect tab.has_text(css(".toast[data-kind=error]"), "That extract wasn’t opened. {fault}")
   expect tab.value("Region A") == "Seacliff" and tab.is_disabled("Undo")
 }
 
 test "an extract of 1 MB is opened, and a larger one isn't" {
   set_time_limit(120s)
-  is_file = each(true, false)
+  route = each(Route.file, Route.text)
   tab = open_tab("/")
   for size in [1_048_577, 1_048_576] {
     expect tab.is_disabled("Undo")
     csv = extract_csv.replace("R4,West,65", "{"x".repeat(size - extract_csv.size)}R4,West,65")
-    if is_file { open_file(tab, csv) } else { tab.paste("Age band, 0–14", csv) }
+    bring_in(tab, route, csv)
     expect tab.has_text(css(".toast[data-kind=error]"), "1 MB")
   }
 
@@ -257,7 +242,7 @@ test "a download restores every count and mark, and her own reference" {
   tab.click("Download CSV")
   tab.click("Start blank")
   tab.click("Replace")
-  open_file(tab, tab.downloads()[0].text())
+  choose_file(tab, tab.downloads()[0].text())
   expect tab.texts(css(".totals .chip")) == ["East ×"]
     and tab.value("Reference population") == "all_regions"
   tab.type("Reference population", "Your own reference")
@@ -395,13 +380,13 @@ test "an unquoted 1,050 refuses the extract, even though its line ends in a blan
     South,0-64,9000,720,
     South,65+,1000,300,
     """
-  is_file = each(true, false)
+  route = each(Route.file, Route.text)
   tab = open_tab("/")
-  if is_file { open_file(tab, csv) } else { tab.paste("Age band, 0–14", csv) }
+  bring_in(tab, route, csv)
   expect_refusal(tab, "Line 3 has more cells than there are headings.")
 
   quoted = csv.replace("1,050", `"1,050"`)
-  if is_file { open_file(tab, quoted) } else { tab.paste("Age band, 0–14", quoted) }
+  bring_in(tab, route, quoted)
   expect finding(tab) == "The order reverses | The gap of 45.0 | +51.0 | −6.0"
   expect tab.has_text(css(".finding p"), "North has 45.0 more")
 }
@@ -420,7 +405,7 @@ test "an exact total is marked even if a band has admissions and no people" {
   expect tab.texts(css(".standings td:is(:nth-child(1), :nth-child(5))"))
     == ["South", "1", "West", "2", "North", "3", "East", "4", "England Marked as a total", ""]
 
-  open_file(tab, "{csv}\nE,England,Unknown,7,0")
+  choose_file(tab, "{csv}\nE,England,Unknown,7,0")
   tab.click("Replace")
   expect tab.count(css(".totals .chip")) == 0
 }

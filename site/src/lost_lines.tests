@@ -3,17 +3,13 @@ import json
 import test_tabs { BrowserTab, css }
 import ./rules/helpers { four_regions, sheet_of, small_sheet }
 import ./rules/sheet { Row, Sheet }
-import ./steps { choose_file, expect_refusal, open_with }
+import ./steps { Route, bring_in, expect_refusal, open_with }
 
 with test_tabs
 
-// `text` is a paste of the file's text, and `cells` is a paste from a spreadsheet.
-type Route = file | text | cells
-
-// The lines have bars between their cells.
-fn bring_in(tab: BrowserTab, route: Route, lines: [Text]) {
-  table = lines.join("\n").replace("|", if route == :cells { "\t" } else { "," })
-  if route != :file { tab.paste("Age band, 0-64", table) } else { choose_file(tab, table) }
+// The lines have bars between their cells, since a note may have a comma.
+fn replace_with(tab: BrowserTab, route: Route, lines: [Text]) {
+  bring_in(tab, route, lines.join("\n"), between: "|")
   if tab.is_visible("Replace") { tab.click("Replace") }
 }
 
@@ -37,10 +33,19 @@ fn expect_line_named(tab: BrowserTab, number: Int) {
 test "two ditto marks refuse an extract, and notes with a comma or a line break don't" {
   route = Route.all[each(0..3)]
   tab = open_with(small_sheet())
-  bring_in(tab, route, with_notes(["", "", "", ditto, "", ditto, "", ""]))
+  replace_with(tab, route, with_notes(["", "", "", ditto, "", ditto, "", ""]))
   expect_line_named(tab, 5)
 
-  bring_in(tab, route, with_notes(["", "", "", `"late, estimated"`, "", "\"two\nlines\"", "", ""]))
+  replace_with(tab, route, with_notes([
+    "",
+    "",
+    "",
+    `"late, estimated"`,
+    "",
+    "\"two\nlines\"",
+    "",
+    "",
+  ]))
   expect tab.count(css(".standings tbody tr")) == 4
   tab.type("Region B", "All the others")
   expect tab.texts(css(".finding h2, .parts h3, .parts dd"))
@@ -60,10 +65,10 @@ fn with_reference(figures: [Str]) -> List<Text> {
 test "two ditto marks in the Reference column refuse a table" {
   route = each(Route.cells, Route.file)
   tab = open_with(small_sheet())
-  bring_in(tab, route, with_reference(["25", ditto, ditto, "25"]))
+  replace_with(tab, route, with_reference(["25", ditto, ditto, "25"]))
   expect_line_named(tab, 3)
 
-  bring_in(tab, route, with_reference(["25", "25", "25", "25"]))
+  replace_with(tab, route, with_reference(["25", "25", "25", "25"]))
   expect tab.count(css(".entries tbody tr")) == 4
   expect tab.texts(css(".parts h3")) == ["The gap of 15.0"]
 }
@@ -99,7 +104,11 @@ test "whatever its notes, each line's counts are on the sheet, or else nothing h
   if route == :text and not is_extract { return }
   texts = notes.map(note => note.text)
   tab = open_with(small_sheet())
-  bring_in(tab, route, if is_extract { with_notes(texts + texts) } else { with_reference(texts) })
+  replace_with(
+    tab,
+    route,
+    if is_extract { with_notes(texts + texts) } else { with_reference(texts) },
+  )
   if tab.count(css(".toast[data-kind=error]")) > 0 {
     expect notes.any(note => note.is_stray) and tab.is_disabled("Undo")
     return

@@ -1,8 +1,8 @@
 // These tests give the page figures and steps that nobody chose.
-import json
-import test_tabs { css, open_blank_tab, open_tab }
+import test_tabs { css, open_tab }
 import ./rules/helpers { extract_csv }
 import ./rules/sheet { Row, Sheet }
+import ./steps { choose_file, open_with }
 
 with test_tabs
 
@@ -22,9 +22,7 @@ fn row_from(picks: Picks) -> Row {
 
 test "extreme figures are drawn, and just the empty bands are unknown" (young: Picks, old: Picks) {
   set_time_limit(120s)
-  tab = open_blank_tab()
-  tab.store(:local, "sheet", json.encode(Sheet { rows: [row_from(young), row_from(old)] }))
-  tab.visit("/")
+  tab = open_with(Sheet { rows: [row_from(young), row_from(old)] })
   if young.0 + old.0 == 0 or young.2 + old.2 == 0 {
     expect tab.has_text(css(".blocked"), "has no people, so all of its rates are unknown.")
     return
@@ -104,8 +102,7 @@ test "the largest extract is ranked, typed in, downloaded and opened again" {
 
   tab.click("Download CSV")
   elsewhere = open_tab("/", browser: "laptop")
-  elsewhere.add_file("largest.csv", "text/csv", tab.downloads()[0].text().bytes)
-  elsewhere.type(css("input[type=file]"), "largest.csv")
+  choose_file(elsewhere, tab.downloads()[0].text())
   expect elsewhere.texts(css(".standings td:nth-child(1)")) == names
 }
 

@@ -1,4 +1,5 @@
 import test_tabs { BrowserTab, css, open_tab }
+import ./steps { Route, bring_in, choose_file, paste_table, start_from_table }
 
 with test_tabs
 
@@ -30,10 +31,7 @@ test "a table is pasted without its headings, and its row of totals is caught" {
 test "a pasted row of totals holds up the results, whatever it's called" {
   (label, name) =
     each(("Grand Total", "Grand Total"), ("All", "All"), ("Total:", "Total:"), ("", "Band 6"))
-  tab = open_tab("/")
-  tab.click("Start blank")
-  lines = "{reversal_csv}\n{label},200000,31060,500000,62650"
-  tab.paste("Age band, 0–14", lines.replace(",", "\t"))
+  tab = start_from_table("{reversal_csv}\n{label},200000,31060,500000,62650")
   expect tab.texts(css(".finding h2")) == []
   expect tab.has_text(css(".blocked li"), "Age band, {name}: ")
   expect tab.attribute("Age band, {name}", "aria-invalid") == "true"
@@ -54,7 +52,7 @@ test "a paste says what it left, is one step to undo, and is refused if it doesn
 
 test "a pasted table replaces the old one, and one Undo brings that back" {
   tab = open_tab("/")
-  bring_in(tab, :paste, "{north_and_south}\n0-4,5000,600,9000,900\n5-14,12000,480,15000,450")
+  bring_in(tab, :cells, "{north_and_south}\n0-4,5000,600,9000,900\n5-14,12000,480,15000,450")
   expect tab.texts(css(".finding h2, .parts dd")) == ["Age mix hides a wider gap", "−6.1", "+13.3"]
   expect tab.has_text(
     css(".finding p"),
@@ -69,7 +67,7 @@ test "a pasted table replaces the old one, and one Undo brings that back" {
 
 test "one whole row, or rows without their labels, keep the rows around them" {
   tab = open_tab("/")
-  bring_in(tab, :paste, each("", "{north_and_south}\n") + "0-14,24000,1680,100000,7200")
+  bring_in(tab, :cells, each("", "{north_and_south}\n") + "0-14,24000,1680,100000,7200")
   expect tab.texts(css(".finding h2, .parts h3, .parts dd"))
     == ["The order reverses", "The gap of 31.2", "+57.5", "−26.3"]
   expect tab.is_visible("Pasted 1 row, and kept 4 rows below.")
@@ -84,7 +82,7 @@ test "her own reference follows its bands through a paste, even while it's hidde
   tab.paste("Reference, 0–14", "16000\n38000\n26500\n14500\n5000")
   expect tab.texts(css(".parts dd")) == ["+56.3", "−26.3"]
   tab.type("Reference population", "Average of the two age mixes")
-  bring_in(tab, :paste, reversal_csv.replace("–", "-").lines().reversed().join("\n"))
+  bring_in(tab, :cells, reversal_csv.replace("–", "-").lines().reversed().join("\n"))
   expect tab.value("Reference population") == "average"
   tab.type("Reference population", "Your own reference")
   expect tab.texts(css(".results:not([inert]) .parts dd")) == ["+56.3", "−26.3"]
@@ -104,12 +102,11 @@ test "a download can be opened again, and a file that isn't a sheet changes noth
   tab.click("Download CSV")
   text = tab.downloads()[0].text()
   expect text.lines()[1] == `0–14,"24,000","1,440","100,000","7,200"`
-  tab.add_file("saved.csv", "text/csv", text.bytes)
   tab.add_file("letter.txt", "text/plain", "Dear Ann".bytes)
   tab.click("Just older")
   tab.type(css("input[type=file]"), "letter.txt")
   expect tab.has_text(css(".toast"), "wasn’t opened") and tab.value("Region B") == "Larkfield"
-  tab.type(css("input[type=file]"), "saved.csv")
+  choose_file(tab, text)
   expect tab.texts(css(".region h3")) == ["Seacliff", "Millbrook"]
   expect tab.texts(css(".parts dd")) == ["+57.9", "−27.9"]
 }
@@ -132,26 +129,13 @@ test "a file with the largest sheet is opened, and one of over 100,000 bytes isn
   set_time_limit(120s)
   tab = open_tab("/")
   rows = List.filled_by(24, age => "{age}{",999 999 999 999".repeat(4)}").join("\n")
-  tab.add_file("padded.csv", "text/csv", rows.pad_end(100_001).bytes)
-  tab.type(css("input[type=file]"), "padded.csv")
+  choose_file(tab, rows.pad_end(100_001))
   expect tab.has_text(css(".toast"), "wasn’t opened") and tab.is_disabled("Undo")
   bring_in(tab, :file, rows)
   expect tab.value("Region B admissions, 23") == "999 999 999 999"
 }
 
-type Route = file | paste
-
-fn bring_in(tab: BrowserTab, route: Route, csv: Str) {
-  match route {
-    :file => {
-      tab.add_file("figures.csv", "text/csv", csv.bytes)
-      tab.type(css("input[type=file]"), "figures.csv")
-    }
-    :paste => tab.paste("Age band, 0–14", csv.replace(",", "\t"))
-  }
-}
-
-fn expect_refused(tab: BrowserTab, heading: Str) {
+fn expect_heading_is_misplaced(tab: BrowserTab, heading: Str) {
   toast = css(".toast[data-kind=error]")
   expect tab.count(toast) == 1
   expect tab.has_text(toast, "“{heading}”")
@@ -172,8 +156,8 @@ test "columns that are out of order are refused, and nothing changes" {
     ("Age, North people, South people, North admissions, South admissions", "South people"),
   )
   tab = open_tab("/")
-  bring_in(tab, each(Route.file, Route.paste), "{headings}\n{reversal_csv}")
-  expect_refused(tab, named)
+  bring_in(tab, each(Route.file, Route.cells), "{headings}\n{reversal_csv}")
+  expect_heading_is_misplaced(tab, named)
 }
 
 fn with_sixth_column(heading: Str, figures: Str) -> Text {
@@ -186,7 +170,7 @@ fn with_sixth_column(heading: Str, figures: Str) -> Text {
 }
 
 test "a sixth column of rate ratios is refused, and nothing changes" {
-  (heading, route) = (each("Rate ratio", "RR"), each(Route.file, Route.paste))
+  (heading, route) = (each("Rate ratio", "RR"), each(Route.file, Route.cells))
   tab = open_tab("/")
   tab.type("Reference population", each("Your own reference", "WHO World Standard"))
   chosen = tab.value("Reference population")
@@ -203,15 +187,15 @@ test "a sixth column of rate ratios is refused, and nothing changes" {
 
 test "a sixth column that the headings leave out is refused" {
   tab = open_tab("/")
-  bring_in(tab, each(Route.file, Route.paste), with_sixth_column("", "0.83 0.82"))
+  bring_in(tab, each(Route.file, Route.cells), with_sixth_column("", "0.83 0.82"))
   expect tab.has_text(css(".toast[data-kind=error]"), "The sixth column has no heading")
   expect tab.is_disabled("Undo")
 }
 
 test "a sixth column that's headed as a reference, or a table with no headings, is taken" {
-  route = each(Route.file, Route.paste)
+  route = each(Route.file, Route.cells)
   tab = open_tab("/")
-  if route == :paste { tab.type("Reference population", "Your own reference") }
+  if route == :cells { tab.type("Reference population", "Your own reference") }
   lines = with_sixth_column("REFERENCE population", "16000 38000 26500 14500 5000").lines()
   bring_in(tab, route, lines[each(0, 1)..].join("\n"))
   expect tab.texts(css(".results:not([inert]) .parts dd")) == ["+56.3", "−26.3"]
@@ -220,14 +204,14 @@ test "a sixth column that's headed as a reference, or a table with no headings, 
 test "a pasted column headed “Reference” is taken while it's hidden, and one with no heading isn't" {
   tab = open_tab("/")
   lines = with_sixth_column("Reference", "16000 38000 26500 14500 5000").lines()
-  bring_in(tab, :paste, lines[1..].join("\n"))
+  bring_in(tab, :cells, lines[1..].join("\n"))
   expect tab.has_text(css(".toast[data-kind=error]"), "more columns") and tab.is_disabled("Undo")
 
   if each(true, false) {
-    bring_in(tab, :paste, lines.join("\n"))
+    bring_in(tab, :cells, lines.join("\n"))
   } else {
     unlabeled = lines.map(line => Text(line.cut(',').1 else ""))
-    tab.paste("Seacliff people, 0–14", unlabeled.join("\n").replace(",", "\t"))
+    paste_table(tab, "Seacliff people, 0–14", unlabeled.join("\n"))
   }
 
   expect tab.value("Reference population") == "average"
@@ -239,7 +223,7 @@ test "a pasted column headed “Reference” is taken while it's hidden, and one
 test "a pasted table's figures aren't put under the other region's name" {
   tab = open_tab("/")
   headings = "Age,Millbrook people,Millbrook admissions,Seacliff people,Seacliff admissions"
-  bring_in(tab, :paste, "{headings}\n{reversal_csv}")
+  bring_in(tab, :cells, "{headings}\n{reversal_csv}")
   expect tab.has_text(css(".finding p"), "Millbrook has 30.0 more admissions")
   tab.click("Undo")
   expect tab.has_text(css(".finding p"), "Seacliff has 30.0 more admissions")
@@ -255,7 +239,7 @@ test "a table that replaces every figure has its headings' regions, by file or b
   tab = open_tab("/")
   tab.click("Start blank")
   headings = "Age,{first},Admissions,{second},Admissions"
-  bring_in(tab, each(Route.file, Route.paste), "{headings}\n0+,9,1,8,2")
+  bring_in(tab, each(Route.file, Route.cells), "{headings}\n0+,9,1,8,2")
   expect tab.texts(css(".region h3")).join(", ") == expected
 }
 
@@ -267,7 +251,7 @@ test "a paste leaves the regions' names if it gives none, or keeps some of their
     ("80+", "{named}\n80+,9,1,8,2"),
   )
   tab = open_tab("/")
-  tab.paste("Age band, {band}", block.replace(",", "\t"))
+  paste_table(tab, "Age band, {band}", block)
   expect tab.texts(css(".region h3")) == ["Seacliff", "Millbrook"] and tab.is_enabled("Undo")
 }
 
@@ -275,7 +259,7 @@ test "headings that say both things, or neither, are read by position" {
   tab = open_tab("/")
   tab.click("Start blank")
   headings = "Age, Population at risk of admission, Spells, Residents, Spells"
-  bring_in(tab, each(Route.file, Route.paste), "{headings}\n{reversal_csv}")
+  bring_in(tab, each(Route.file, Route.cells), "{headings}\n{reversal_csv}")
   expect tab.texts(css(".parts dd")) == ["+57.9", "−27.9"]
 }
 
@@ -289,8 +273,11 @@ table Heading | words: Str                        | suits_people: Bool | suits_a
   neither     | "Spells"                          | true               | true
 }
 
+// Only an extract can be pasted as a file's text.
+type TableRoute = Route where it != :text
+
 // A cut begins at one of the four counts' columns, and has from one to four of them.
-type Layout = whole(Route) | under_names(Route) | cut(from: CountColumn, to: CountColumn)
+type Layout = whole(TableRoute) | under_names(TableRoute) | cut(from: CountColumn, to: CountColumn)
 type CountColumn = Int where 0 <= it < 4
 
 test "a table is refused exactly when a heading doesn't suit the column that it falls on" (
@@ -307,13 +294,13 @@ test "a table is refused exactly when a heading doesn't suit the column that it 
   match layout {
     :whole(route) => bring_in(tab, route, "Age,{top}\n0–14,{figures}")
     :under_names(route) => bring_in(tab, route, ",North,,South,\nAge,{top}\n0–14,{figures}")
-    :cut(_, _) => tab.paste("{fields[start]}, 0–14", "{top}\n{figures}".replace(",", "\t"))
+    :cut(_, _) => paste_table(tab, "{fields[start]}, 0–14", "{top}\n{figures}")
   }
 
   for column in start..end {
     heading = headings[column]
     is_suited = if column % 2 == 0 { heading.suits_people } else { heading.suits_admissions }
-    if not is_suited { return expect_refused(tab, heading.words) }
+    if not is_suited { return expect_heading_is_misplaced(tab, heading.words) }
   }
 
   expect tab.count(css(".toast[data-kind=error]")) == 0 and tab.is_enabled("Undo")

@@ -55,7 +55,7 @@ pub fn region_of(line: Str) -> Region {
   Region { name: cells[0], entries }
 }
 
-// The ticket's extract, with any other regions after its four.
+// North, South, East and West in two bands, with any other regions after them.
 pub fn four_regions(more: [Str] = [], reference: Reference = :average) -> Sheet {
   var lines: List<Str> = [
     "North|7000|420|3000|750", "South|9000|720|1000|300", "East|16000|800|4000|800",
@@ -65,7 +65,7 @@ pub fn four_regions(more: [Str] = [], reference: Reference = :average) -> Sheet 
   extract_of(["0-64", "65+"], lines, reference: reference)
 }
 
-// The same four regions, as the ticket's file has them.
+// The same four regions as a file, with a spare column, and two labels spelled another way.
 pub const extract_csv = """
   Area code,Region,Age band,Admissions,Population
   R1,North,0-64,420,7000
