@@ -82,3 +82,14 @@ pub const extract_csv = """
 pub fn small_sheet() -> Sheet {
   sheet_of(["0-64|7000|420|9000|720", "65+|3000|750|1000|300"])
 }
+
+// The rows of the example that the page opens on.
+pub const reversal_csv = """
+  0–14,24000,1440,100000,7200
+  15–44,52000,3640,220000,18700
+  45–64,56000,6160,120000,16800
+  65–79,46000,10580,45000,12600
+  80+,22000,9240,15000,7350
+  """
+
+pub const north_and_south = "Age,North people,North admissions,South people,South admissions"
