@@ -4,6 +4,7 @@ import unicode
 import ./ages { AgeRange, read_ages }
 import ./lines { Split, check_quotes, split_csv }
 import ./pasting { one_line }
+import ./refusals { Refusal }
 import ./regions { Entry, Region, max_regions }
 import ./sheet { Row, Sheet, max_rows }
 import ./totals { find_totals }
@@ -12,10 +13,6 @@ pub const max_extract_bytes = 1_048_576
 
 // A split by sex or year puts every other line at fault, so only the first few are named.
 const max_faults = 5
-
-pub data BadExtract { faults: List<Text> }
-
-pub fn BadExtract.message(self) -> Text { "That extract wasn’t opened. {@faults.join(" ")}" }
 
 // A download adds the last four. Its tags tell apart names and labels that are blank or repeated.
 table Field  | heading: Str {
@@ -74,9 +71,9 @@ fn tags_for(field: Field, names: [Text]) -> List<Text> {
 pub fn read_extract(text: Str) -> Sheet? {
   Split { lines, separator, is_complete } = split_csv(text)
   if not lines.any(cells => has_headings(cells)) { return none }
-  check_quotes(lines, separator) catch run_on { fail BadExtract { faults: [run_on.message()] } }
+  check_quotes(lines, separator) catch run_on { fail Refusal.bad_extract([run_on.message()]) }
   if not is_complete {
-    fail BadExtract { faults: ["Line {lines.size + 1} isn’t CSV. Check its quotation marks."] }
+    fail Refusal.bad_extract(["Line {lines.size + 1} isn’t CSV. Check its quotation marks."])
   }
 
   extract_from(lines)
@@ -90,14 +87,12 @@ pub fn extract_from(lines: [List<Text>]) -> Sheet? {
   for index, cells in lines {
     if index == top or cells.all(cell => cell.is_blank()) { continue }
     fault = found.add(index + 1, cells, columns) else continue
-    if faults.size == max_faults { fail BadExtract { faults: faults + ["There are more."] } }
+    if faults.size == max_faults { fail Refusal.bad_extract(faults + ["There are more."]) }
     faults.push(fault)
   }
 
-  if not faults.is_empty() { fail BadExtract { faults } }
-  if found.regions.size < 2 {
-    fail BadExtract { faults: ["It needs at least two regions."] }
-  }
+  if not faults.is_empty() { fail Refusal.bad_extract(faults) }
+  if found.regions.size < 2 { fail Refusal.bad_extract(["It needs at least two regions."]) }
 
   found.sheet()
 }
@@ -121,7 +116,7 @@ fn read_headings(headings: [Text]) -> List<Field?> {
   for index, field in columns {
     if field is not none and columns[..index].find(field) is some(earlier) {
       both = "“{one_line(headings[earlier])}” and “{one_line(headings[index])}”"
-      fail BadExtract { faults: ["The columns {both} have the same job. Remove or rename one."] }
+      fail Refusal.bad_extract(["The columns {both} have the same job. Remove or rename one."])
     }
   }
 
@@ -183,11 +178,11 @@ fn Found.add(edit self, number: Int, cells: [Text], columns: [Field?]) -> Text? 
   region = place(edit @regions, region_key, name)
   band = place(edit @bands, band_key, label)
   if region >= max_regions {
-    fail BadExtract { faults: ["It has more than {max_regions} regions."] }
+    fail Refusal.bad_extract(["It has more than {max_regions} regions."])
   }
 
   if band >= max_rows {
-    fail BadExtract { faults: ["It has more than {max_rows} bands."] }
+    fail Refusal.bad_extract(["It has more than {max_rows} bands."])
   }
 
   if @lines.get((region, band)) is some(earlier) {

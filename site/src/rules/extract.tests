@@ -1,7 +1,11 @@
 import ./helpers { extract_csv, four_regions, region_of, sheet_of }
 
 fn faults_in(text: Str) -> List<Text> {
-  _ = read_extract(text) catch bad { return bad.faults }
+  _ = read_extract(text) catch refusal {
+    :bad_extract(faults) = refusal else panic("an extract is refused for its faults")
+    return faults
+  }
+
   []
 }
 

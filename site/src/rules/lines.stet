@@ -1,5 +1,6 @@
 // Splits text into lines of cells, and notices when quotation marks have swallowed some.
 import csv
+import ./refusals { Refusal }
 
 // Blank lines are kept, so that lines can be numbered as a spreadsheet has them. If some of the
 // text isn't CSV, `lines` stops short of it.
@@ -16,18 +17,11 @@ pub fn split_csv(text: Str) -> Split {
   }
 }
 
-pub type RunOnCell { line: Int }
-
-pub fn RunOnCell.message(self) -> Text {
-  "Line {@line} has a quoted cell that runs on over other lines, so nothing was changed. "
-    + "Check its quotation marks."
-}
-
 // Two ditto marks read as the ends of one quoted cell, which then holds the lines between them.
 pub fn check_quotes(lines: [List<Text>], separator: csv.Separator) {
   for index, cells in lines {
     if cells.any(cell => cell.has(separator) and (cell.has('\n') or cell.has('\r'))) {
-      fail RunOnCell { line: index + 1 }
+      fail Refusal.run_on_cell(index + 1)
     }
   }
 }

@@ -10,11 +10,11 @@ test "a cell is refused exactly if it has a line break and the file's own separa
   lines = ["Age_People_Notes", "", "0-64_1_\"two{ending}lines\"", "65+_2_{note}", "80+_3_"]
   text = lines.join(ending).replace("_", separator)
   if is_broken and inside == separator {
-    expect check_csv(text) fails RunOnCell { line: 4 }
+    expect check_csv(text) fails Refusal.run_on_cell(4)
   } else {
     expect check_csv(text) succeeds and split_csv(text).lines.size == 5
   }
 }
 
 // The third mark isn't CSV, but the trouble begins at the first.
-expect check_csv("a,b\nc,\"\nd,\"\ne,\"\nf,g") fails RunOnCell { line: 2 }
+expect check_csv("a,b\nc,\"\nd,\"\ne,\"\nf,g") fails Refusal.run_on_cell(2)

@@ -4,8 +4,8 @@ import ./ages { read_ages }
 import ./bands { Side }
 import ./numbers { read_amount }
 import ./pasting { check_headings, heads_reference, is_heading, is_table, one_line, paste_into }
+import ./refusals { Refusal }
 import ./sheet { Column, Sheet, admissions_column, people_column }
-import ./wording { possessive }
 
 const count_columns: List<Column> = [
   :first_people, :first_admissions, :second_people, :second_admissions,
@@ -114,13 +114,6 @@ fn name_before(words: [Str], heading: Str) -> Text {
   if name == start { "" } else { name }
 }
 
-pub type CrossedHeading { heading: Text, falls_on: Text }
-
-pub fn CrossedHeading.message(self) -> Text {
-  "The heading “{@heading}” falls on {possessive(@falls_on)} column, so nothing was changed. "
-    + "Each region’s counts have to go under its own name."
-}
-
 // Refuses a block if any cell names one of the sheet's regions, as it was or as it would be, and
 // falls on another's column.
 pub fn check_names(before: Sheet, after: Sheet, left: Column, block: [List<Text>]) {
@@ -131,7 +124,7 @@ pub fn check_names(before: Sheet, after: Sheet, left: Column, block: [List<Text>
         name = named_by(heading)
         if (has_region(before, name) or has_region(after, name))
             and not is_among(name, names_on(after, side)) {
-          fail CrossedHeading { heading: one_line(heading), falls_on: after.name(side) }
+          fail Refusal.crossed_heading(one_line(heading), after.name(side))
         }
       }
     }

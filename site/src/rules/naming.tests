@@ -129,12 +129,11 @@ test "a file has its headings' regions, and is refused if they contradict each o
   (first, second) = (whose[0], whose[2])
   if first.region == second.region or first == :nobody or second == :nobody { return }
   is_crossed = whose[1].region == second.region or whose[3].region == first.region
-  opened = from_csv(drawn.block(whose).map(cells => cells.join(",")).join("\n")) catch _ {
-    expect is_crossed
+  sheet = from_csv(drawn.block(whose).map(cells => cells.join(",")).join("\n")) catch refusal {
+    expect is_crossed and refusal is :crossed_heading(_, _)
     return
   }
 
-  sheet = opened else panic("it's a sheet")
   expect not is_crossed and sheet.first_name == first.words and sheet.second_name == second.words
   expect sheet.rows.size == drawn.row_count and (sheet.reference == :custom) == drawn.has_reference
   expect_counts(sheet, drawn)
@@ -191,12 +190,14 @@ test "a count in words isn't dropped as a heading" {
 
 test "a blank or a short line keeps old counts, so its paste can't swap the names" {
   lines = [south_first, "1|2|3|4", each("", "5|6|7")]
-  expect paste_lines(small_sheet(), :first_people, lines) fails CrossedHeading { .. }
+  expect paste_lines(small_sheet(), :first_people, lines) fails Refusal.crossed_heading(_, _)
 }
 
 test "one region's columns can't rename it, even if the other has no figures" {
   lines = ["South people|South admissions", "1|2"]
-  expect paste_lines(sheet_of(["0+|5|1||"]), :first_people, lines) fails CrossedHeading { .. }
+  expect paste_lines(sheet_of(["0+|5|1||"]), :first_people, lines) fails Refusal.crossed_heading(
+    _, _,
+  )
 }
 
 test "a second line of headings can't swap the regions back" {
@@ -206,12 +207,12 @@ test "a second line of headings can't swap the regions back" {
     "2026|North people|Spells|South people|Spells",
     "65+|5|6|7|8",
   ]
-  expect paste_lines(small_sheet(), :label, lines) fails CrossedHeading {
-    heading: "North people",
-    falls_on: "South",
-  }
+  expect paste_lines(small_sheet(), :label, lines) fails Refusal.crossed_heading(
+    "North people",
+    "South",
+  )
 
-  expect from_csv(lines.join("\n").replace("|", ",")) fails CrossedHeading { .. }
+  expect from_csv(lines.join("\n").replace("|", ",")) fails Refusal.crossed_heading(_, _)
 }
 
 test "a heading names a region only by a last word for people or admissions" {
@@ -225,7 +226,7 @@ test "a heading names a region only by a last word for people or admissions" {
   )
   lines = ["Age|{heading}|Admissions|People|Admissions", "0-64|1|2|3|4"]
   if is_named {
-    expect paste_lines(small_sheet(), :label, lines) fails CrossedHeading { .. }
+    expect paste_lines(small_sheet(), :label, lines) fails Refusal.crossed_heading(_, _)
   } else {
     expect paste_lines(small_sheet(), :label, lines)
       == sheet_of(["0-64|1|2|3|4", "65+|3000|750|1000|300"])

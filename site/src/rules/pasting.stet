@@ -2,15 +2,9 @@
 import unicode
 import ./ages { read_ages }
 import ./numbers { read_amount, read_count }
-import ./regions { Entry, Region }
+import ./refusals { Refusal }
+import ./regions { Entry, Quantity, Region }
 import ./sheet { Column, Row, Sheet, max_rows }
-
-pub table Refusal | message: Str {
-  too_long        | "That would make more bands than the table holds. Group the ages more widely."
-  too_wide        | "That has more columns than there’s room for, from this cell to the right."
-  relabels        | "That would change a band’s label, and the other regions’ counts are under it, so nothing was changed."
-  over_sum        | "“All the others” is a sum, which can’t be edited, so nothing was changed."
-}
 
 // Pastes into any sheet. In an extract, a table drops the regions that aren't shown, and any other
 // paste leaves them as they were, under the same labels.
@@ -197,37 +191,21 @@ pub fn is_heading(cells: [Text]) -> Bool {
 // A mistyped figure, such as "1.2k" or "n/a", may have a letter or two.
 fn has_words(text: Str) -> Bool { text.char_list().count(unicode.is_letter) > 2 }
 
-type Measure = people | admissions | reference
-
-pub type MisplacedHeading { heading: Text, falls_on: Measure }
-
-pub fn MisplacedHeading.message(self) -> Text {
-  if @falls_on == :reference {
-    fault: Text = if @heading.is_empty() { "has no heading" } else { "is headed “{@heading}”" }
-    return "The sixth column {fault}, so nothing was changed. "
-      + "Remove that column, or head it “Reference” if it’s your reference population."
-  }
-
-  "The heading “{@heading}” falls on a column for {@falls_on.name}, so nothing was changed. "
-    + "The order has to be: ages, Region A people, Region A admissions, Region B people, "
-    + "Region B admissions."
-}
-
 // Refuses a block that would be read against its headings. This looks further than `is_heading`,
 // since headings may cover just a few columns, or take more than one line.
 pub fn check_headings(left: Column, block: [List<Text>]) {
   for down, cells in block {
     if down > 0 and cells.any(text => read_count(text) is not none) { continue }
     for across, text in cells {
-      falls_on = measure_in(Column.all.get(Int(left) + across)) else continue
-      if measure_named_by(text) is some(named) and named != falls_on {
-        fail MisplacedHeading { heading: one_line(text), falls_on }
+      falls_on = quantity_in(Column.all.get(Int(left) + across)) else continue
+      if quantity_named_by(text) is some(named) and named != falls_on {
+        fail Refusal.misplaced_heading(one_line(text), falls_on)
       }
     }
   }
 
   if left == :label and sixth_heading(block) is some(heading) and not names_reference(heading) {
-    fail MisplacedHeading { heading, falls_on: :reference }
+    fail Refusal.not_a_reference(heading)
   }
 }
 
@@ -264,7 +242,7 @@ fn heads_sixth_column(cells: List<Text>) -> Bool {
     and cells[1..].all(text => read_amount(text) is none)
 }
 
-fn measure_in(column: Column?) -> Measure? {
+fn quantity_in(column: Column?) -> Quantity? {
   match try column {
     :first_people | :second_people => :people
     :first_admissions | :second_admissions => :admissions
@@ -273,7 +251,7 @@ fn measure_in(column: Column?) -> Measure? {
 }
 
 // A heading that says both, such as "Population at risk of admission", could be either.
-fn measure_named_by(heading: Str) -> Measure? {
+fn quantity_named_by(heading: Str) -> Quantity? {
   words = heading.lower_ascii()
   match (words.contains("people") or words.contains("population"), words.contains("admission")) {
     (true, false) => :people

@@ -54,10 +54,10 @@ test "only the four counts' columns are checked for people and admissions, and n
 
 expect check_headings(:second_people, block_of(["People|Admissions|Share", "1|2|3"])) succeeds
 
-expect check_headings(:first_people, [["2026", " North\npeople"]]) fails MisplacedHeading {
-  heading: "North people",
-  falls_on: :admissions,
-}
+expect check_headings(:first_people, [["2026", " North\npeople"]]) fails Refusal.misplaced_heading(
+  "North people",
+  :admissions,
+)
 
 fn block_of(lines: [Str]) -> List<List<Text>> {
   lines.map(line => line.split('|').list().map(cell => Text(cell)))

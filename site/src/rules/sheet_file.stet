@@ -4,6 +4,7 @@ import ./extract { write_extract }
 import ./lines { check_quotes, split_csv }
 import ./naming { check_names, headings_first, name_regions }
 import ./pasting { check_headings, paste }
+import ./refusals { Refusal }
 import ./sheet { Column, Reference, Row, Sheet }
 
 // The heading over an analyst's own reference, while she has chosen another.
@@ -30,26 +31,25 @@ fn write_table(sheet: Sheet) -> Text {
   writer.take_text()
 }
 
-// The headings are optional, and a sixth column is a custom reference. Returns none if the text
-// isn't a sheet, and fails if a heading doesn't suit its column, or a quoted cell runs on.
-pub fn from_csv(text: Str) -> Sheet? {
+// The headings are optional, and a sixth column is a custom reference.
+pub fn from_csv(text: Str) -> Sheet {
   split = split_csv(text)
   check_quotes(split.lines, split.separator)
-  if not split.is_complete { return none }
+  if not split.is_complete { fail Refusal.not_a_sheet }
   written = split.lines.filter(cells => cells != [""])
   blank = Sheet { rows: [Row {}] }
   from_headings = headings_first(blank, :label, written)
   has_headings = from_headings is not none
   lines = from_headings else written
-  top = try lines.first()
-  if top.size < 5 { return none }
+  top = lines.first() else fail Refusal.not_a_sheet
+  if top.size < 5 { fail Refusal.not_a_sheet }
   check_headings(:label, lines)
 
   reference = if top.size == Column.all.size { Reference.custom } else { Reference.average }
   var sheet = Sheet { ..blank, reference }
   if has_headings { name_regions(edit sheet, :label, top) }
   rows = lines[if has_headings { 1 } else { 0 }..]
-  filled = paste(sheet, 0, :label, rows) catch _ { return none }
+  filled = paste(sheet, 0, :label, rows) catch _ { fail Refusal.not_a_sheet }
   check_names(blank, filled, :label, written)
   if top.last() == unused_reference { Sheet { ..filled, reference: :average } } else { filled }
 }

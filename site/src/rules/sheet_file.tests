@@ -1,6 +1,5 @@
 import ./analysis { analyze }
 import ./helpers { row_of, sheet_of }
-import ./pasting { MisplacedHeading }
 
 test "a sheet reads back from its file" {
   var sheet = sheet_of(["5-9|1,200|3|4|5|0.5", "=1+1|6||8|x|2"], reference: :custom)
@@ -32,13 +31,13 @@ test "every cell reads back from the file, whichever reference is chosen" (
     == Sheet { ..sheet, reference: if reference == :custom { :custom } else { :average } }
 }
 
-expect from_csv("0-64;10;1;20;2\n65+;30;3;40;4")?.rows
-  == some([row_of("0-64|10|1|20|2"), row_of("65+|30|3|40|4")])
+expect from_csv("0-64;10;1;20;2\n65+;30;3;40;4").rows
+  == [row_of("0-64|10|1|20|2"), row_of("65+|30|3|40|4")]
 
-expect from_csv("") is none
-expect from_csv("Dear Ann,\nHello") is none
-expect from_csv("a,1,2,3,4,5,6") is none
-expect from_csv("a,1,2,3,4\n".repeat(25)) is none
+expect from_csv("") fails Refusal.not_a_sheet
+expect from_csv("Dear Ann,\nHello") fails Refusal.not_a_sheet
+expect from_csv("a,1,2,3,4,5,6") fails Refusal.not_a_sheet
+expect from_csv("a,1,2,3,4\n".repeat(25)) fails Refusal.not_a_sheet
 
 test "a region is named by the heading over its people" {
   opened = from_csv("Age,Upper North Population,Spells,People,Admissions\n0+,10,1,20,2")
@@ -69,18 +68,18 @@ test "a sixth column under headings is taken exactly when it's headed as a refer
   )
   text = "{above}{heading.words}\n0–64,10,1,20,2,0.8\n65+,30,3,40,4,0.9"
   if heading.is_reference {
-    expect from_csv(text)?.rows.last() == row_of("65+|30|3|40|4|0.9")
+    expect from_csv(text).rows.last() == row_of("65+|30|3|40|4|0.9")
   } else if is_plain or heading is not :year | :blank {
-    expect from_csv(text) fails MisplacedHeading { .. }
+    expect from_csv(text) fails Refusal.not_a_reference(_)
   } else {
     // Nothing marks these lines as headings. They become rows, which hold up the results.
-    expect from_csv(text) is some(sheet) and analyze(sheet) is :blocked(:bad_cells(_))
+    expect analyze(from_csv(text)) is :blocked(:bad_cells(_))
   }
 }
 
 expect from_csv(
   "Age,People,Admissions,People,Admissions\n0+,10,1,20,2,0.8"
-) fails MisplacedHeading { .. }
+) fails Refusal.not_a_reference(_)
 
 test "a table with no headings is read by position, even with words in its cells" {
   line = each("Young,n/a,n/a,n/a,n/a,5", "Young,10,1,20,2,n/a", "Young,-,-,-,-,-", "0–64,a,b,c,d,e")

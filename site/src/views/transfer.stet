@@ -3,11 +3,11 @@ import extra/data_table/clipboard_text
 import widgets/toasts
 import ../rules/analysis { Analysis }
 import ../rules/extract { extract_from, max_extract_bytes, read_extract }
-import ../rules/lines { RunOnCell, check_quotes }
-import ../rules/naming { CrossedHeading, Pasted, paste_copied }
-import ../rules/pasting { MisplacedHeading, Refusal }
+import ../rules/lines { check_quotes }
+import ../rules/naming { Pasted, paste_copied }
+import ../rules/refusals { Refusal }
 import ../rules/report { write_report }
-import ../rules/sheet { Column, Sheet, max_rows }
+import ../rules/sheet { Column, Sheet }
 import ../rules/sheet_file { from_csv, to_csv }
 import ../rules/standing_lines { spreadsheet_rows }
 import ../workbook
@@ -20,7 +20,7 @@ pub fn paste_cells(event: TextEvent, row: Size, column: Column) {
   copied = clipboard_text.read(event.text)
   check_quotes(copied, '\t') catch run_on {
     event.prevent_default()
-    return refuse(run_on.message())
+    return refuse(run_on)
   }
 
   // A single value is left for the field to take in the usual way.
@@ -28,25 +28,17 @@ pub fn paste_cells(event: TextEvent, row: Size, column: Column) {
   event.prevent_default()
   if row == 0 and column == :label {
     // An extract may have been copied from a spreadsheet, or as the text of its file.
-    extract = (extract_from(copied) else read_extract(event.text)) catch bad {
-      return refuse(bad.message())
-    }
+    extract = (extract_from(copied) else read_extract(event.text)) catch bad { return refuse(bad) }
 
     if extract is some(sheet) {
-      if event.text.size > max_extract_bytes {
-        return refuse("That extract wasn’t opened. It’s over 1 MB.")
-      }
+      if event.text.size > max_extract_bytes { return refuse(:bad_extract(["It’s over 1 MB."])) }
 
       return open_pasted(sheet)
     }
   }
 
-  Pasted { sheet, row_count } = paste_copied(workbook.current, row, column, copied) catch fault {
-    return match fault {
-      MisplacedHeading(misplaced) => refuse(misplaced.message())
-      CrossedHeading(crossed) => refuse(crossed.message())
-      Refusal(refusal) => toasts.show(refusal.message, kind: :error)
-    }
+  Pasted { sheet, row_count } = paste_copied(workbook.current, row, column, copied) catch refusal {
+    return refuse(refusal)
   }
 
   removed = workbook.current.rows.size - sheet.rows.size
@@ -81,7 +73,7 @@ pub fn read_file(file: File) -> Sheet? {
   text = if size <= max_extract_bytes { await Files.read_text(file) } else { none }
   if text is some(contents) {
     extract = read_extract(contents) catch bad {
-      refuse(bad.message())
+      refuse(bad)
       return none
     }
 
@@ -89,27 +81,24 @@ pub fn read_file(file: File) -> Sheet? {
   }
 
   if size <= max_file_bytes and text is some(contents) {
-    opened = from_csv(contents) catch fault {
-      match fault {
-        MisplacedHeading(misplaced) => refuse(misplaced.message())
-        CrossedHeading(crossed) => refuse(crossed.message())
-        RunOnCell(run_on) => refuse(run_on.message())
-      }
-
+    return from_csv(contents) catch refusal {
+      refuse(refusal)
       return none
     }
-
-    if opened is not none { return opened }
   }
 
-  advice = "That file wasn’t opened. It has to be a UTF-8 CSV with up to {max_rows} bands, and "
-    + "the table’s columns: ages, then each region’s people and admissions. Or it can be an "
-    + "extract of up to 1 MB, headed Region, Age, People and Admissions."
-  refuse(advice)
+  refuse(:not_a_sheet)
   none
 }
 
-fn refuse(advice: Str) { toasts.show(advice, kind: :error, duration: 15s) }
+// A notice that says how to mend the table takes longer to read.
+fn refuse(refusal: Refusal) {
+  toasts.show(
+    refusal.message(),
+    kind: :error,
+    duration: if refusal.is_about_fit() { 5s } else { 15s },
+  )
+}
 
 pub fn download() {
   Files.download(Files.from_bytes("admissions.csv", "text/csv", to_csv(workbook.current)))
