@@ -2,8 +2,7 @@
 import csv
 import unicode
 import ./ages { AgeRange, read_ages }
-import ./lines { Split, check_quotes, split_csv }
-import ./pasting { one_line }
+import ./lines { Split, check_quotes, one_line, split_csv }
 import ./refusals { Refusal }
 import ./regions { Entry, Region, max_regions }
 import ./sheet { Row, Sheet, max_rows }

@@ -25,3 +25,6 @@ pub fn check_quotes(lines: [List<Text>], separator: csv.Separator) {
     }
   }
 }
+
+// A field can't show a line break, so it would hide one in a number that won't read.
+pub fn one_line(text: Str) -> Text { text.lines().join(" ").trim() }

@@ -2,14 +2,12 @@
 import unicode
 import ./ages { read_ages }
 import ./bands { Side }
+import ./cells { cell_over, count_columns, counts_in }
+import ./lines { one_line }
 import ./numbers { read_amount }
-import ./pasting { check_headings, heads_reference, is_heading, is_table, one_line, paste_into }
+import ./placing { check_headings, heads_reference, is_heading, is_table, place_in_sheet }
 import ./refusals { Refusal }
 import ./sheet { Column, Sheet, admissions_column, people_column }
-
-const count_columns: List<Column> = [
-  :first_people, :first_admissions, :second_people, :second_admissions,
-]
 
 pub data Pasted { sheet: Sheet, row_count: Size }
 
@@ -24,7 +22,7 @@ pub fn paste_copied(sheet: Sheet, top: Size, left: Column, copied: [List<Text>])
   lines = if has_headings { from_headings[..] } else { copied }
   rows = if has_headings { lines[1..] } else { lines }
   check_headings(left, lines)
-  var pasted = paste_into(sheet, top, left, rows, has_reference: heads_reference(left, lines))
+  var pasted = place_in_sheet(sheet, top, left, rows, has_reference: heads_reference(left, lines))
 
   // Any figures that are kept still belong to the regions that they were entered for.
   if has_headings and replaces_every_figure(sheet, top, left, rows) {
@@ -145,12 +143,4 @@ fn names_on(sheet: Sheet, side: Side) -> List<Text> {
 fn is_among(name: Str, names: [Text]) -> Bool {
   key = unicode.name_key(name)
   names.any(other => unicode.name_key(other) == key)
-}
-
-fn cell_over(column: Column, left: Column, cells: [Text]) -> Text? {
-  cells.get(Int(column) - Int(left))
-}
-
-fn counts_in(left: Column, cells: [Text]) -> List<Text> {
-  count_columns.filter_map(column => cell_over(column, left, cells))
 }

@@ -1,9 +1,10 @@
 // A sheet as a CSV file, whose columns are those of the table on the page unless it's an extract.
 import csv
+import ./cells { whole_row_size }
 import ./extract { write_extract }
 import ./lines { check_quotes, split_csv }
 import ./naming { check_names, headings_first, name_regions }
-import ./pasting { check_headings, paste }
+import ./placing { check_headings, place_in_pair }
 import ./refusals { Refusal }
 import ./sheet { Column, Reference, Row, Sheet }
 
@@ -42,14 +43,14 @@ pub fn from_csv(text: Str) -> Sheet {
   has_headings = from_headings is not none
   lines = from_headings else written
   top = lines.first() else fail Refusal.not_a_sheet
-  if top.size < 5 { fail Refusal.not_a_sheet }
+  if top.size < whole_row_size { fail Refusal.not_a_sheet }
   check_headings(:label, lines)
 
   reference = if top.size == Column.all.size { Reference.custom } else { Reference.average }
   var sheet = Sheet { ..blank, reference }
   if has_headings { name_regions(edit sheet, :label, top) }
   rows = lines[if has_headings { 1 } else { 0 }..]
-  filled = paste(sheet, 0, :label, rows) catch _ { fail Refusal.not_a_sheet }
+  filled = place_in_pair(sheet, 0, :label, rows) catch _ { fail Refusal.not_a_sheet }
   check_names(blank, filled, :label, written)
   if top.last() == unused_reference { Sheet { ..filled, reference: :average } } else { filled }
 }

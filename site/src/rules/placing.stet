@@ -1,14 +1,16 @@
-// Puts a block of cells from a spreadsheet or a file into the sheet.
+// Places a block of cells in the sheet, once its headings have been dropped.
 import unicode
 import ./ages { read_ages }
+import ./cells { cell_over, has_sixth_column, whole_row_size }
+import ./lines { one_line }
 import ./numbers { read_amount, read_count }
 import ./refusals { Refusal }
 import ./regions { Entry, Quantity, Region }
 import ./sheet { Column, Row, Sheet, max_rows }
 
-// Pastes into any sheet. In an extract, a table drops the regions that aren't shown, and any other
-// paste leaves them as they were, under the same labels.
-pub fn paste_into(
+// Places the block in the two regions that are shown, and looks after an extract's others. A table
+// drops them, and any other paste leaves them as they were, under the same labels.
+pub fn place_in_sheet(
   sheet: Sheet,
   top: Size,
   left: Column,
@@ -31,10 +33,10 @@ pub fn paste_into(
   }
 
   if not sheet.is_extract() {
-    return paste(sheet, top, left, block, has_reference: has_reference)
+    return place_in_pair(sheet, top, left, block, has_reference: has_reference)
   }
 
-  pasted = paste(sheet.pair_alone(), top, left, block, has_reference: has_reference)
+  pasted = place_in_pair(sheet.pair_alone(), top, left, block, has_reference: has_reference)
   if is_table(top, left, block) { return pasted }
   if block.any(
     cells => Column.all[Int(left)..Int(left) + cells.size].any(column => sheet.is_summed(column))
@@ -78,10 +80,10 @@ fn is_free_to_label(sheet: Sheet, row: Size) -> Bool {
   sheet.rows[row].label.is_blank()
 }
 
-// Overwrites the cells that the block lies over, and adds rows as needed. A block that's a table of
-// its own takes the old one's place. It's all or nothing. A column that was headed as a reference
-// is taken even while that column is hidden.
-pub fn paste(
+// In a sheet of just two regions, overwrites the cells that the block lies over, and adds rows as
+// needed. A block that's a table of its own takes the old one's place. It's all or nothing. With
+// `has_reference`, the Reference column can be filled even while it's hidden.
+pub fn place_in_pair(
   sheet: Sheet,
   top: Size,
   left: Column,
@@ -90,7 +92,7 @@ pub fn paste(
 ) -> Sheet {
   require top < sheet.rows.size and not sheet.is_extract()
 
-  spec width = if has_reference or sheet.reference == :custom { 6 } else { 5 }
+  spec width = whole_row_size + if has_reference or sheet.reference == :custom { 1 } else { 0 }
   claim succeeds
     == (top + block.size <= 24 and every cells in block { Int(left) + cells.size <= width })
   claim if succeeds { Sheet { ..result, rows: sheet.rows } == sheet }
@@ -134,7 +136,7 @@ pub fn paste(
     overwrite(edit row, left, cells)
 
     // A pasted reference may be in other units, so the old one never fills its gaps.
-    if (is_replacing or is_whole(left, cells)) and cells.size <= 5 {
+    if (is_replacing or is_whole(left, cells)) and cells.size <= whole_row_size {
       row.weight = if has_sixth_column(block) { "" } else { old_figure(sheet.rows, row.label) }
     }
 
@@ -145,7 +147,7 @@ pub fn paste(
 }
 
 fn overwrite(edit row: Row, left: Column, cells: [Text]) {
-  require Int(left) + cells.size <= 6
+  require Int(left) + cells.size <= Column.all.size
   claim every column: Column { is_pasted_over(row, old row, column, left, cells) }
 
   for across, text in cells { row.cell(Column.all[Int(left) + across]) = one_line(text) }
@@ -161,15 +163,13 @@ pub fn is_table(top: Size, left: Column, block: [List<Text>]) -> Bool {
   top == 0 and block.count(cells => is_whole(left, cells) and has_figures(cells)) >= 2
 }
 
-// A whole row reaches from the label to the last count, though a cell may be blank or mistyped.
-fn is_whole(left: Column, cells: [Text]) -> Bool { left == :label and cells.size >= 5 }
+// A row is whole even if a cell is blank or mistyped.
+fn is_whole(left: Column, cells: [Text]) -> Bool { left == :label and cells.size >= whole_row_size }
 
 // A blank line has none, and nor has a second line of headings.
 fn has_figures(cells: [Text]) -> Bool {
-  cells[1..5].any(text => text.bytes.any(byte => byte.is_digit()))
+  cells[1..whole_row_size].any(text => text.bytes.any(byte => byte.is_digit()))
 }
-
-fn has_sixth_column(block: [List<Text>]) -> Bool { block.any(cells => cells.size > 5) }
 
 // A blank label says nothing about which band a row is.
 fn is_same_band(a: Str, b: Str) -> Bool {
@@ -177,12 +177,9 @@ fn is_same_band(a: Str, b: Str) -> Bool {
   not unicode.trim(a).is_empty() and unicode.trim(a) == unicode.trim(b)
 }
 
-// A field can't show a line break, so it would hide one in a number that won't read.
-pub fn one_line(text: Str) -> Text { text.lines().join(" ").trim() }
-
 // This is strict, since a band that's mistaken for headings would be dropped.
 pub fn is_heading(cells: [Text]) -> Bool {
-  cells.size >= 5
+  cells.size >= whole_row_size
     and read_ages(cells[0]) is none
     and cells[1] != cells[2]
     and cells[1..].all(text => has_words(text))
@@ -211,9 +208,7 @@ pub fn check_headings(left: Column, block: [List<Text>]) {
 
 // Whether a heading that says "Reference" falls on that column.
 pub fn heads_reference(left: Column, block: [List<Text>]) -> Bool {
-  block.any(
-    cells => cells.get(Int(Column.weight) - Int(left)) is some(text) and names_reference(text)
-  )
+  block.any(cells => cell_over(:weight, left, cells) is some(text) and names_reference(text))
 }
 
 fn names_reference(heading: Str) -> Bool {
@@ -224,20 +219,20 @@ fn names_reference(heading: Str) -> Bool {
 fn sixth_heading(block: [List<Text>]) -> Text? {
   if not has_sixth_column(block) { return none }
   top = block[0]
-  headings = if top.size >= 5 and is_heading(top[..5]) {
+  headings = if top.size >= whole_row_size and is_heading(top[..whole_row_size]) {
     top
   } else {
     try block.first_where(heads_sixth_column)
   }
 
-  unicode.trim(one_line(headings.get(5) else ""))
+  unicode.trim(one_line(cell_over(:weight, :label, headings) else ""))
 }
 
 // Such a line has no ages or figures. A band that has "n/a" all the way across isn't one.
 fn heads_sixth_column(cells: List<Text>) -> Bool {
-  cells.size > 5
-    and not cells[5].is_blank()
-    and cells[5] != cells[4]
+  cell_over(:weight, :label, cells) is some(heading)
+    and not heading.is_blank()
+    and cell_over(:second_admissions, :label, cells) != heading
     and read_ages(cells[0]) is none
     and cells[1..].all(text => read_amount(text) is none)
 }
@@ -271,7 +266,9 @@ spec fn is_pasted_over(row: Row, under: Row, column: Column, left: Column, cells
 
 // A whole row, or any line of a table, that brings no reference figure with it.
 spec fn lacks_figure(cells: [Text], top: Size, left: Column, block: [List<Text>]) -> Bool {
-  left == :label and (cells.size == 5 or (cells.size < 5 and is_table(top, left, block)))
+  left == :label
+    and (cells.size == whole_row_size
+      or (cells.size < whole_row_size and is_table(top, left, block)))
 }
 
 // The figure is that of the only old row for this band. With none or several, it's blank.
