@@ -31,6 +31,10 @@ pub fn row_of(line: Str) -> Row {
   row
 }
 
+pub fn block_of(lines: [Str]) -> List<List<Text>> {
+  lines.map(line => line.split('|').list().map(cell => Text(cell)))
+}
+
 pub fn analysis_of(lines: [Str], reference: Reference = :average) -> Analysis {
   :ready(analysis) =
     analyze(sheet_of(lines, reference: reference)) else panic("the sheet is complete")

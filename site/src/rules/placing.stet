@@ -1,11 +1,10 @@
 // Places a block of cells in the sheet, once its headings have been dropped.
 import unicode
 import ./ages { read_ages }
-import ./cells { cell_over, has_sixth_column, whole_row_size }
+import ./cells { cell_over, count_columns, has_sixth_column, whole_row_size }
 import ./lines { one_line }
-import ./numbers { read_amount, read_count }
 import ./refusals { Refusal }
-import ./regions { Entry, Quantity, Region }
+import ./regions { Entry, Region }
 import ./sheet { Column, Row, Sheet, max_rows }
 
 // Places the block in the two regions that are shown, and looks after an extract's others. A table
@@ -83,7 +82,7 @@ fn is_free_to_label(sheet: Sheet, row: Size) -> Bool {
 // In a sheet of just two regions, overwrites the cells that the block lies over, and adds rows as
 // needed. A block that's a table of its own takes the old one's place. It's all or nothing. With
 // `has_reference`, the Reference column can be filled even while it's hidden.
-pub fn place_in_pair(
+fn place_in_pair(
   sheet: Sheet,
   top: Size,
   left: Column,
@@ -159,8 +158,22 @@ fn old_figure(rows: [Row], label: Str) -> Text {
 }
 
 // Whether a paste is a table of its own: two or more whole rows, put in at the first label.
-pub fn is_table(top: Size, left: Column, block: [List<Text>]) -> Bool {
+fn is_table(top: Size, left: Column, block: [List<Text>]) -> Bool {
   top == 0 and block.count(cells => is_whole(left, cells) and has_figures(cells)) >= 2
+}
+
+// Whether a paste leaves no old count. In an extract, only a table does that.
+pub fn replaces_every_figure(sheet: Sheet, top: Size, left: Column, block: [List<Text>]) -> Bool {
+  if is_table(top, left, block) { return true }
+  if sheet.is_extract() { return false }
+  for index, row in sheet.rows {
+    cells = block.get(index - top) else []
+    for column in count_columns {
+      if cell_over(column, left, cells) is none and not row.cell(column).is_blank() { return false }
+    }
+  }
+
+  true
 }
 
 // A row is whole even if a cell is blank or mistyped.
@@ -175,84 +188,6 @@ fn has_figures(cells: [Text]) -> Bool {
 fn is_same_band(a: Str, b: Str) -> Bool {
   if read_ages(a) is some(ages) { return read_ages(b) == ages }
   not unicode.trim(a).is_empty() and unicode.trim(a) == unicode.trim(b)
-}
-
-// This is strict, since a band that's mistaken for headings would be dropped.
-pub fn is_heading(cells: [Text]) -> Bool {
-  cells.size >= whole_row_size
-    and read_ages(cells[0]) is none
-    and cells[1] != cells[2]
-    and cells[1..].all(text => has_words(text))
-}
-
-// A mistyped figure, such as "1.2k" or "n/a", may have a letter or two.
-fn has_words(text: Str) -> Bool { text.char_list().count(unicode.is_letter) > 2 }
-
-// Refuses a block that would be read against its headings. This looks further than `is_heading`,
-// since headings may cover just a few columns, or take more than one line.
-pub fn check_headings(left: Column, block: [List<Text>]) {
-  for down, cells in block {
-    if down > 0 and cells.any(text => read_count(text) is not none) { continue }
-    for across, text in cells {
-      falls_on = quantity_in(Column.all.get(Int(left) + across)) else continue
-      if quantity_named_by(text) is some(named) and named != falls_on {
-        fail Refusal.misplaced_heading(one_line(text), falls_on)
-      }
-    }
-  }
-
-  if left == :label and sixth_heading(block) is some(heading) and not names_reference(heading) {
-    fail Refusal.not_a_reference(heading)
-  }
-}
-
-// Whether a heading that says "Reference" falls on that column.
-pub fn heads_reference(left: Column, block: [List<Text>]) -> Bool {
-  block.any(cells => cell_over(:weight, left, cells) is some(text) and names_reference(text))
-}
-
-fn names_reference(heading: Str) -> Bool {
-  unicode.trim(heading).lower_ascii().starts_with("reference")
-}
-
-// This is none if there's no sixth column or no headings, and blank if they leave that column out.
-fn sixth_heading(block: [List<Text>]) -> Text? {
-  if not has_sixth_column(block) { return none }
-  top = block[0]
-  headings = if top.size >= whole_row_size and is_heading(top[..whole_row_size]) {
-    top
-  } else {
-    try block.first_where(heads_sixth_column)
-  }
-
-  unicode.trim(one_line(cell_over(:weight, :label, headings) else ""))
-}
-
-// Such a line has no ages or figures. A band that has "n/a" all the way across isn't one.
-fn heads_sixth_column(cells: List<Text>) -> Bool {
-  cell_over(:weight, :label, cells) is some(heading)
-    and not heading.is_blank()
-    and cell_over(:second_admissions, :label, cells) != heading
-    and read_ages(cells[0]) is none
-    and cells[1..].all(text => read_amount(text) is none)
-}
-
-fn quantity_in(column: Column?) -> Quantity? {
-  match try column {
-    :first_people | :second_people => :people
-    :first_admissions | :second_admissions => :admissions
-    :label | :weight => none
-  }
-}
-
-// A heading that says both, such as "Population at risk of admission", could be either.
-fn quantity_named_by(heading: Str) -> Quantity? {
-  words = heading.lower_ascii()
-  match (words.contains("people") or words.contains("population"), words.contains("admission")) {
-    (true, false) => :people
-    (false, true) => :admissions
-    else => none
-  }
 }
 
 // The definitions below are for claims.

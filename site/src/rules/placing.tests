@@ -1,4 +1,4 @@
-import ./helpers { four_regions, region_of, row_of, sheet_of }
+import ./helpers { block_of, four_regions, region_of, row_of, sheet_of }
 import ./sheet { Reference }
 
 test "a paste changes only the cells under it, and adds the rows that it needs" {
@@ -15,11 +15,6 @@ expect place_in_pair(sheet_of([""]), 0, :label, List.filled_by(24, _ => ["x"])).
 expect place_in_pair(sheet_of(["", ""]), 1, :label, List.filled_by(24, _ => [
   "x",
 ])) fails Refusal.too_long
-
-expect is_heading(["Age", "People 2026", "Admissions", "People", "Admissions"])
-expect not is_heading(["Children", "1.200", "3.5", "1.100", "2.5"])
-expect not is_heading(["Children", "n/a", "n/a", "n/a", "n/a"])
-expect not is_heading(["n/a"])
 
 type Few = Int where 0 <= it <= 3
 type Widths = List<Few> where it.size <= 5
@@ -49,24 +44,6 @@ test "each pasted cell lands under its place in the block, and no other changes"
       expect row.cell(column) == expected
     }
   }
-}
-
-test "only the four counts' columns are checked for people and admissions, and not in figures" {
-  expect check_headings(:label, [
-    ["Age at admission", "A", "B", "C", "D", "Reference population", "Admissions"],
-  ]) succeeds
-  expect check_headings(:first_people, [["10", "1"], ["20", "2 people"]]) succeeds
-}
-
-expect check_headings(:second_people, block_of(["People|Admissions|Share", "1|2|3"])) succeeds
-
-expect check_headings(:first_people, [["2026", " North\npeople"]]) fails Refusal.misplaced_heading(
-  "North people",
-  :admissions,
-)
-
-fn block_of(lines: [Str]) -> List<List<Text>> {
-  lines.map(line => line.split('|').list().map(cell => Text(cell)))
 }
 
 test "a table with a blank, a typo or a short line still leaves no old count" {

@@ -1,15 +1,11 @@
-// A sheet as a CSV file, whose columns are those of the table on the page unless it's an extract.
+// Writes a sheet as a CSV file, whose columns are those of the table on the page unless it's an
+// extract. intake.stet reads it back.
 import csv
-import ./cells { whole_row_size }
 import ./extract { write_extract }
-import ./lines { check_quotes, split_csv }
-import ./naming { check_names, headings_first, name_regions }
-import ./placing { check_headings, place_in_pair }
-import ./refusals { Refusal }
-import ./sheet { Column, Reference, Row, Sheet }
+import ./sheet { Sheet }
 
 // The heading over an analyst's own reference, while she has chosen another.
-const unused_reference = "Reference (not in use)"
+pub const unused_reference = "Reference (not in use)"
 
 // Excel needs the byte-order mark to read the file as UTF-8.
 pub fn to_csv(sheet: Sheet) -> Text {
@@ -30,27 +26,4 @@ fn write_table(sheet: Sheet) -> Text {
   writer.write_row(headings)
   for row in sheet.rows { writer.write_row(columns.map(column => row.cell(column))) }
   writer.take_text()
-}
-
-// The headings are optional, and a sixth column is a custom reference.
-pub fn from_csv(text: Str) -> Sheet {
-  split = split_csv(text)
-  check_quotes(split.lines, split.separator)
-  if not split.is_complete { fail Refusal.not_a_sheet }
-  written = split.lines.filter(cells => cells != [""])
-  blank = Sheet { rows: [Row {}] }
-  from_headings = headings_first(blank, :label, written)
-  has_headings = from_headings is not none
-  lines = from_headings else written
-  top = lines.first() else fail Refusal.not_a_sheet
-  if top.size < whole_row_size { fail Refusal.not_a_sheet }
-  check_headings(:label, lines)
-
-  reference = if top.size == Column.all.size { Reference.custom } else { Reference.average }
-  var sheet = Sheet { ..blank, reference }
-  if has_headings { name_regions(edit sheet, :label, top) }
-  rows = lines[if has_headings { 1 } else { 0 }..]
-  filled = place_in_pair(sheet, 0, :label, rows) catch _ { fail Refusal.not_a_sheet }
-  check_names(blank, filled, :label, written)
-  if top.last() == unused_reference { Sheet { ..filled, reference: :average } } else { filled }
 }

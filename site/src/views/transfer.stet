@@ -3,12 +3,12 @@ import extra/data_table/clipboard_text
 import widgets/toasts
 import ../rules/analysis { Analysis }
 import ../rules/extract { extract_from, max_extract_bytes, read_extract }
+import ../rules/intake { Pasted, sheet_from_cells, sheet_from_csv }
 import ../rules/lines { check_quotes }
-import ../rules/naming { Pasted, paste_copied }
 import ../rules/refusals { Refusal }
 import ../rules/report { write_report }
 import ../rules/sheet { Column, Sheet }
-import ../rules/sheet_file { from_csv, to_csv }
+import ../rules/sheet_file { to_csv }
 import ../rules/standing_lines { spreadsheet_rows }
 import ../workbook
 import ./toolbar { replace_sheet }
@@ -37,7 +37,9 @@ pub fn paste_cells(event: TextEvent, row: Size, column: Column) {
     }
   }
 
-  Pasted { sheet, row_count } = paste_copied(workbook.current, row, column, copied) catch refusal {
+  Pasted { sheet, row_count } = sheet_from_cells(
+    workbook.current, row, column, copied,
+  ) catch refusal {
     return refuse(refusal)
   }
 
@@ -81,7 +83,7 @@ pub fn read_file(file: File) -> Sheet? {
   }
 
   if size <= max_file_bytes and text is some(contents) {
-    return from_csv(contents) catch refusal {
+    return sheet_from_csv(contents) catch refusal {
       refuse(refusal)
       return none
     }

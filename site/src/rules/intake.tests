@@ -1,5 +1,4 @@
-import ./helpers { four_regions, row_of, sheet_of, small_sheet }
-import ./sheet_file { from_csv }
+import ./helpers { block_of, four_regions, row_of, sheet_of, small_sheet }
 
 // North and South are shown. East is only in the extract, and Hill is on neither sheet.
 table Who | words: Str | region: Str {
@@ -71,7 +70,7 @@ test "counts never go under another name while the region in their heading is on
 ) {
   (from, to) = (min(ends.0, ends.1), max(ends.0, ends.1) + 1)
   block = drawn.block(whose, from: from, to: to)
-  pasted = paste_copied(drawn.sheet(), drawn.top, drawn.left(from), block) catch _ { return }
+  pasted = sheet_from_cells(drawn.sheet(), drawn.top, drawn.left(from), block) catch _ { return }
   for column in from..to {
     if is_on(drawn.sheet(), whose[column]) or is_on(pasted.sheet, whose[column]) {
       expect region_over(pasted.sheet, column) == whose[column].region
@@ -98,7 +97,7 @@ test "two regions' headings are dropped, and name them exactly if no figure is k
     drawn.top == 0 and drawn.row_count >= 2 and (drawn.has_labels or not drawn.is_extract)
   is_crossed = (is_on(before, first) and first != :north)
     or (is_on(before, second) and second.region != "south")
-  pasted = paste_copied(before, drawn.top, drawn.left(0), block) catch _ {
+  pasted = sheet_from_cells(before, drawn.top, drawn.left(0), block) catch _ {
     expect is_crossed and not replaces_all
     return
   }
@@ -116,7 +115,7 @@ test "headings that are over their own columns are dropped, however few there ar
 ) {
   (from, to) = (min(ends.0, ends.1), max(ends.0, ends.1) + 1)
   block = drawn.block([:north, :north, :south, :south], from: from, to: to)
-  pasted = paste_copied(drawn.sheet(), drawn.top, drawn.left(from), block)
+  pasted = sheet_from_cells(drawn.sheet(), drawn.top, drawn.left(from), block)
   expect pasted.row_count == drawn.row_count
   expect_counts(pasted.sheet, drawn, from: from, to: to)
 }
@@ -129,7 +128,9 @@ test "a file has its headings' regions, and is refused if they contradict each o
   (first, second) = (whose[0], whose[2])
   if first.region == second.region or first == :nobody or second == :nobody { return }
   is_crossed = whose[1].region == second.region or whose[3].region == first.region
-  sheet = from_csv(drawn.block(whose).map(cells => cells.join(",")).join("\n")) catch refusal {
+  sheet = sheet_from_csv(
+    drawn.block(whose).map(cells => cells.join(",")).join("\n")
+  ) catch refusal {
     expect is_crossed and refusal is :crossed_heading(_, _)
     return
   }
@@ -140,7 +141,7 @@ test "a file has its headings' regions, and is refused if they contradict each o
 }
 
 fn rows_taken(block: [List<Text>]) -> Size {
-  paste_copied(small_sheet(), 0, :label, block).row_count
+  sheet_from_cells(small_sheet(), 0, :label, block).row_count
 }
 
 test "a band isn't dropped as headings, even with words in its cells" {
@@ -160,12 +161,7 @@ test "headings are dropped above even one row" {
 }
 
 fn paste_lines(sheet: Sheet, left: Column, lines: [Str]) -> Sheet {
-  paste_copied(
-    sheet,
-    0,
-    left,
-    lines.map(line => line.split('|').list().map(cell => Text(cell))),
-  ).sheet
+  sheet_from_cells(sheet, 0, left, block_of(lines)).sheet
 }
 
 const south_first = "South people|South admissions|North people|North admissions"
@@ -212,7 +208,7 @@ test "a second line of headings can't swap the regions back" {
     "South",
   )
 
-  expect from_csv(lines.join("\n").replace("|", ",")) fails Refusal.crossed_heading(_, _)
+  expect sheet_from_csv(lines.join("\n").replace("|", ",")) fails Refusal.crossed_heading(_, _)
 }
 
 test "a heading names a region only by a last word for people or admissions" {
