@@ -5,8 +5,9 @@ import widgets/tooltips
 import ./rules/examples { Example }
 import ./rules/verdict { chosen_verdict }
 import ./views/editor { Editor }
+import ./views/replacing { replace_sheet }
 import ./views/results { Results }
-import ./views/toolbar { press_shortcut, replace_sheet }
+import ./views/toolbar { press_shortcut }
 import ./workbook
 
 view Page() {

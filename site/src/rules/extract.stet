@@ -8,8 +8,6 @@ import ./regions { Entry, Region, max_regions }
 import ./sheet { Row, Sheet, max_rows }
 import ./totals { find_totals }
 
-pub const max_extract_bytes = 1_048_576
-
 // A split by sex or year puts every other line at fault, so only the first few are named.
 const max_faults = 5
 

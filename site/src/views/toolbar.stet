@@ -1,12 +1,11 @@
 // The commands that act on the whole sheet.
 import icons { Icon }
 import uploads
-import widgets/dialog
 import widgets/shortcuts
-import ../rules/examples { blank_sheet, is_ready_made }
-import ../rules/sheet { Sheet }
+import ../rules/examples { blank_sheet }
 import ../workbook
-import ./transfer { download, read_file }
+import ./replacing { replace_sheet }
+import ./transfer { download }
 
 pub view Toolbar() {
   <div class="row end toolbar">
@@ -32,17 +31,6 @@ pub view Toolbar() {
   </div>
 }
 
-// Asks first if that would replace the analyst's own work, since Undo doesn't outlast a reload.
-pub fn replace_sheet(next: Sheet) {
-  question = "Replace your figures?"
-  detail = "They’ll be replaced in every tab. Undo can bring them back, until you close or reload "
-    + "this page, or make a change in another tab."
-  if is_ready_made(workbook.current)
-      or await dialog.confirm(question, detail: detail, accept: "Replace") {
-    workbook.open(next)
-  }
-}
-
 // These keys are taken in a field too, whose own undo knows nothing of a merge or a removed row.
 pub fn press_shortcut(event: KeyEvent) {
   keys = shortcuts.keys_of(event) else return
@@ -61,17 +49,11 @@ pub view FileButtons() {
       class="small"
       accept=".csv,.tsv,.txt"
       multiple={false}
-      on.files={for file in value { open_file(file) }}
+      on.files={for file in value { transfer.open_file(file) }}
     >
       <Icon name={icons.folder_open}/>"Open CSV"
     </uploads.FileButton>
     <button class="small" on.click={download()}><Icon name={icons.download}/>"Download CSV"</button>
     <small class="muted end">"Nothing leaves this browser."</small>
   </div>
-}
-
-action open_file(file: File) {
-  queue if running
-
-  if await read_file(file) is some(opened) { await replace_sheet(opened) }
 }

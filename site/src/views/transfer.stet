@@ -2,95 +2,45 @@
 import extra/data_table/clipboard_text
 import widgets/toasts
 import ../rules/analysis { Analysis }
-import ../rules/extract { extract_from, max_extract_bytes, read_extract }
-import ../rules/intake { Pasted, sheet_from_cells, sheet_from_csv }
-import ../rules/lines { check_quotes }
+import ../rules/intake { is_small_enough_to_read, read_file, read_paste }
 import ../rules/refusals { Refusal }
 import ../rules/report { write_report }
 import ../rules/sheet { Column, Sheet }
 import ../rules/sheet_file { to_csv }
 import ../rules/standing_lines { spreadsheet_rows }
 import ../workbook
-import ./toolbar { replace_sheet }
-
-// No ordinary sheet comes near this size, and a large file chosen by mistake would freeze the page.
-const max_file_bytes = 100_000
+import ./replacing { replace_sheet }
 
 pub fn paste_cells(event: TextEvent, row: Size, column: Column) {
-  copied = clipboard_text.read(event.text)
-  check_quotes(copied, '\t') catch run_on {
+  paste = read_paste(workbook.current, row, column, event.text) catch refusal {
     event.prevent_default()
-    return refuse(run_on)
-  }
-
-  // A single value is left for the field to take in the usual way.
-  if copied.sum(cells => cells.size) <= 1 { return }
-  event.prevent_default()
-  if row == 0 and column == :label {
-    // An extract may have been copied from a spreadsheet, or as the text of its file.
-    extract = (extract_from(copied) else read_extract(event.text)) catch bad { return refuse(bad) }
-
-    if extract is some(sheet) {
-      if event.text.size > max_extract_bytes { return refuse(:bad_extract(["It’s over 1 MB."])) }
-
-      return open_pasted(sheet)
-    }
-  }
-
-  Pasted { sheet, row_count } = sheet_from_cells(
-    workbook.current, row, column, copied,
-  ) catch refusal {
     return refuse(refusal)
   }
 
-  removed = workbook.current.rows.size - sheet.rows.size
-  below = sheet.used_rows().count(used => used >= row + row_count)
-  dropped = workbook.current.other_count() - sheet.other_count()
-  workbook.open(sheet)
-  toasts.show(paste_notice(row_count, removed, below, dropped))
+  if paste is not :single_value { event.prevent_default() }
+  match paste {
+    :single_value => {}
+    :extract(sheet) => open_extract(sheet)
+    :cells(sheet, notice) => {
+      workbook.open(sheet)
+      toasts.show(notice)
+    }
+  }
 }
 
-action open_pasted(sheet: Sheet) {
+action open_extract(sheet: Sheet) {
   queue if running
 
   await replace_sheet(sheet)
 }
 
-fn paste_notice(pasted: Int, removed: Int, below: Int, dropped: Int) -> Text {
-  start = "Pasted {pasted.with_noun("row", "rows")}"
-  var gone = List<Text>()
-  if removed > 0 { gone.push(removed.with_noun("other row", "other rows")) }
-  if dropped > 0 {
-    gone.push(dropped.with_noun("other region", "other regions"))
-  }
+pub action open_file(file: File) {
+  queue if running
 
-  if not gone.is_empty() { return "{start}, and removed {gone.join(" and ")}." }
-
-  if below > 0 { "{start}, and kept {below.with_noun("row", "rows")} below." } else { "{start}." }
-}
-
-// Returns none, and says why, if the file doesn't hold a sheet.
-pub fn read_file(file: File) -> Sheet? {
   size = Files.size(file)
-  text = if size <= max_extract_bytes { await Files.read_text(file) } else { none }
-  if text is some(contents) {
-    extract = read_extract(contents) catch bad {
-      refuse(bad)
-      return none
-    }
-
-    if extract is not none { return extract }
-  }
-
-  if size <= max_file_bytes and text is some(contents) {
-    return sheet_from_csv(contents) catch refusal {
-      refuse(refusal)
-      return none
-    }
-  }
-
-  refuse(:not_a_sheet)
-  none
+  text = if is_small_enough_to_read(size) { await Files.read_text(file) } else { none }
+  sheet = read_file(size, text) catch refusal { return refuse(refusal) }
+  await replace_sheet(sheet)
 }
 
 // A notice that says how to mend the table takes longer to read.
