@@ -1,10 +1,9 @@
 // Finds the rows whose people are in other rows too, as far as labels and sums can show that.
 import ./ages { AgeRange, read_ages, says_under }
 import ./bands { Count }
+import ./faults { DoubleCount }
 import ./numbers { read_count }
 import ./sheet { Column, Reference, Row, Sheet }
-
-pub type DoubleCount = total | sum_of_others | shares_ages(other_label: Text)
 
 data AgeLabel { text: Text, range: AgeRange }
 

@@ -9,6 +9,10 @@ const separators: List<Text> = [" ", "\u{a0}", "\u{202f}", "'"]
 
 // Reads "12500", "12,500" or "12 500". It refuses "12.500" and "12,5", which may be decimals.
 pub fn read_count(text: Str) -> Count? {
+  // A blank isn't a zero.
+  claim if text.is_blank() { result is none }
+
+  if text.is_blank() { return none }
   var plain: Text = unicode.trim(text)
   for separator in separators { plain = plain.replace(separator, ",") }
   groups = plain.split(',').list()

@@ -1,6 +1,7 @@
 // Turns a sheet into a study, or says what stands in the way.
 import ./bands { Band, Counts, Side, Study, Weight, total_people }
-import ./double_counts { DoubleCount, find_double_counts, is_counted_twice }
+import ./double_counts { find_double_counts, is_counted_twice }
+import ./faults { Fault }
 import ./meaning {
   are_bands_of, are_weights_of, has_sound_rows, is_band_of, is_study_of, has_study, reference_fits,
   is_complete,
@@ -10,8 +11,6 @@ import ./numbers { read_amount, read_count }
 import ./regions { add_up }
 import ./sheet { Column, Row, Sheet, admissions_column, people_column }
 import ./standards { Misfit }
-
-pub type Fault = blank | not_a_count | not_an_amount | nobody_to_admit | counted_twice(DoubleCount)
 
 pub data BadCell { row: Size, column: Column, fault: Fault }
 
@@ -98,21 +97,15 @@ fn bad_cells_in(sheet: Sheet, row: Size) -> List<BadCell> {
 }
 
 fn fault_in(row: Row, column: Column) -> Fault? {
-  text = row.cell(column)
   match column {
     :label => none
-    _ if text.is_blank() => :blank
-    :weight => if read_amount(text) is none { :not_an_amount } else { none }
-    _ if read_count(text) is none => :not_a_count
-    :first_admissions if has_nobody_to_admit(row, :first) => :nobody_to_admit
-    :second_admissions if has_nobody_to_admit(row, :second) => :nobody_to_admit
-    else => none
+    :first_people => row.entry(:first).fault(:people)
+    :first_admissions => row.entry(:first).fault(:admissions)
+    :second_people => row.entry(:second).fault(:people)
+    :second_admissions => row.entry(:second).fault(:admissions)
+    :weight if row.weight.is_blank() => :blank
+    :weight => if read_amount(row.weight) is none { :not_an_amount } else { none }
   }
-}
-
-fn has_nobody_to_admit(row: Row, side: Side) -> Bool {
-  read_count(row.cell(people_column(side))) == 0
-    and read_count(row.cell(admissions_column(side))) != 0
 }
 
 fn read_band(sheet: Sheet, index: Size) -> Band {

@@ -2,6 +2,7 @@
 // typed.
 import json { Json }
 import ./bands { Count }
+import ./faults { Fault }
 import ./numbers { add_counts, read_count }
 
 pub const max_regions = 60
@@ -27,11 +28,27 @@ pub type Quantity = people | admissions
 
 pub fn Entry.is_blank(self) -> Bool { @people.is_blank() and @admissions.is_blank() }
 
-// This is none for a blank, a typo, or admissions where there's nobody to admit.
-pub fn Entry.count(self, quantity: Quantity) -> Count? {
-  if quantity == :people { return read_count(@people) }
-  admitted = try read_count(@admissions)
-  if admitted > 0 and read_count(@people) == 0 { none } else { admitted }
+pub fn Entry.typed(self, quantity: Quantity) -> Str {
+  match quantity {
+    :people => @people
+    :admissions => @admissions
+  }
+}
+
+// This alone decides what's wrong with a count, whether it's in a row or in an extract's region.
+pub fn Entry.count(self, quantity: Quantity) -> Count fails Fault {
+  typed = @typed(quantity)
+  count = read_count(typed) else fail if typed.is_blank() { Fault.blank } else { Fault.not_a_count }
+  if quantity == :admissions and count > 0 and read_count(@people) == 0 {
+    fail Fault.nobody_to_admit
+  }
+
+  count
+}
+
+pub fn Entry.fault(self, quantity: Quantity) -> Fault? {
+  _ = @count(quantity) catch fault { return fault }
+  none
 }
 
 pub fn Entry.merged_with(self, other: Entry) -> Entry? {
@@ -57,7 +74,9 @@ pub fn add_up(regions: [Region], row: Size, quantity: Quantity, but: Size? = non
     // Each region so far has been added once, or passed over.
     invariant sum == sum_of_first(index, regions, row, quantity, but)
 
-    if is_added(regions, index, but) { sum += try region.entries[row].count(quantity) }
+    if is_added(regions, index, but) {
+      sum += region.entries[row].count(quantity) catch _ { return none }
+    }
   }
 
   sum

@@ -162,7 +162,9 @@ fn read_bands(region: Region, rows: [Size]) -> List<Band>? {
   var bands = List<Band>()
   for row in rows {
     entry = region.entries[row]
-    counts = Counts { people: try entry.count(:people), admissions: try entry.count(:admissions) }
+    people = entry.count(:people) catch _ { return none }
+    admissions = entry.count(:admissions) catch _ { return none }
+    counts = Counts { people, admissions }
     bands.push(Band { label: "", first: counts, second: counts })
   }
 

@@ -42,6 +42,4 @@ fn is_sum_of_others(regions: [Region], index: Size) -> Bool {
 
 // Admissions of unknown age have no people. They can't make a rate, but a total still includes
 // them.
-fn as_written(entry: Entry, quantity: Quantity) -> Count? {
-  read_count(if quantity == :people { entry.people } else { entry.admissions })
-}
+fn as_written(entry: Entry, quantity: Quantity) -> Count? { read_count(entry.typed(quantity)) }

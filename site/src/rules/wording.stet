@@ -1,7 +1,7 @@
 // Words for the references, and for what has to be mended before there's an answer.
+import ./faults { Fault }
 import ./notation { Clash }
-import ./reading { BadCell, Fault, Obstacle }
-import ./numbers { read_count }
+import ./reading { BadCell, Obstacle }
 import ./regions { Quantity, has_others, is_added }
 import ./sheet { Reference, Sheet, others_name }
 import ./standards { Misfit }
@@ -79,20 +79,12 @@ fn sum_advice(sheet: Sheet, row: Size, quantity: Quantity, but: Size?) -> List<T
   var lines = List<Text>()
   label = sheet.label(row)
   for index, region in sheet.regions {
-    entry = region.entries[row]
-    if not is_added(sheet.regions, index, but) or entry.count(quantity) is not none { continue }
-    typed = if quantity == :people { entry.people } else { entry.admissions }
-    fault = fault_advice(fault_of(typed))
-    lines.push("{sheet.region_name(index)} {quantity.name}, {label}: {fault}")
+    if not is_added(sheet.regions, index, but) { continue }
+    fault = region.entries[row].fault(quantity) else continue
+    lines.push("{sheet.region_name(index)} {quantity.name}, {label}: {fault_advice(fault)}")
   }
 
   lines
-}
-
-// Why a count can't be added.
-fn fault_of(typed: Str) -> Fault {
-  if typed.is_blank() { return :blank }
-  if read_count(typed) is none { :not_a_count } else { :nobody_to_admit }
 }
 
 fn fault_advice(fault: Fault) -> Text {
