@@ -4,6 +4,7 @@ import ./analysis { Analysis }
 import ./standings { Exclusion, Standing, standings }
 import ./wording { reference_name }
 
+// A region with no rates has no count of reversals, since they're unknown.
 pub data Line {
   region: Size,
   name: Text,
@@ -12,7 +13,7 @@ pub data Line {
   raw_rank: Text,
   adjusted_rank: Text,
   why_unranked: Text,
-  reversal_count: Text,
+  reversal_count: Int?,
   reversal_names: Text,
 }
 
@@ -37,7 +38,7 @@ fn line_for(analysis: Analysis, standing: Standing, names: [Text]) -> Line {
     raw_rank,
     adjusted_rank,
     why_unranked,
-    reversal_count: if standing.rates is none { "unknown" } else { "{standing.reversals.size}" },
+    reversal_count: if standing.rates is none { none } else { standing.reversals.size },
     reversal_names: standing.reversals.map(other => names[other]).join("; "),
   }
 }
@@ -78,7 +79,7 @@ pub fn spreadsheet_rows(analysis: Analysis) -> List<List<Text>> {
       line.raw_rank,
       line.adjusted_rank,
       line.why_unranked,
-      line.reversal_count,
+      if line.reversal_count is some(count) { "{count}" } else { "unknown" },
       line.reversal_names,
       reference,
     ])

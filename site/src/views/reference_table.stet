@@ -3,12 +3,13 @@ import extra/data_table
 import ../rules/analysis { Analysis }
 import ../rules/reference_lines { Line, lines_for }
 import ../workbook
+import ./columns { figure }
 
 pub view ReferenceTable(analysis: Analysis) {
   live columns = [
     data_table.column("name", "Reference", sortable: false, cell_class: "wrap"),
-    data_table.column("age_part", "Age part", sortable: false, numeric: true),
-    data_table.column("rate_part", "Rate part", sortable: false, numeric: true),
+    figure("age_part", "Age part"),
+    figure("rate_part", "Rate part"),
     data_table.column("finding", "Finding", sortable: false),
   ]
   live lines = lines_for(analysis)

@@ -5,11 +5,8 @@ import ../rules/analysis { Analysis }
 import ../rules/bands { Side }
 import ../rules/regions { max_regions }
 import ../rules/standing_lines { Line, lines_for, weights_name }
+import ./columns { figure }
 import ./transfer { copy_table }
-
-fn figure(field: Str, label: Str) -> data_table.Column {
-  data_table.column(field, label, sortable: false, numeric: true)
-}
 
 pub view StandingsTable(analysis: Analysis) {
   live columns = [
@@ -58,13 +55,11 @@ view Name(line: Line, side: Side?) {
 }
 
 view Reversals(line: Line) {
-  if line.reversal_names.is_empty() {
-    if line.reversal_count == "0" { "none" } else { {line.reversal_count} }
-  } else {
-    <details>
-      <summary class="reversal">
-        "{line.reversal_count} " if line.reversal_count == "1" { "region" } else { "regions" }
-      </summary>
+  match line.reversal_count {
+    none => "unknown"
+    some(0) => "none"
+    some(count) => <details>
+      <summary class="reversal">{count.with_noun("region", "regions")}</summary>
       <p>{line.reversal_names}</p>
     </details>
   }

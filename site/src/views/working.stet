@@ -4,6 +4,7 @@ import extra/data_table
 import ../rules/analysis { Analysis }
 import ../rules/figures { percent }
 import ../rules/rates { band_rate, own_share, reference_share }
+import ./columns { figure }
 
 data Line {
   index: Size,
@@ -28,10 +29,6 @@ fn line_for(analysis: Analysis, index: Size) -> Line {
     first_rate: analysis.rate(band_rate(band.first)),
     second_rate: analysis.rate(band_rate(band.second)),
   }
-}
-
-fn figure(field: Str, label: Str) -> data_table.Column {
-  data_table.column(field, label, sortable: false, numeric: true)
 }
 
 pub view Working(analysis: Analysis) {
