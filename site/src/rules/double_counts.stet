@@ -30,7 +30,7 @@ pub fn find_double_counts(sheet: Sheet) -> List<(Size, DoubleCount)> {
       if age_label(sheet, used[i]) is some(other) { above.has(other) }
     }
 
-    prove is_sum_of_others(sheet.rows[row], totals) == is_sum(sheet, row)
+    prove is_sum_of_other_rows(sheet.rows[row], totals) == is_sum(sheet, row)
     text = sheet.label(row)
     if names_a_total(text) {
       found.push((row, :total))
@@ -47,7 +47,7 @@ pub fn find_double_counts(sheet: Sheet) -> List<(Size, DoubleCount)> {
       }
 
       above.push(label)
-    } else if is_sum_of_others(sheet.rows[row], totals) {
+    } else if is_sum_of_other_rows(sheet.rows[row], totals) {
       found.push((row, :sum_of_others))
     }
   }
@@ -82,7 +82,7 @@ fn just_meet(younger: AgeLabel, older: AgeLabel) -> Bool {
 }
 
 // A row that's the sum of the others is half of the total.
-fn is_sum_of_others(row: Row, totals: Totals?) -> Bool {
+fn is_sum_of_other_rows(row: Row, totals: Totals?) -> Bool {
   sums = totals else return false
   is_half(row.first_people, sums.0)
     and is_half(row.first_admissions, sums.1)
@@ -105,7 +105,7 @@ fn four_totals(sheet: Sheet, used: [Size]) -> Totals? {
 
 fn total_of(sheet: Sheet, used: [Size], column: Column) -> Int? {
   proved require used == sheet.rows_with_figures()
-  claim (result is not none) == has_every_count(sheet, column)
+  claim (result is not none) == is_column_complete(sheet, column)
   claim if result is some(total) { total == column_sum(sheet, column) }
 
   var sum = 0
@@ -174,12 +174,12 @@ spec fn is_sum(sheet: Sheet, row: Int) -> Bool {
 }
 
 spec fn is_sum_in(sheet: Sheet, row: Int, column: Column) -> Bool {
-  has_every_count(sheet, column)
+  is_column_complete(sheet, column)
     and count_at(sheet, row, column) is some(own)
     and own == column_sum(sheet, column) - own
 }
 
-spec fn has_every_count(sheet: Sheet, column: Column) -> Bool {
+spec fn is_column_complete(sheet: Sheet, column: Column) -> Bool {
   every row in sheet.rows_with_figures() { count_at(sheet, row, column) is not none }
 }
 
@@ -199,6 +199,6 @@ pub proof fn reference_is_ignored(sheet: Sheet, reference: Reference, row: Int) 
   claim is_counted_twice(other, row) == is_counted_twice(sheet, row)
 
   prove every column: Column {
-    has_every_count(other, column) == has_every_count(sheet, column)
+    is_column_complete(other, column) == is_column_complete(sheet, column)
   }
 }

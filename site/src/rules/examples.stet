@@ -10,33 +10,33 @@ pub table Example | title: Str {
 
 const labels: List<Text> = ["0–14", "15–44", "45–64", "65–79", "80+"]
 
-data Region { name: Text, people: List<Int>, admissions: List<Int> }
+data MadeUpRegion { name: Text, people: List<Int>, admissions: List<Int> }
 
-const seacliff = Region {
+const seacliff = MadeUpRegion {
   name: "Seacliff",
   people: [24_000, 52_000, 56_000, 46_000, 22_000],
   admissions: [1440, 3640, 6160, 10_580, 9240],
 }
 
-const millbrook = Region {
+const millbrook = MadeUpRegion {
   name: "Millbrook",
   people: [100_000, 220_000, 120_000, 45_000, 15_000],
   admissions: [7200, 18_700, 16_800, 12_600, 7350],
 }
 
-const larkfield = Region {
+const larkfield = MadeUpRegion {
   name: "Larkfield",
   people: [57_000, 126_000, 75_000, 33_000, 9000],
   admissions: [3420, 8820, 8250, 7590, 3780],
 }
 
-const ironvale = Region {
+const ironvale = MadeUpRegion {
   name: "Ironvale",
   people: [42_500, 95_000, 65_000, 35_000, 12_500],
   admissions: [3230, 8740, 10_660, 10_920, 6150],
 }
 
-const newtown = Region {
+const newtown = MadeUpRegion {
   name: "Newtown",
   people: [2400, 5200, 1900, 500, 0],
   admissions: [168, 416, 247, 130, 0],
@@ -59,7 +59,7 @@ pub fn is_ready_made(sheet: Sheet) -> Bool {
   typed == blank_sheet() or Example.all.any(example => example.sheet() == typed)
 }
 
-fn side_by_side(first: Region, second: Region) -> Sheet {
+fn side_by_side(first: MadeUpRegion, second: MadeUpRegion) -> Sheet {
   rows = List.filled_by(labels.size, index => Row {
     label: labels[index],
     first_people: first.people[index].with_commas(),

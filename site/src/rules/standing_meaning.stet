@@ -40,9 +40,9 @@ pub spec fn is_place_of(
 ) -> Bool {
   match place {
     :unranked(:total) => own.is_total
-    :unranked(:incomplete) => not own.is_total and not has_every_count(own, rows)
+    :unranked(:incomplete) => not own.is_total and not is_region_complete(own, rows)
     :unranked(:unknown_rate) =>
-      not own.is_total and has_every_count(own, rows) and not has_adjusted_rate(own, rows, weights)
+      not own.is_total and is_region_complete(own, rows) and not has_adjusted_rate(own, rows, weights)
     :ranked(ranks) => is_ranked(own, rows, weights)
       and ranks.raw
         == 1 + regions.count(
@@ -82,14 +82,14 @@ spec fn falls_behind(own: Region, other: Region, rows: [Int], weights: [Weight])
     and is_lower_adjusted(own, other, rows, weights)
 }
 
-pub spec fn has_every_count(region: Region, rows: [Int]) -> Bool {
+pub spec fn is_region_complete(region: Region, rows: [Int]) -> Bool {
   every row in rows {
     count_in(region, row, :people) is not none and count_in(region, row, :admissions) is not none
   }
 }
 
 pub spec fn has_raw_rate(region: Region, rows: [Int]) -> Bool {
-  has_every_count(region, rows) and any row in rows { people_in(region, row) > 0 }
+  is_region_complete(region, rows) and any row in rows { people_in(region, row) > 0 }
 }
 
 pub spec fn has_adjusted_rate(region: Region, rows: [Int], weights: [Weight]) -> Bool {

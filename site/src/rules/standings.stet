@@ -8,7 +8,7 @@ import ./rates { lacks_rate, least_adjusted_rate, raw_rate }
 import ./regions { Region }
 import ./standing_meaning {
   do_reverse, is_lower_adjusted, is_lower_raw, is_ranked, are_counts_of, has_adjusted_rate,
-  has_every_count, has_raw_rate, is_standing_in, least_of, raw_of, study_agrees,
+  is_region_complete, has_raw_rate, is_standing_in, least_of, raw_of, study_agrees,
 }
 
 // Why a region isn't ranked.
@@ -135,7 +135,7 @@ fn is_overtaken(own: Entrant, other: Entrant) -> Bool {
 // The region is put on both sides of a study, so that its rates come from the finding's own code.
 fn measure(region: Region, rows: [Size], weights: [Weight]) -> Measured {
   proved require rows.size == weights.size
-  claim (result.knowledge != :incomplete) == has_every_count(region, rows)
+  claim (result.knowledge != :incomplete) == is_region_complete(region, rows)
   claim (result.knowledge is :raw_only | :both) == has_raw_rate(region, rows)
   claim (result.knowledge == :both) == has_adjusted_rate(region, rows, weights)
   claim if has_raw_rate(region, rows) {
@@ -156,7 +156,7 @@ fn measure(region: Region, rows: [Size], weights: [Weight]) -> Measured {
 }
 
 fn read_bands(region: Region, rows: [Size]) -> List<Band>? {
-  claim (result is not none) == has_every_count(region, rows)
+  claim (result is not none) == is_region_complete(region, rows)
   claim if result is some(bands) { are_counts_of(bands, :first, region, rows) }
 
   var bands = List<Band>()

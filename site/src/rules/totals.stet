@@ -13,12 +13,14 @@ pub fn find_totals(regions: [Region]) -> List<Bool> {
   })
 
   List.filled_by(regions.size, index => {
-    named[index].is_total or is_sum_of_others(unmarked, index) or is_sum_of_others(named, index)
+    named[index].is_total
+      or is_sum_of_other_regions(unmarked, index)
+      or is_sum_of_other_regions(named, index)
   })
 }
 
 // Two regions may well have the same counts, so it takes at least two others to make a sum.
-fn is_sum_of_others(regions: [Region], index: Size) -> Bool {
+fn is_sum_of_other_regions(regions: [Region], index: Size) -> Bool {
   entries = regions[index].entries
   if regions.count(region => not region.is_total) < 3 or entries.all(entry => entry.is_blank()) {
     return false
