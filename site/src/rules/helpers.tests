@@ -41,6 +41,11 @@ pub fn analysis_of(lines: [Str], reference: Reference = :average) -> Analysis {
   analysis
 }
 
+// South's rates are 50 and 200, for a raw rate of 80. With those rates, North's would be 140.
+pub fn against_south(young: Str, old: Str) -> Analysis {
+  analysis_of(["0–64|{young}|800|40", "65+|{old}|200|40"])
+}
+
 // Each line has a region's name, and then its people and admissions in each band.
 pub fn extract_of(labels: [Str], lines: [Str], reference: Reference = :average) -> Sheet {
   var sheet = Sheet {

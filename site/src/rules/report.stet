@@ -3,8 +3,9 @@ import ./analysis { Analysis }
 import ./bands { Side }
 import ./chance { chance_note }
 import ./reversals { reversal_warning }
+import ./sentences { arithmetic, explanation }
 import ./stray_rows { stray_caution }
-import ./verdict { arithmetic, chosen_verdict, explanation }
+import ./verdict { chosen_verdict }
 import ./wording { reference_name }
 
 pub fn write_report(analysis: Analysis) -> Text {

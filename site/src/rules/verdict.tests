@@ -1,10 +1,6 @@
 import ./analysis { analyze }
-import ./helpers { analysis_of, extract_of, sheet_of }
-
-// South's rates are 50 and 200, for a raw rate of 80. With those rates, North's would be 140.
-fn against_south(young: Str, old: Str) -> Analysis {
-  analysis_of(["0–64|{young}|800|40", "65+|{old}|200|40"])
-}
+import ./helpers { against_south, analysis_of, extract_of, sheet_of }
+import ./sentences { explanation }
 
 fn verdict_for(young: Str, old: Str) -> Verdict { chosen_verdict(against_south(young, old)) }
 
@@ -20,19 +16,6 @@ expect verdict_for("900|90", "100|25") == :wider_gap
 expect verdict_for("400|8", "600|72") == :hidden_gap
 expect verdict_for("80|4", "20|4") == :no_gap
 expect verdict_for("400|40", "0|0") == :unknown
-
-test "the explanation gives the gap before and after adjustment" {
-  expect explanation(against_south("400|16", "600|108"))
-    == "North has 44.0 more admissions per 1,000 people than South. "
-      + "Give both the same age mix, and North has 14.0 fewer."
-  expect explanation(against_south("800|32", "200|38"))
-    == "South has 10.0 more admissions per 1,000 people than North. "
-      + "Give both the same age mix, and South has 10.0 more."
-  expect explanation(against_south("80|4", "20|4"))
-    == "North has the same raw rate as South. "
-      + "Give both the same age mix, and their rates are equal."
-  expect explanation(against_south("400|40", "0|0")).ends_with("depends on a rate that’s unknown.")
-}
 
 test "an own-ages part of just half keeps its headline, and one a hair under doesn't" {
   (admissions, expected) = each((156_000_000, Verdict.evenly_split), (156_000_001, Verdict.depends))
@@ -65,27 +48,10 @@ test "her own reference can't make little, none or less than none of a gap that'
   expect chosen_verdict(analysis_of([young, old], reference: :custom)) == :depends
 }
 
-test "the own-ages part is given only with an outside reference" {
-  for reference in sheet_of([""]).references() {
-    analysis = analysis_of(["0–64|400|24|800|40|1", "65+|600|132|200|40|1"], reference: reference)
-    expect explanation(analysis).contains("difference in ages accounts for +62.0 of the gap.")
-      == (reference is :european | :world | :united_states | :custom)
-  }
-}
-
 test "an unknown own-ages part isn't taken for zero" {
   analysis = analysis_of(["0–64|400|20|800|40|1", "65+|0|0|200|40|0"], reference: :custom)
   expect chosen_verdict(analysis) == :only_age
   expect explanation(analysis).ends_with("their rates are equal.")
-}
-
-test "the finding says when rounding hides that the age part's pieces add up" {
-  // The own-ages part is 60.333…, the rest is 0.333…, and the age part is 60.666….
-  analysis = analysis_of(["0–64|400|20|800|40|4", "65+|600|121|200|40|1"], reference: :custom)
-  expect explanation(analysis).ends_with(
-    "+60.3 of the gap. The rest of the age part, +0.3, comes from the choice of reference. "
-      + "The two add up to the age part before rounding."
-  )
 }
 
 type Few = Int where 1 <= it <= 4

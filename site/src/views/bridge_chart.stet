@@ -2,7 +2,7 @@
 import ../charts/axis { Axis }
 import ../charts/bridge { Step, bridge_axis, detailed_steps, main_steps }
 import ../rules/analysis { Analysis }
-import ../rules/verdict { arithmetic }
+import ../rules/sentences { arithmetic }
 
 pub view BridgeChart(analysis: Analysis) {
   var is_detailed = false

@@ -4,8 +4,9 @@ import ../rules/analysis { Analysis }
 import ../rules/bands { Side }
 import ../rules/chance { chance_note }
 import ../rules/reversals { reversal_warning }
+import ../rules/sentences { explanation }
 import ../rules/stray_rows { stray_caution }
-import ../rules/verdict { chosen_verdict, explanation }
+import ../rules/verdict { chosen_verdict }
 import ./empty_bands { EmptyBands }
 import ./transfer { copy_finding }
 
