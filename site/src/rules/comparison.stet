@@ -40,17 +40,6 @@ pub fn Comparison.rates(self, side: Side) -> Rates {
 }
 
 pub fn compare(study: Study) -> Comparison {
-  claim every side: Side { are_rates_of(result.rates(side), study, side) }
-  claim result.gap.value() == exact_gap(study, result.higher) and result.gap.value().top >= 0
-  claim (result.split is not none)
-    == (has_every_rate(study, :first) and has_every_rate(study, :second))
-  claim if result.split is some(split) {
-    split.rate_part.value()
-      == minus(exact_adjusted(study, result.higher), exact_adjusted(study, result.higher.other()))
-  }
-
-  // Every reversal is found, whichever region is ahead, and nothing else is called one.
-  claim result.is_reversed == (falls_behind(study, :first) or falls_behind(study, :second))
   claim is_comparison_of(result, study)
 
   (first, second) = (rates_of(study, :first), rates_of(study, :second))
@@ -103,7 +92,8 @@ proof fn differences_add_up(a: Ratio, b: Ratio, c: Ratio, d: Ratio) {
   prove minus(minus(a, b), minus(c, d)) == minus(minus(a, c), minus(b, d))
 }
 
-// All that `compare` claims, for those who keep its result.
+// Each figure follows its definition. Every reversal is found, whichever region is ahead, and
+// nothing else is called one.
 pub spec fn is_comparison_of(found: Comparison, study: Study) -> Bool {
   are_rates_of(found.first, study, :first)
     and are_rates_of(found.second, study, :second)
