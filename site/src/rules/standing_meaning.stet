@@ -41,8 +41,9 @@ pub spec fn is_place_of(
   match place {
     :unranked(:total) => own.is_total
     :unranked(:incomplete) => not own.is_total and not is_region_complete(own, rows)
-    :unranked(:unknown_rate) =>
-      not own.is_total and is_region_complete(own, rows) and not has_adjusted_rate(own, rows, weights)
+    :unranked(:unknown_rate) => not own.is_total
+      and is_region_complete(own, rows)
+      and not has_adjusted_rate(own, rows, weights)
     :ranked(ranks) => is_ranked(own, rows, weights)
       and ranks.raw
         == 1 + regions.count(

@@ -149,6 +149,9 @@ fn measure(region: Region, rows: [Size], weights: [Weight]) -> Measured {
   proof study_agrees(study, :first, region, rows)
   var knowledge = Knowledge.both
   for i in 0..bands.size {
+    invariant (knowledge == :both) == every done in 0..i { not lacks_rate(study, :first, done) }
+    invariant knowledge is :raw_only | :both
+
     if lacks_rate(study, :first, i) { knowledge = :raw_only }
   }
 
