@@ -287,6 +287,11 @@ test "the table says where each region stands, and the copy says the same" {
   ]
 }
 
+test "the rates and ranks are lined up as figures, and the reversals as words" {
+  expect open_extract().texts(css(".standings th.numeric"))
+    == ["Raw rate", "Adjusted rate", "Raw rank", "Adjusted rank"]
+}
+
 test "the table follows the finding's weights, and not its pair" {
   tab = open_extract()
   tab.type("Region B", "East")

@@ -15,7 +15,8 @@ pub view StandingsTable(analysis: Analysis) {
     figure("adjusted_rate", "Adjusted rate"),
     figure("raw_rank", "Raw rank"),
     figure("adjusted_rank", "Adjusted rank"),
-    data_table.column("reversal_count", "Order reverses with", sortable: false, cell_class: "wrap"),
+    // A column for the count itself would be aligned to the right, as figures are.
+    data_table.column("reversal_names", "Order reverses with", sortable: false, cell_class: "wrap"),
   ]
   live lines = lines_for(analysis)
   live table = data_table.table(@lines, line => "{line.region}", @columns, query: data_table.Query {
@@ -41,7 +42,7 @@ pub view StandingsTable(analysis: Analysis) {
             line={line}
             side={Side.all.first_where(side => analysis.sheet.region_on(side) == line.region)}
           />
-          "reversal_count" => <Reversals line={line}/>
+          "reversal_names" => <Reversals line={line}/>
           else => "{@table.cell_text(line, field)}"
         }
       }
