@@ -1,5 +1,5 @@
 import test_tabs { css, open_tab }
-import ./steps { paste_table, start_from_table }
+import ./steps { Route, bring_in, paste_table, start_from_table }
 
 with test_tabs
 
@@ -12,6 +12,24 @@ test "the page opens on a reversal, and points it out" {
   ]
   expect tab.texts(css(".region h3")) == ["Seacliff", "Millbrook"]
   expect tab.texts(css(".region dd")) == ["155.3", "128.9", "125.3", "156.8"]
+}
+
+test "README.md's worked example has the finding that it quotes" {
+  table = """
+    Region,Age,People,Admissions
+    North,0-64,7000,420
+    North,65+,3000,750
+    South,0-64,9000,720
+    South,65+,1000,300
+    """
+  tab = open_tab("/")
+  bring_in(tab, each(Route.text, Route.file), table + each("", "\n"))
+  expect tab.texts(css(".finding h2, .finding p")) == [
+    "The order reverses",
+    "North has 15.0 more admissions per 1,000 people than South. "
+      + "Give both the same age mix, and North has 26.0 fewer.",
+  ]
+  expect tab.texts(css(".parts h3, .parts dd")) == ["The gap of 15.0", "+41.0", "−26.0"]
 }
 
 test "each example shows what its name says" {
